@@ -1,0 +1,48 @@
+# Notes
+
+## Open questions for the owner
+The brief leaves these open. Each has the answer that the app gives today.
+
+- **Do extra slips add up?** Yes. Each loss adds one, they wait for you if you sit a draw out, and a win spends them all. There's no cap, so someone could save slips by entering large pieces that seldom fit.
+- **May the operator see entries before the draw?** No. She sees how many there are, and nothing else. That's why she may enter a piece herself.
+- **May members see how many have entered?** No, since "only their own entries" is read strictly.
+- **Does the plate date close the entries?** No, the draw does. The operator may start it before or after that date, and is warned if she's early.
+- **Who counts as a member?** Whoever an operator or an admin has invited. If anyone could join, one person could enter under many addresses.
+
+## Rules that always hold
+Who may do what:
+- A **visitor** sees only the way to sign in.
+- A **member** sees every job, their own entries, every finished draw and everyone's slips. They enter, change and withdraw their own piece.
+- An **operator** is a member who also posts, corrects and calls off jobs, sees how many have entered, starts draws, invites and disables members, and loads the samples.
+- An **admin** is an operator who also gives out roles.
+
+Entries:
+1. I have at most one piece in a draw, and nobody else can enter, change or withdraw it.
+2. My piece is accepted only if it fits the empty spare corner with its bleed, and needs no ink that the job doesn't use.
+3. Until the draw, nobody else can see my piece, and no other member can tell that I've entered.
+4. While anyone is entered, the job's paper, inks and measurements don't change.
+5. Once a job is drawn or called off, nobody can enter, change or withdraw a piece.
+
+Draws:
+
+6. Each draw happens once. Nobody can rerun it, change it or remove it, not even the operator.
+7. Every entry comes out of the hat exactly once, as it was entered.
+8. Winners never overlap, bleed included. They stay in the spare corner, and never touch the cover.
+9. My piece is printed at the size I gave, and is never turned against the grain unless I allowed it.
+10. My piece is skipped only if there's no room for it beside the winners that came before it.
+11. I have one slip, and one more for each draw that I've lost since I last won.
+
+## Other rules that a user would notice
+- Measurements are whole millimeters, up to 3,000, from the sheet's top left corner. A piece is at least 10 mm each way.
+- A piece's size is its trimmed size. The job sets the bleed, up to 10 mm, which is added on all four sides. Two bleeds may meet edge to edge.
+- The cover's rectangle includes its own bleed and marks. The spare corner has to be at least 1 mm clear of it.
+- The grain runs along a piece's height. A piece that may be turned is turned only if it won't fit with the grain.
+- A winner takes the highest free place, and then the leftmost. It's never moved to make room for a later one.
+- Slips are counted when the draw starts, and not when the piece is entered.
+- After a draw, every member sees all of its entries, including those that were skipped.
+- A job has from one to eight inks. Any name will do, and the common ones are drawn in their color.
+- A job can't be given a plate date that has passed. The server doesn't know the shop's time zone, so it goes by the last one on Earth.
+- A job's title, note, run length and plate date can be corrected until the draw.
+- A job that's called off has no draw. Nobody's slips change, and its entries stay sealed for good.
+- A member who is disabled can't sign in, but a piece that they've entered stays in its draw.
+- The samples can be loaded only before any job is posted. They stay for good, and their draws count like any other. Sample members have no accounts.
