@@ -1,9 +1,13 @@
+import calls { Edit, Seen }
 import server/access_test { Customer }
-import server/scenarios { anonymous }
+import server/scenarios { TestClient, anonymous }
 import server/two_worlds
 import ./account { joined, signed_in }
+import ./fixtures { card, cover_job, entering, with_one_job }
 import ./main { play }
 import ./people { invited }
+import ./entries
+import ./press
 
 // This fails if a user can see or change what's another's, or use what's only for staff. It finds
 // each export by itself, so keep it when you replace the example. If the app is meant to share
@@ -13,7 +17,12 @@ test "each route keeps users apart" with scenarios {
   access_test.run(play, set_up_users, [
     :shared("/_calls/account/join"),
     :shared("/_calls/reset/*"),
-    :shared("/_calls/jobs/board"),
+    :shared("/_calls/jobs/*"),
+
+    // A job is everyone's, and each of these reaches only the caller's own entry for it.
+    :shared_input("POST /_calls/entries/enter", "job_id"),
+    :shared_input("POST /_calls/entries/change", "job_id"),
+    :shared_input("POST /_calls/entries/withdraw", "job_id"),
   ])
 }
 
@@ -30,7 +39,43 @@ test "only staff can tell what a member's email address is" with scenarios {
       () => admin.post_call(Server.people.invite("Ann", "ann@example.com", :member)),
       () => admin.post_call(Server.people.invite("Ann", "amy@example.com", :member)),
     )
+    try_everything(bo)
   })
+}
+
+test "a member can't tell whether another has entered" with scenarios {
+  set_time_limit(5m)
+  two_worlds.run(play, worlds => {
+    (_, ann, bo) = (with_one_job(), joined("ann"), joined("bo"))
+    _ = worlds.secretly(
+      owner: ann,
+      outsiders: [bo, anonymous()],
+      () => ann.post_call(entering(card("Secret", 114, 194))),
+    )
+    try_everything(bo)
+  })
+}
+
+test "not even an operator can tell what a member has entered" with scenarios {
+  set_time_limit(5m)
+  two_worlds.run(play, worlds => {
+    (operator, ann) = (with_one_job(), joined("ann"))
+    _ = worlds.secretly_either(
+      owner: ann,
+      outsiders: [operator],
+      () => ann.post_call(entering(card("Large", 114, 194))),
+      () => ann.post_call(entering(card("Small", 20, 20))),
+    )
+    try_everything(operator)
+  })
+}
+
+// Sends the writes whose arguments `two_worlds` can't make up.
+fn try_everything(outsider: TestClient) {
+  _ = outsider.post_call(entering(card()))
+  _ = outsider.post_call(Server.entries.change(1, Edit.of(card(), card("Tag"))))
+  _ = outsider.post_call(Server.entries.withdraw(1, Seen.of(card("Tag"))))
+  _ = outsider.post_call(Server.press.post(cover_job()))
 }
 
 // List what a lower role may use after `except`, so that a route that's added later is refused too.
@@ -46,6 +91,7 @@ fn set_up_users(name: Str) -> Customer {
   expect signed_out.post("/_calls/sign_out", "").status() == 204
   ((clerk, _), (leaver, leaver_id)) =
     (invited("clerk-{name}", :operator), invited("left-{name}", :operator))
+  enter_a_piece(admin, user)
   Customer {
     people: [user],
     staff: [copy admin, copy clerk],  // They may see every user's data.
@@ -53,4 +99,12 @@ fn set_up_users(name: Str) -> Customer {
     refused: [(signed_out, "/_calls/account/my_name"), (clerk, only_for_admins)],
     leavers: [(leaver, admin.new_call(Server.people.set_disabled(leaver_id, true)))],
   }
+}
+
+fn enter_a_piece(operator: TestClient, member: TestClient) {
+  id = operator.send(Server.press.post(cover_job()))
+  member.send(entering(card(), job_id: id))
+  member.send(Server.entries.withdraw(id, Seen.of(card())))
+  member.send(entering(card(), job_id: id))
+  _ = member.send(Server.entries.change(id, Edit.of(card(), card())))
 }

@@ -1,10 +1,14 @@
 // The job and the people that the tests share.
-import calls { ExportCall }
+import calls { ExportCall, Seen }
 import time
 import server/scenarios { TestClient }
 import ../share/geometry { Rect }
+import ../share/piece { Piece, PieceTitle, Side }
 import ../share/posting { Posting, Title }
 import ../share/sheet { Layout, Sheet }
+import ./account { signed_in }
+import ./entries
+import ./press
 
 pub fn day(text: Str) -> time.Date { time.Date.parse(text) else panic("that isn't a date") }
 
@@ -31,6 +35,21 @@ pub fn cover_job(
     plates_on: day(plates_on),
     sheet: Sheet { paper: "Munken 300 gsm", shade: :cream, inks: ["Black", "Warm Red"], layout },
   }
+}
+
+pub fn card(title: PieceTitle = "Card", width: Side = 54, height: Side = 84) -> Piece {
+  Piece { title, width, height, inks: ["Black"], may_turn: false }
+}
+
+// Posts `cover_job` as job 1, and returns the operator who did.
+pub fn with_one_job() -> TestClient {
+  operator = signed_in("admin")
+  expect operator.send(Server.press.post(cover_job())) == 1
+  operator
+}
+
+pub fn entering(piece: Piece, job_id: Int = 1) -> ExportCall<()> {
+  Server.entries.enter(job_id, Seen.of(cover_job().sheet), piece)
 }
 
 // Sends a call that should be refused, and returns what the person is told.

@@ -1,8 +1,10 @@
 // What the server saves, and the rules that it follows. Rows are held in memory, and each change is
 // synced to a log on disk before the reply is sent.
 import server/members
+import server/private_rows { Private }
 import server/saved_state
 import server/store
+import ../share/piece { Piece }
 import ../share/posting { Posting }
 import ./roles { Role }
 
@@ -11,11 +13,15 @@ pub type UserName = Text
   where not it.is_blank() and it.char_count() <= 100, "Enter a name of up to 100 characters."
 
 pub data Job { posting: Posting }
+pub data Entry { piece: Piece }
 
 pub type State {
   // By user id. Others are shown these, and never email addresses.
   pub names: store.Table<Text, UserName> = store.Table(),
   pub jobs: store.Table<Int, Job> = store.Table(),  // by id, which counts up from 1
+
+  // The key is the job's id and the member's, so nobody can have two pieces in one draw.
+  pub entries: store.Table<(Int, Text), Private<Entry>> = store.Table(),
 }
 
 pub State is store.Tables
@@ -40,7 +46,7 @@ pub State is saved_state.Stored {
   // This runs after every change. If a rule is broken, nothing is saved. For each `proved require`,
   // `stet prove` also shows that no mutation can break that rule.
   fn rules(before: State, after: State, edit tx: saved_state.Tx) {
-    State { names, jobs } = after
+    State { names, jobs, entries } = after
     is_operator = tx.role >= Role.operator.rank()
 
     only_own_name = names.all_changes(before.names, (member_id, _, _) => member_id == tx.user_id)
@@ -58,5 +64,22 @@ pub State is saved_state.Stored {
     kept_printable =
       tx.keeps_rule("the spare corner is on the sheet, and clear of the cover", is_printable)
     proved require kept_printable
+
+    only_own_entry = entries.all_changes(before.entries, (key, _, sealed) => {
+      key.1 == tx.user_id and (sealed is none or sealed?.owner == key.1)
+    })
+
+    kept_own_entry =
+      tx.keeps_rule("only its owner can enter, change or withdraw a piece", only_own_entry)
+    proved require kept_own_entry
+
+    suits_sheet = entries.all_changes(before.entries, (key, _, new_entry) => {
+      sealed = new_entry else return true
+      entry = sealed.read(private_rows.read_as(sealed.owner)) else return false
+      jobs.get(key.0) is some(job) and entry.piece.objection(job.posting.sheet) is none
+    })
+
+    kept_suits_sheet = tx.keeps_rule("a piece fits the spare corner, and adds no ink", suits_sheet)
+    proved require kept_suits_sheet
   }
 }

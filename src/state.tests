@@ -2,7 +2,7 @@
 // would notice if a rule were weakened or removed.
 import ../share/geometry { Offset, Rect }
 import ../share/sheet { Layout }
-import ./fixtures { cover_job, plain_layout }
+import ./fixtures { card, cover_job, plain_layout }
 
 // Returns the rule that this edit breaks, or "" if it's allowed. Only "olga" is an operator.
 fn broken_rule(before: State, user_id: Str, make_edit: fn(edit State)) -> Text {
@@ -43,4 +43,31 @@ test "the spare corner is on the sheet, and clear of the cover" {
   expect rule_broken_by_spare_at(each(50, 490), each(50, 310)).contains("clear of the cover")
   expect rule_broken_by_spare_at(541, 350).contains("on the sheet")
   expect rule_broken_by_spare_at(540, 351).contains("on the sheet")
+}
+
+fn put_entry(edit db: State, member_id: Str, piece: Piece = card()) {
+  db.entries.put((1, member_id), Private(member_id, Entry { piece }))
+}
+
+fn with_anns_entry() -> State {
+  var db = with_job()
+  put_entry(edit db, "ann")
+  db
+}
+
+test "only its owner can enter, change or withdraw a piece" {
+  (before, other) = (with_anns_entry(), each("bo", "olga"))
+  expect broken_rule(before, other, db => put_entry(edit db, other)) == ""
+  expect broken_rule(before, "ann", db => db.entries.remove((1, "ann"))) == ""
+  expect broken_rule(before, other, db => put_entry(edit db, "cy")).contains("its owner")
+  expect broken_rule(before, other, db => put_entry(edit db, "ann", card("New")))
+    .contains("its owner")
+  expect broken_rule(before, other, db => db.entries.remove((1, "ann"))).contains("its owner")
+}
+
+test "a piece fits the spare corner, and adds no ink" {
+  piece = each(card(width: 115), Piece { ..card(), inks: ["Gold"] })
+  expect broken_rule(with_job(), "ann", db => put_entry(edit db, "ann", piece))
+    .contains("adds no ink")
+  expect broken_rule(State {}, "ann", db => put_entry(edit db, "ann")).contains("adds no ink")
 }

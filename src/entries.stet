@@ -1,0 +1,44 @@
+// A member's own entry. Nothing here looks at anyone else's, so no refusal can give one away.
+import calls { Edit, Seen }
+import server/backend { User }
+import server/private_rows { Private }
+import ../share/piece { Piece }
+import ../share/sheet { Sheet }
+import ./access
+import ./state { Entry, State }
+
+// `seen` is the sheet that the member was shown, so nobody is entered for a paper they didn't
+// choose.
+export mutation enter(user: User, edit db: State, job_id: Int, seen: Seen<Sheet>, piece: Piece) {
+  sheet = access.job(db, job_id).posting.sheet
+  if db.entries.has((job_id, user.id)) {
+    fail calls.invalid("You already have a piece in this draw. Change or withdraw that one.")
+  }
+
+  seen.check_unchanged(sheet)
+  check_accepted(piece, sheet)
+  db.entries.insert((job_id, user.id), Private(user.id, Entry { piece }))
+}
+
+export mutation change(user: User, edit db: State, job_id: Int, edited: Edit<Piece>) -> Piece {
+  sheet = access.job(db, job_id).posting.sheet
+  saved =
+    access.own_piece(db, user, job_id) else fail calls.not_found("You have no piece in this draw.")
+  piece = edited.over(saved)
+  check_accepted(piece, sheet)
+  db.entries.put((job_id, user.id), Private(user.id, Entry { piece }))
+  piece
+}
+
+export mutation withdraw(user: User, edit db: State, job_id: Int, seen: Seen<Piece>) {
+  _ = access.job(db, job_id)
+  saved = access.own_piece(db, user, job_id) else return
+  seen.check_unchanged(saved)
+  db.entries.remove((job_id, user.id))
+}
+
+fn check_accepted(piece: Piece, sheet: Sheet) {
+  if piece.objection(sheet) is some(objection) {
+    fail calls.invalid(objection.message(sheet.layout))
+  }
+}
