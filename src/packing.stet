@@ -1,0 +1,84 @@
+// Finds room for one more rectangle among those that have already landed.
+//
+// A rectangle that fits anywhere can slide up, and then left, until each edge lines up with the
+// border or with another rectangle. So only those few places have to be tried.
+import ../share/geometry { Length, Offset, Rect }
+
+pub spec fn is_free(spot: Rect, space: Rect, taken: [Rect]) -> Bool {
+  space.contains(spot) and every other in taken { not spot.overlaps(other) }
+}
+
+// Returns the highest free spot of this size, and the leftmost of those.
+pub fn find_spot(space: Rect, taken: [Rect], width: Length, height: Length) -> Rect? {
+  claim if result is some(spot) { spot.measures(width, height) and is_free(spot, space, taken) }
+
+  claim every spot: Rect {
+    if spot.measures(width, height) and is_free(spot, space, taken) { result is not none }
+  }
+
+  var tops = taken.map(other => other.bottom())
+  tops.push(space.top)
+  tops.sort()
+  prove tops.has(space.top) and every other in taken { tops.has(other.bottom()) }
+  for tried, edge in tops {
+    invariant every spot: Rect {
+      if spot.measures(width, height) and is_free(spot, space, taken) {
+        not tops[..tried].has(spot.top)
+      }
+    }
+
+    top = Offset.of(edge) else continue
+    row_start = Rect { left: space.left, top, width, height }
+    if slide_right(row_start, space, taken) is some(spot) { return spot }
+  }
+
+  prove every spot: Rect {
+    if spot.measures(width, height) { not is_free(spot, space, taken) }
+  } by {
+    can_slide_up(spot, space, taken, tops)
+  }
+
+  none
+}
+
+// If a spot is free, then so is one of the same size whose top is among `tops`.
+proof fn can_slide_up(spot: Rect, space: Rect, taken: [Rect], tops: [Int]) {
+  require tops.has(space.top) and every other in taken { tops.has(other.bottom()) }
+  decreases spot.top
+  claim if is_free(spot, space, taken) {
+    any higher: Rect {
+      higher.measures(spot.width, spot.height)
+        and tops.has(higher.top)
+        and is_free(higher, space, taken)
+    }
+  }
+
+  if is_free(spot, space, taken) and not tops.has(spot.top) {
+    can_slide_up(Rect { ..spot, top: spot.top - 1 }, space, taken, tops)
+  }
+}
+
+spec fn is_level(a: Rect, b: Rect) -> Bool { a.top == b.top and a.measures(b.width, b.height) }
+
+// Moves a spot past whatever is in its way, until it's free or has left the space.
+fn slide_right(start: Rect, space: Rect, taken: [Rect]) -> Rect? {
+  require start.left == space.left
+  claim if result is some(found) { is_level(found, start) and is_free(found, space, taken) }
+
+  claim every other: Rect {
+    if is_level(other, start) and is_free(other, space, taken) { result is not none }
+  }
+
+  var spot = start
+  while space.contains(spot) {
+    invariant is_level(spot, start) and spot.left >= start.left
+    invariant every other: Rect {
+      if is_level(other, start) and other.left < spot.left { not is_free(other, space, taken) }
+    }
+
+    in_the_way = taken.first_where(other => spot.overlaps(other)) else return spot
+    spot.left = try Offset.of(in_the_way.right())
+  }
+
+  none
+}

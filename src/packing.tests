@@ -1,0 +1,37 @@
+type Near = Int where 0 <= it <= 14
+type Short = Int where 1 <= it <= 7
+
+// This tries every millimeter, in reading order.
+fn slow_find_spot(space: Rect, taken: [Rect], width: Length, height: Length) -> Rect? {
+  for top in space.top..=space.bottom() - height {
+    for left in space.left..=space.right() - width {
+      spot = Rect { left, top, width, height }
+      if not taken.any(other => spot.overlaps(other)) { return spot }
+    }
+  }
+
+  none
+}
+
+test "it finds the same spot as trying every one" (
+  boxes: List<(Near, Near, Short, Short)>,
+  width: Short,
+  height: Short,
+) {
+  space = Rect { left: 2, top: 1, width: 12, height: 11 }
+  taken = boxes.map(box => Rect { left: box.0, top: box.1, width: box.2, height: box.3 })
+  expect find_spot(space, taken, width, height) == slow_find_spot(space, taken, width, height)
+}
+
+test "it fills a hole of exactly the right size" {
+  space = Rect { left: 0, top: 0, width: 30, height: 30 }
+  pinwheel = [
+    Rect { left: 0, top: 0, width: 20, height: 10 },
+    Rect { left: 20, top: 0, width: 10, height: 20 },
+    Rect { left: 10, top: 20, width: 20, height: 10 },
+    Rect { left: 0, top: 10, width: 10, height: 20 },
+  ]
+  expect find_spot(space, pinwheel, 10, 10) == Rect { left: 10, top: 10, width: 10, height: 10 }
+  expect find_spot(space, pinwheel, 11, 10) is none
+  expect find_spot(space, pinwheel, 10, 11) is none
+}
