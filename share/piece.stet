@@ -1,5 +1,6 @@
 // A member's small piece, and whether it can ride on a sheet. The page asks this as they type, and
 // the server asks it again.
+import ./geometry { Rect }
 import ./sheet { Ink, Inks, Layout, Sheet }
 
 pub type PieceTitle = Text
@@ -10,6 +11,9 @@ pub type Side = Int where 10 <= it <= 3_000, "Enter whole millimeters, from 10 t
 
 // The size is after trimming. The grain is meant to run along the height.
 pub data Piece { title: PieceTitle, width: Side, height: Side, inks: Inks, may_turn: Bool }
+
+// Where a winner is printed. `box` includes its bleed.
+pub data Spot { box: Rect, is_turned: Bool }
 
 // Returns the width and the height that a piece takes up on the sheet, with its bleed.
 pub fn Piece.footprint(self, layout: Layout, is_turned: Bool) -> (Int, Int) {

@@ -1,0 +1,111 @@
+// Lands the entries on the sheet in the order that they were pulled, and skips those with no room.
+import ../share/geometry { Length, Rect }
+import ../share/piece { Piece, Spot }
+import ../share/sheet { Layout }
+import ./hat { Entrant }
+import ./packing
+
+// One entry's turn in a draw. It has a spot if it won.
+pub data Pull { entrant: Entrant, spot: Spot? }
+
+pub fn land_all(order: [Entrant], layout: Layout) -> List<Pull> {
+  claim result.map(pull => pull.entrant) == order
+  claim are_well_placed(result, layout)
+  claim skips_are_fair(result, layout)
+
+  var pulls = List<Pull>()
+  for turn, entrant in order {
+    invariant pulls.map(pull => pull.entrant) == order[..turn]
+    invariant are_well_placed(pulls, layout)
+    invariant skips_are_fair(pulls, layout)
+
+    spot = find_place(entrant.piece, layout, pulls)
+    pulls.push(Pull { entrant, spot })
+  }
+
+  pulls
+}
+
+// A piece is turned only as a last resort.
+fn find_place(piece: Piece, layout: Layout, earlier: [Pull]) -> Spot? {
+  claim if result is some(spot) { could_land(piece, spot, layout, earlier) }
+  claim every spot: Spot {
+    if could_land(piece, spot, layout, earlier) { result is not none }
+  }
+
+  with_grain = find_place_facing(piece, layout, earlier, is_turned: false)
+  if with_grain is not none or not piece.may_turn { return with_grain }
+  find_place_facing(piece, layout, earlier, is_turned: true)
+}
+
+fn find_place_facing(piece: Piece, layout: Layout, earlier: [Pull], is_turned: Bool) -> Spot? {
+  (width, height) = piece.footprint(layout, is_turned)
+  box = try packing.find_spot(
+    layout.spare,
+    boxes(earlier),
+    try Length.of(width),
+    try Length.of(height),
+  )
+  Spot { box, is_turned }
+}
+
+fn boxes(pulls: [Pull]) -> List<Rect> { pulls.filter_map(pull => pull.spot?.box) }
+
+// ## What a draw promises
+
+// The spot is in the spare corner, is the piece's size with its bleed, and is turned only by leave.
+fn suits(spot: Spot, piece: Piece, layout: Layout) -> Bool {
+  (width, height) = piece.footprint(layout, spot.is_turned)
+  layout.spare.contains(spot.box)
+    and spot.box.measures(width, height)
+    and (piece.may_turn or not spot.is_turned)
+}
+
+fn could_land(piece: Piece, spot: Spot, layout: Layout, earlier: [Pull]) -> Bool {
+  suits(spot, piece, layout)
+    and not earlier.any(pull => pull.spot is some(other) and spot.box.overlaps(other.box))
+}
+
+pub spec fn are_well_placed(pulls: [Pull], layout: Layout) -> Bool {
+  every turn in 0..pulls.size {
+    if pulls[turn].spot is some(spot) {
+      could_land(pulls[turn].entrant.piece, spot, layout, pulls[..turn])
+    }
+  }
+}
+
+spec fn skips_are_fair(pulls: [Pull], layout: Layout) -> Bool {
+  every turn in 0..pulls.size {
+    every spot: Spot {
+      if pulls[turn].spot is none {
+        not could_land(pulls[turn].entrant.piece, spot, layout, pulls[..turn])
+      }
+    }
+  }
+}
+
+// The store runs this on every draw before it's saved.
+pub fn is_printable(pulls: [Pull], layout: Layout) -> Bool {
+  claim result == are_well_placed(pulls, layout)
+
+  for turn, pull in pulls {
+    if pull.spot is some(spot) and not could_land(pull.entrant.piece, spot, layout, pulls[..turn]) {
+      return false
+    }
+  }
+
+  true
+}
+
+// What would spoil a print run is ink on top of ink, or a cut that runs into the cover.
+pub proof fn no_run_is_spoiled(pulls: [Pull], layout: Layout, first: Int, second: Int) {
+  require layout.flaw() is none and are_well_placed(pulls, layout)
+  require 0 <= first < pulls.size and 0 <= second < pulls.size
+  claim if pulls[first].spot is some(a) {
+    layout.whole().contains(a.box) and not a.box.touches(layout.cover)
+  }
+
+  claim if first != second and pulls[first].spot is some(a) and pulls[second].spot is some(b) {
+    not a.box.overlaps(b.box)
+  }
+}
