@@ -38,6 +38,7 @@ Draws:
 - The cover's rectangle includes its own bleed and marks. The spare corner has to be at least 1 mm clear of it.
 - The grain runs along a piece's height. A piece that may be turned is turned only if it won't fit with the grain.
 - A winner takes the highest free place, and then the leftmost. It's never moved to make room for a later one.
+- A draw needs at least one entry. A job with none can wait, or be called off.
 - Slips are counted when the draw starts, and not when the piece is entered.
 - After a draw, every member sees all of its entries, including those that were skipped.
 - A job has from one to eight inks. Any name will do, and the common ones are drawn in their color.

@@ -9,7 +9,9 @@ pub data Rect { left: Offset, top: Offset, width: Length, height: Length }
 pub fn Rect.right(self) -> Int { @left + @width }
 pub fn Rect.bottom(self) -> Int { @top + @height }
 
-pub fn Rect.measures(self, width: Int, height: Int) -> Bool { @width == width and @height == height }
+pub fn Rect.measures(self, width: Int, height: Int) -> Bool {
+  @width == width and @height == height
+}
 
 pub fn Rect.contains(self, inner: Rect) -> Bool {
   @left <= inner.left
@@ -28,7 +30,10 @@ pub fn Rect.touches(self, other: Rect) -> Bool {
 
 // Rectangles that only meet at an edge don't overlap.
 pub fn Rect.overlaps(self, other: Rect) -> Bool {
-  @left < other.right() and other.left < @right() and @top < other.bottom() and other.top < @bottom()
+  @left < other.right()
+    and other.left < @right()
+    and @top < other.bottom()
+    and other.top < @bottom()
 }
 
 spec fn Rect.covers(self, x: Int, y: Int) -> Bool {
@@ -41,6 +46,8 @@ pub proof fn tests_mean_what_they_say(a: Rect, b: Rect, x: Int, y: Int) {
   claim if a.covers(x, y) and b.covers(x, y) { a.overlaps(b) }
   claim if a.contains(b) and b.covers(x, y) { a.covers(x, y) }
   claim every dx in -1..=1 {
-    every dy in -1..=1 { if a.covers(x, y) and b.covers(x + dx, y + dy) { a.touches(b) } }
+    every dy in -1..=1 {
+      if a.covers(x, y) and b.covers(x + dx, y + dy) { a.touches(b) }
+    }
   }
 }

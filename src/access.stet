@@ -1,7 +1,7 @@
 // Who may see what. Entries are sealed, and main.stet claims that only this file and the store's
 // rules can open one.
 import calls
-import server/backend { User }
+import server/backend { Tx, User }
 import server/private_rows
 import ../share/piece { Piece }
 import ./roles { Role }
@@ -14,6 +14,16 @@ pub fn job(db: State, id: Int) -> Job {
   db.jobs.get(id) else fail calls.not_found("There's no such job.")
 }
 
+// Returns a job that's still waiting for its draw. Nobody may change any other, or its entries.
+pub fn open_job(db: State, id: Int) -> Job {
+  found = job(db, id)
+  match found.stage {
+    :open => found
+    :drawn(_) => fail calls.invalid("This job's draw has already been held, and it's final.")
+    :called_off => fail calls.invalid("This job has been called off.")
+  }
+}
+
 pub fn own_piece(db: State, user: User, job_id: Int) -> Piece? {
   claim if result is not none { db.entries.row((job_id, user.id))?.owner == user.id }
 
@@ -24,4 +34,16 @@ pub fn own_piece(db: State, user: User, job_id: Int) -> Piece? {
 // Only an operator is told how many have entered, so that she knows when a draw is worth holding.
 pub fn entry_count(db: State, user: User, job_id: Int) -> Int? {
   if is_operator(user) { db.entries.count_under(job_id) } else { none }
+}
+
+// Opens a job's entries for its draw, and gives each piece with its owner's id. This takes a
+// transaction so that no query can call it.
+pub fn unseal(db: State, tx: Tx, job_id: Int) -> List<(Text, Piece)> {
+  claim if succeeds { tx.role >= Role.operator.rank() }
+
+  roles.check_at_least(tx.role, :operator)
+  db.entries.all().under(job_id).values().map(sealed => {
+    entry = sealed.read(private_rows.read_as(sealed.owner)) else panic("its owner can read it")
+    (sealed.owner, entry.piece)
+  })
 }

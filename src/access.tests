@@ -2,8 +2,9 @@ import calls { Edit, Seen }
 import server/access_test { Customer }
 import server/scenarios { TestClient, anonymous }
 import server/two_worlds
+import ../share/piece { Piece }
 import ./account { joined, signed_in }
-import ./fixtures { card, cover_job, entering, with_one_job }
+import ./fixtures { card, cover_job, drawing, entering, with_one_job }
 import ./main { play }
 import ./people { invited }
 import ./entries
@@ -56,18 +57,22 @@ test "a member can't tell whether another has entered" with scenarios {
   })
 }
 
-test "not even an operator can tell what a member has entered" with scenarios {
+test "until the draw, not even an operator can tell what a member has entered" with scenarios {
   set_time_limit(5m)
-  two_worlds.run(play, worlds => {
-    (operator, ann) = (with_one_job(), joined("ann"))
-    _ = worlds.secretly_either(
-      owner: ann,
-      outsiders: [operator],
-      () => ann.post_call(entering(card("Large", 114, 194))),
-      () => ann.post_call(entering(card("Small", 20, 20))),
-    )
-    try_everything(operator)
-  })
+  two_worlds.run(
+    play,
+    worlds => {
+      (operator, ann) = (with_one_job(), joined("ann"))
+      _ = worlds.secretly_either(
+        owner: ann,
+        outsiders: [operator],
+        () => ann.post_call(entering(card("Large", 114, 194))),
+        () => ann.post_call(entering(card("Small", 20, 20))),
+      )
+      try_everything(operator)
+    },
+    except: ["POST /_calls/press/start_draw"],
+  )
 }
 
 // Sends the writes whose arguments `two_worlds` can't make up.
@@ -76,6 +81,7 @@ fn try_everything(outsider: TestClient) {
   _ = outsider.post_call(Server.entries.change(1, Edit.of(card(), card("Tag"))))
   _ = outsider.post_call(Server.entries.withdraw(1, Seen.of(card("Tag"))))
   _ = outsider.post_call(Server.press.post(cover_job()))
+  _ = outsider.post_call(drawing(job_id: 2))
 }
 
 // List what a lower role may use after `except`, so that a route that's added later is refused too.
@@ -102,9 +108,12 @@ fn set_up_users(name: Str) -> Customer {
 }
 
 fn enter_a_piece(operator: TestClient, member: TestClient) {
-  id = operator.send(Server.press.post(cover_job()))
-  member.send(entering(card(), job_id: id))
-  member.send(Server.entries.withdraw(id, Seen.of(card())))
-  member.send(entering(card(), job_id: id))
-  _ = member.send(Server.entries.change(id, Edit.of(card(), card())))
+  piece = Piece { ..card(), inks: ["Black", "Warm Red"] }
+  kept = operator.send(Server.press.post(cover_job()))
+  member.send(entering(piece, job_id: kept))
+  _ = member.send(Server.entries.change(kept, Edit.of(piece, piece)))
+
+  withdrawn = operator.send(Server.press.post(cover_job()))
+  member.send(entering(piece, job_id: withdrawn))
+  member.send(Server.entries.withdraw(withdrawn, Seen.of(piece)))
 }

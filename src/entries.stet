@@ -10,7 +10,7 @@ import ./state { Entry, State }
 // `seen` is the sheet that the member was shown, so nobody is entered for a paper they didn't
 // choose.
 export mutation enter(user: User, edit db: State, job_id: Int, seen: Seen<Sheet>, piece: Piece) {
-  sheet = access.job(db, job_id).posting.sheet
+  sheet = access.open_job(db, job_id).posting.sheet
   if db.entries.has((job_id, user.id)) {
     fail calls.invalid("You already have a piece in this draw. Change or withdraw that one.")
   }
@@ -21,7 +21,7 @@ export mutation enter(user: User, edit db: State, job_id: Int, seen: Seen<Sheet>
 }
 
 export mutation change(user: User, edit db: State, job_id: Int, edited: Edit<Piece>) -> Piece {
-  sheet = access.job(db, job_id).posting.sheet
+  sheet = access.open_job(db, job_id).posting.sheet
   saved =
     access.own_piece(db, user, job_id) else fail calls.not_found("You have no piece in this draw.")
   piece = edited.over(saved)
@@ -31,7 +31,7 @@ export mutation change(user: User, edit db: State, job_id: Int, edited: Edit<Pie
 }
 
 export mutation withdraw(user: User, edit db: State, job_id: Int, seen: Seen<Piece>) {
-  _ = access.job(db, job_id)
+  _ = access.open_job(db, job_id)
   saved = access.own_piece(db, user, job_id) else return
   seen.check_unchanged(saved)
   db.entries.remove((job_id, user.id))

@@ -8,6 +8,7 @@ import ../share/posting { Posting, Title }
 import ../share/sheet { Layout, Sheet }
 import ./account { signed_in }
 import ./entries
+import ./jobs { ShownDraw }
 import ./press
 
 pub fn day(text: Str) -> time.Date { time.Date.parse(text) else panic("that isn't a date") }
@@ -41,6 +42,9 @@ pub fn card(title: PieceTitle = "Card", width: Side = 54, height: Side = 84) -> 
   Piece { title, width, height, inks: ["Black"], may_turn: false }
 }
 
+// Only one of these fits on a sheet.
+pub fn poster(title: PieceTitle = "Poster") -> Piece { card(title, 114, 194) }
+
 // Posts `cover_job` as job 1, and returns the operator who did.
 pub fn with_one_job() -> TestClient {
   operator = signed_in("admin")
@@ -50,6 +54,15 @@ pub fn with_one_job() -> TestClient {
 
 pub fn entering(piece: Piece, job_id: Int = 1) -> ExportCall<()> {
   Server.entries.enter(job_id, Seen.of(cover_job().sheet), piece)
+}
+
+pub fn drawing(job_id: Int = 1) -> ExportCall<()> {
+  Server.press.start_draw(job_id, Seen.of(cover_job()))
+}
+
+pub fn draw_seen_by(member: TestClient, job_id: Int = 1) -> ShownDraw {
+  :drawn(held) = member.send(Server.jobs.one(job_id)).stage else panic("it hasn't been drawn")
+  held
 }
 
 // Sends a call that should be refused, and returns what the person is told.

@@ -1,13 +1,20 @@
 // The jobs, as each person may see them.
 import server/backend { User }
-import ../share/piece { Piece }
+import ../share/piece { Piece, Spot }
 import ../share/posting { Posting }
 import ./access
+import ./account
+import ./draw { Draw }
 import ./state { Job, State }
+
+pub data ShownPull { member: Text, is_mine: Bool, piece: Piece, slips: Int, spot: Spot? }
+pub data ShownDraw { number: Int, held_at: Moment, operator: Text, pulls: List<ShownPull> }
+pub type ShownStage = open | drawn(ShownDraw) | called_off
 
 pub data ShownJob {
   key id: Int,
   posting: Posting,
+  stage: ShownStage,
   my_piece: Piece?,
   entry_count: Int?,  // This is none for all but an operator.
 }
@@ -16,15 +23,36 @@ fn shown(db: State, user: User, id: Int, job: Job) -> ShownJob {
   ShownJob {
     id,
     posting: job.posting,
+    stage: match job.stage {
+      :open => :open
+      :drawn(held) => :drawn(shown_draw(db, user, held))
+      :called_off => :called_off
+    },
     my_piece: access.own_piece(db, user, id),
     entry_count: access.entry_count(db, user, id),
   }
 }
 
-// Gives the jobs whose plates are due soonest first.
+fn shown_draw(db: State, user: User, held: Draw) -> ShownDraw {
+  pulls = held.pulls.map(pull => ShownPull {
+    member: account.name_of(db, pull.entrant.member_id),
+    is_mine: pull.entrant.member_id == user.id,
+    piece: pull.entrant.piece,
+    slips: pull.entrant.slips,
+    spot: pull.spot,
+  })
+
+  ShownDraw {
+    number: held.number,
+    held_at: held.held_at,
+    operator: account.name_of(db, held.operator_id),
+    pulls,
+  }
+}
+
+// Gives the open jobs, with the one whose plates are due soonest first.
 export query board(user: User, db: State) -> List<ShownJob> {
-  jobs = db.jobs.all().map(row => shown(db, user, row.key(), row.value()))
-  jobs.sorted_by(job => job.posting.plates_on)
+  db.jobs.all_by(it => it.open).map(row => shown(db, user, row.key(), row.value()))
 }
 
 export query one(user: User, db: State, id: Int) -> ShownJob {

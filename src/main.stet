@@ -13,12 +13,14 @@ import server/http
 import server/private_rows
 import server/saved_state
 import ./access
+import ./lottery
 import ./people
 import ./routes
 import ./state { database }
 
 // Only these can look inside a sealed entry.
-claim never uses private_rows.read_as except [access.own_piece, state.State.rules]
+claim never uses private_rows.read_as except [access.own_piece, access.unseal, state.State.rules]
+claim never uses access.unseal except [lottery.hold]
 
 fn main() {
   system.private_file_modes()  // so that this machine's other users can't read what it saves

@@ -1,8 +1,11 @@
 // What only an operator does. An export that takes `Staff` refuses everyone else.
-import calls
+import calls { Seen }
+import random
 import time
-import server/backend { Staff, Tx }
+import server/backend { After, Staff, Tx }
 import ../share/posting { Posting }
+import ./access
+import ./lottery
 import ./state { Job, State }
 
 // Returns the new job's id.
@@ -13,6 +16,21 @@ export mutation post(_: Staff, edit db: State, edit tx: Tx, posting: Posting) ->
   id = db.jobs.size() + 1
   db.jobs.insert(id, Job { posting })
   id
+}
+
+// The seed comes from the server, and is neither shown nor saved.
+export mutation start_draw(_: Staff, id: Int, seen: Seen<Posting>) -> After<DrawOrder, ()> {
+  After(DrawOrder { id, seen, seed: Random.bytes(8).load_le64(0) })
+}
+
+data DrawOrder { id: Int, seen: Seen<Posting>, seed: u64 }
+
+DrawOrder is backend.Change {
+  fn save(self, _: Staff, edit db: State, edit tx: Tx) {
+    @seen.check_unchanged(access.open_job(db, @id).posting)
+    var rng = random.new(@seed)
+    lottery.hold(edit db, tx, @id, tx.now, edit rng)
+  }
 }
 
 // The shop's time zone isn't known, so a date has passed only once it's over everywhere.

@@ -1,8 +1,11 @@
 // These tests break each rule in `State.rules` on purpose. The mutations never do, so nothing else
 // would notice if a rule were weakened or removed.
-import ../share/geometry { Offset, Rect }
+import ../share/geometry { Length, Offset, Rect }
+import ../share/piece { Spot }
 import ../share/sheet { Layout }
 import ./fixtures { card, cover_job, plain_layout }
+import ./hat { Entrant }
+import ./landing { Pull }
 
 // Returns the rule that this edit breaks, or "" if it's allowed. Only "olga" is an operator.
 fn broken_rule(before: State, user_id: Str, make_edit: fn(edit State)) -> Text {
@@ -70,4 +73,68 @@ test "a piece fits the spare corner, and adds no ink" {
   expect broken_rule(with_job(), "ann", db => put_entry(edit db, "ann", piece))
     .contains("adds no ink")
   expect broken_rule(State {}, "ann", db => put_entry(edit db, "ann")).contains("adds no ink")
+}
+
+fn with_two_entries() -> State {
+  var db = with_anns_entry()
+  put_entry(edit db, "bo")
+  db
+}
+
+fn skipped(member_id: Str, piece: Piece = card()) -> Pull {
+  Pull { entrant: Entrant { member_id, piece, slips: 1 }, spot: none }
+}
+
+fn landed(member_id: Str, left: Offset, width: Length = 60, height: Length = 90) -> Pull {
+  spot = Spot { box: Rect { left, top: 20, width, height }, is_turned: width > height }
+  Pull { ..skipped(member_id), spot }
+}
+
+fn put_draw(edit db: State, pulls: List<Pull>) {
+  held = Draw { number: 1, held_at: Moment.epoch(), operator_id: "olga", pulls }
+  db.jobs.put(1, Job { posting: cover_job(), stage: :drawn(held) })
+}
+
+fn rule_broken_by_draw(pulls: List<Pull>) -> Text {
+  broken_rule(with_two_entries(), "olga", db => put_draw(edit db, pulls))
+}
+
+fn after_a_draw() -> State {
+  var db = with_two_entries()
+  put_draw(edit db, [landed("ann", 500), landed("bo", 560)])
+  db
+}
+
+test "winners lie apart in the spare corner, as they were entered" {
+  expect rule_broken_by_draw([landed("ann", 500), landed("bo", 560)]) == ""
+  expect rule_broken_by_draw([landed("ann", 500), landed("bo", 559)]).contains("lie apart")
+
+  outside = landed("ann", each(499, 561))
+  without_bleed = landed("ann", 500, width: 54, height: 84)
+  turned = landed("ann", 500, width: 90, height: 60)
+  for pull in [outside, without_bleed, turned] {
+    expect rule_broken_by_draw([pull, skipped("bo")]).contains("lie apart")
+  }
+}
+
+test "every entry comes out of the hat exactly once" {
+  impostor = each(skipped("ann"), skipped("cy"), skipped("bo", card("Swapped")))
+  expect rule_broken_by_draw([landed("ann", 500)]).contains("exactly once")
+  expect rule_broken_by_draw([landed("ann", 500), impostor]).contains("exactly once")
+  expect rule_broken_by_draw([landed("ann", 500), skipped("bo"), impostor]).contains("exactly once")
+}
+
+test "a draw is final, and no job is removed or reopened" {
+  before = after_a_draw()
+  rerun: List<Pull> = [landed("bo", 500), landed("ann", 560)]
+  expect broken_rule(before, "olga", db => put_draw(edit db, rerun)).contains("is final")
+  expect broken_rule(before, "olga", db => db.jobs.remove(1)).contains("is final")
+
+  job = Job { posting: cover_job(), stage: each(:open, :called_off) }
+  expect broken_rule(before, "olga", db => db.jobs.put(1, job)).contains("is final")
+}
+
+test "entries are frozen once a job is drawn or called off" {
+  expect broken_rule(after_a_draw(), "cy", db => put_entry(edit db, "cy")).contains("frozen")
+  expect broken_rule(after_a_draw(), "bo", db => db.entries.remove((1, "bo"))).contains("frozen")
 }

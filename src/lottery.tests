@@ -1,0 +1,63 @@
+import calls { Edit, Seen }
+import server/scenarios { TestClient }
+import ./account { joined, signed_in }
+import ./entries
+import ./fixtures {
+  card, cover_job, draw_seen_by, drawing, entering, poster, refusal, with_one_job,
+}
+import ./jobs
+import ./main { play }
+import ./press
+
+with scenarios
+
+const already_held = "This job's draw has already been held, and it's final."
+
+test "only an operator starts a draw, once, and then everyone sees it" {
+  play(() => {
+    (operator, ann, bo) = (with_one_job(), joined("ann"), joined("bo"))
+    expect refusal(operator, drawing()).starts_with("Nobody has entered")
+    ann.send(entering(card()))
+    expect ann.send(drawing()) fails e and e.kind is :forbidden
+    operator.send(drawing())
+    expect refusal(operator, drawing()) == already_held
+
+    [pull] = draw_seen_by(bo).pulls else panic("there was one entry")
+    expect pull.member == "ann" and pull.piece == card() and not pull.is_mine
+    expect draw_seen_by(ann).pulls[0].is_mine
+    expect bo.send(Server.jobs.board()).is_empty()
+  })
+}
+
+test "after the draw, nobody can enter, change or withdraw a piece" {
+  play(() => {
+    (operator, ann) = (with_one_job(), joined("ann"))
+    ann.send(entering(card()))
+    operator.send(drawing())
+    expect refusal(operator, entering(card())) == already_held
+    expect refusal(ann, Server.entries.change(1, Edit.of(card(), poster()))) == already_held
+    expect refusal(ann, Server.entries.withdraw(1, Seen.of(card()))) == already_held
+  })
+}
+
+test "each loss adds a slip to the next draw, and a win spends them" {
+  play(() => {
+    operator = signed_in("admin")
+    members = ["ann", "bo", "cy"].map(name => joined(name))
+    for id in 1..=6 {
+      _ = operator.send(Server.press.post(cover_job()))
+      for member in members { member.send(entering(poster(), job_id: id)) }
+    }
+
+    // All were entered before any was drawn, and they're drawn out of order.
+    var owed = Map<Text, Int>()
+    for id in [4, 1, 6, 2, 5, 3] {
+      operator.send(drawing(id))
+      for turn, pull in draw_seen_by(operator, id).pulls {
+        expect pull.slips == (owed.get(pull.member) else 1)
+        expect (pull.spot is not none) == (turn == 0)
+        owed[pull.member] = if turn == 0 { 1 } else { pull.slips + 1 }
+      }
+    }
+  })
+}
