@@ -81,7 +81,9 @@ fn try_everything(outsider: TestClient) {
   _ = outsider.post_call(Server.entries.change(1, Edit.of(card(), card("Tag"))))
   _ = outsider.post_call(Server.entries.withdraw(1, Seen.of(card("Tag"))))
   _ = outsider.post_call(Server.press.post(cover_job()))
+  _ = outsider.post_call(Server.press.correct(2, Edit.of(cover_job(), cover_job())))
   _ = outsider.post_call(drawing(job_id: 2))
+  _ = outsider.post_call(Server.press.call_off(2, Seen.of(cover_job())))
 }
 
 // List what a lower role may use after `except`, so that a route that's added later is refused too.

@@ -1,9 +1,10 @@
 // What only an operator does. An export that takes `Staff` refuses everyone else.
-import calls { Seen }
+import calls { Edit, Seen }
 import random
 import time
 import server/backend { After, Staff, Tx }
 import ../share/posting { Posting }
+import ../share/sheet { Layout }
 import ./access
 import ./lottery
 import ./state { Job, State }
@@ -11,11 +12,38 @@ import ./state { Job, State }
 // Returns the new job's id.
 export mutation post(_: Staff, edit db: State, edit tx: Tx, posting: Posting) -> Int {
   check_plate_date(posting.plates_on, tx.now)
-  if posting.sheet.layout.flaw() is some(flaw) { fail calls.invalid(flaw.message) }
+  check_layout(posting.sheet.layout)
 
   id = db.jobs.size() + 1
   db.jobs.insert(id, Job { posting })
   id
+}
+
+export mutation correct(
+  _: Staff,
+  edit db: State,
+  edit tx: Tx,
+  id: Int,
+  edited: Edit<Posting>,
+) -> Posting {
+  saved = access.open_job(db, id).posting
+  posting = edited.over(saved)
+  if posting.sheet != saved.sheet and db.entries.count_under(id) > 0 {
+    fail calls.invalid(
+      "Someone has entered, so the paper, inks and measurements can't change. Call the job off and post it again."
+    )
+  }
+
+  if posting.plates_on != saved.plates_on { check_plate_date(posting.plates_on, tx.now) }
+  check_layout(posting.sheet.layout)
+  db.jobs.put(id, Job { posting })
+  posting
+}
+
+export mutation call_off(_: Staff, edit db: State, id: Int, seen: Seen<Posting>) {
+  job = access.open_job(db, id)
+  seen.check_unchanged(job.posting)
+  db.jobs.put(id, Job { ..job, stage: :called_off })
 }
 
 // The seed comes from the server, and is neither shown nor saved.
@@ -31,6 +59,10 @@ DrawOrder is backend.Change {
     var rng = random.new(@seed)
     lottery.hold(edit db, tx, @id, tx.now, edit rng)
   }
+}
+
+fn check_layout(layout: Layout) {
+  if layout.flaw() is some(flaw) { fail calls.invalid(flaw.message) }
 }
 
 // The shop's time zone isn't known, so a date has passed only once it's over everywhere.

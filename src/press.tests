@@ -1,9 +1,8 @@
 import test_tabs { css }
-import server/scenarios { anonymous }
+import server/scenarios { anonymous, wait }
 import ../share/geometry { Rect }
-import ../share/sheet { Layout }
 import ./account { joined, signed_in }
-import ./fixtures { cover_job, plain_layout, refusal }
+import ./fixtures { card, cover_job, drawing, entering, plain_layout, refusal, with_one_job }
 import ./jobs
 import ./main { play }
 
@@ -35,5 +34,56 @@ test "a job is refused if its date has passed, or its spare corner touches the c
     expect refusal(operator, Server.press.post(cover_job(layout: layout)))
       .contains("touches the cover")
     expect operator.send(Server.jobs.board()).is_empty()
+  })
+}
+
+test "a sheet can be corrected until someone enters, and a title until the draw" {
+  play(() => {
+    (operator, ann) = (with_one_job(), joined("ann"))
+    (first, renamed) = (cover_job(), cover_job("Salt Roads, 2nd edition"))
+    wider_bleed = cover_job(layout: Layout { ..plain_layout, bleed: 5 })
+    _ = operator.send(Server.press.correct(1, Edit.of(first, wider_bleed)))
+    expect refusal(ann, entering(card())).contains("changed since you saw it")
+
+    _ = operator.send(Server.press.correct(1, Edit.of(wider_bleed, first)))
+    ann.send(entering(card()))
+    expect refusal(operator, Server.press.correct(1, Edit.of(first, wider_bleed)))
+      .starts_with("Someone has entered")
+
+    _ = operator.send(Server.press.correct(1, Edit.of(first, renamed)))
+    expect refusal(operator, drawing()).contains("changed since you saw it")
+    operator.send(Server.press.start_draw(1, Seen.of(renamed)))
+    expect refusal(operator, Server.press.correct(1, Edit.of(renamed, first))).contains("final")
+    expect refusal(operator, Server.press.call_off(1, Seen.of(renamed))).contains("final")
+  })
+}
+
+test "a job that's called off takes no entries, and has no draw" {
+  play(() => {
+    (operator, ann, bo) = (with_one_job(), joined("ann"), joined("bo"))
+    ann.send(entering(card()))
+    operator.send(Server.press.call_off(1, Seen.of(cover_job())))
+    expect refusal(bo, entering(card())) == "This job has been called off."
+    expect refusal(operator, drawing()) == "This job has been called off."
+    expect bo.send(Server.jobs.board()).is_empty()
+  })
+}
+
+test "a member can't correct a job, or call it off" {
+  play(() => {
+    (_, ann) = (with_one_job(), joined("ann"))
+    expect ann.send(Server.press.correct(1, Edit.of(cover_job(), cover_job("Mine")))) fails e
+      and e.kind is :forbidden
+    expect ann.send(Server.press.call_off(1, Seen.of(cover_job()))) fails e and e.kind is :forbidden
+  })
+}
+
+test "a job whose plates are late can still be entered, corrected and drawn" {
+  play(() => {
+    (operator, ann) = (with_one_job(), joined("ann"))
+    wait(24h * 6)
+    ann.send(entering(card()))
+    _ = operator.send(Server.press.correct(1, Edit.of(cover_job(), cover_job("Late"))))
+    operator.send(Server.press.start_draw(1, Seen.of(cover_job("Late"))))
   })
 }

@@ -104,6 +104,14 @@ pub State is saved_state.Stored {
     kept_suits_sheet = tx.keeps_rule("a piece fits the spare corner, and adds no ink", suits_sheet)
     proved require kept_suits_sheet
 
+    is_same_sheet = jobs.all_changes(before.jobs, (id, old_job, new_job) => {
+      (some(was), some(now)) = (old_job, new_job) else return true
+      was.posting.sheet == now.posting.sheet or before.entries.count_under(id) == 0
+    })
+
+    kept_same_sheet = tx.keeps_rule("a sheet doesn't change while anyone is entered", is_same_sheet)
+    proved require kept_same_sheet
+
     in_time = entries.all_changes(before.entries, (key, _, _) => {
       job = before.jobs.get(key.0) else return true
       job.stage is :open

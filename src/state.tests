@@ -138,3 +138,10 @@ test "entries are frozen once a job is drawn or called off" {
   expect broken_rule(after_a_draw(), "cy", db => put_entry(edit db, "cy")).contains("frozen")
   expect broken_rule(after_a_draw(), "bo", db => db.entries.remove((1, "bo"))).contains("frozen")
 }
+
+test "a sheet doesn't change while anyone is entered" {
+  job = Job { posting: cover_job(layout: Layout { ..plain_layout, bleed: 5 }) }
+  expect broken_rule(with_job(), "olga", db => db.jobs.put(1, job)) == ""
+  expect broken_rule(with_anns_entry(), "olga", db => db.jobs.put(1, job))
+    .contains("doesn't change")
+}
