@@ -1,5 +1,5 @@
-// What the server saves, and the rules that it follows. Rows are held in memory, and each change is
-// synced to a log on disk before the reply is sent.
+// What the server saves. Rows are held in memory, and each change is synced to a log on disk
+// before the reply is sent.
 import time
 import server/members
 import server/private_rows { Private }
@@ -8,7 +8,7 @@ import server/store
 import ../share/piece { Piece }
 import ../share/posting { Posting }
 import ./draw { Draw }
-import ./landing
+import ./house_rules
 import ./roles { Role }
 
 // A form shows the message that follows each `where`.
@@ -68,86 +68,65 @@ pub State is saved_state.Stored {
   // This runs after every change. If a rule is broken, nothing is saved. For each `proved require`,
   // `stet prove` also shows that no mutation can break that rule.
   fn rules(before: State, after: State, edit tx: saved_state.Tx) {
-    State { names, jobs, entries } = after
-    is_operator = tx.role >= Role.operator.rank()
+    // A new table won't compile until it's listed here, as a reminder to give it rules.
+    State { names: _, jobs: _, entries: _ } = after
 
-    only_own_name = names.all_changes(before.names, (member_id, _, _) => member_id == tx.user_id)
-    tx.guard_rule("only an operator can set someone else's name", only_own_name or is_operator)
-
-    by_operator = jobs.all_changes(before.jobs, (_, _, _) => is_operator)
-    kept_by_operator = tx.keeps_rule("only an operator can post or change a job", by_operator)
-    proved require kept_by_operator
-
-    is_printable = jobs.all_new_values(
-      before.jobs,
-      job => job.posting.sheet.layout,
-      layout => layout.flaw() is none,
+    tx.guard_rule(
+      "only an operator can set someone else's name",
+      house_rules.may_set_names(before, after, tx),
     )
-    kept_printable =
-      tx.keeps_rule("the spare corner is on the sheet, and clear of the cover", is_printable)
-    proved require kept_printable
 
-    only_own_entry = entries.all_changes(before.entries, (key, _, sealed) => {
-      key.1 == tx.user_id and (sealed is none or sealed?.owner == key.1)
-    })
+    kept_jobs = tx.keeps_rule(
+      "only an operator can post or change a job",
+      house_rules.may_change_jobs(before, after, tx),
+    )
+    proved require kept_jobs
 
-    kept_own_entry =
-      tx.keeps_rule("only its owner can enter, change or withdraw a piece", only_own_entry)
-    proved require kept_own_entry
+    kept_layouts = tx.keeps_rule(
+      "the spare corner is on the sheet, and clear of the cover",
+      house_rules.layouts_are_sound(before, after),
+    )
+    proved require kept_layouts
 
-    suits_sheet = entries.all_changes(before.entries, (key, _, new_entry) => {
-      sealed = new_entry else return true
-      entry = sealed.read(private_rows.read_as(sealed.owner)) else return false
-      jobs.get(key.0) is some(job) and entry.piece.objection(job.posting.sheet) is none
-    })
+    kept_sheets = tx.keeps_rule(
+      "a sheet doesn't change while anyone is entered",
+      house_rules.entered_sheets_stay(before, after),
+    )
+    proved require kept_sheets
 
-    kept_suits_sheet = tx.keeps_rule("a piece fits the spare corner, and adds no ink", suits_sheet)
-    proved require kept_suits_sheet
+    kept_owners = tx.keeps_rule(
+      "only its owner can enter, change or withdraw a piece",
+      house_rules.may_change_entries(before, after, tx),
+    )
+    proved require kept_owners
 
-    is_same_sheet = jobs.all_changes(before.jobs, (id, old_job, new_job) => {
-      (some(was), some(now)) = (old_job, new_job) else return true
-      was.posting.sheet == now.posting.sheet or before.entries.count_under(id) == 0
-    })
+    kept_pieces = tx.keeps_rule(
+      "a piece fits the spare corner, and adds no ink",
+      house_rules.pieces_suit_their_sheets(before, after),
+    )
+    proved require kept_pieces
 
-    kept_same_sheet = tx.keeps_rule("a sheet doesn't change while anyone is entered", is_same_sheet)
-    proved require kept_same_sheet
+    kept_frozen = tx.keeps_rule(
+      "entries are frozen once a job is drawn or called off",
+      house_rules.entries_are_in_time(before, after),
+    )
+    proved require kept_frozen
 
-    in_time = entries.all_changes(before.entries, (key, _, _) => {
-      job = before.jobs.get(key.0) else return true
-      job.stage is :open
-    })
-
-    kept_in_time = tx.keeps_rule("entries are frozen once a job is drawn or called off", in_time)
-    proved require kept_in_time
-
-    is_final = jobs.all_changes(before.jobs, (_, old_job, new_job) => {
-      job = old_job else return true
-      job.stage is :open and new_job is not none
-    })
-
-    kept_final = tx.keeps_rule("a draw is final, and no job is removed or reopened", is_final)
+    kept_final = tx.keeps_rule(
+      "a draw is final, and no job is removed or reopened",
+      house_rules.closed_jobs_stay(before, after),
+    )
     proved require kept_final
 
-    are_apart = jobs.all_changes(before.jobs, (_, _, new_job) => {
-      some(Job { posting, stage: :drawn(held) }) = new_job else return true
-      landing.is_printable(held.pulls, posting.sheet.layout)
-    })
-
-    kept_apart =
-      tx.keeps_rule("winners lie apart in the spare corner, as they were entered", are_apart)
+    kept_apart = tx.keeps_rule(
+      "winners lie apart in the spare corner, as they were entered",
+      house_rules.draws_are_printable(before, after),
+    )
     proved require kept_apart
 
-    is_complete = jobs.all_changes(before.jobs, (id, _, new_job) => {
-      some(Job { stage: :drawn(held), .. }) = new_job else return true
-      hat = entries.all().under(id).to_list()
-      hat.size == held.pulls.size and hat.all(((key, sealed)) => {
-        entry = sealed.read(private_rows.read_as(sealed.owner)) else return false
-        held.pulls.any(
-          pull => pull.entrant.member_id == key.1 and pull.entrant.piece == entry.piece
-        )
-      })
-    })
-
-    tx.guard_rule("every entry comes out of the hat exactly once", is_complete)
+    tx.guard_rule(
+      "every entry comes out of the hat exactly once",
+      house_rules.draws_are_complete(before, after),
+    )
   }
 }

@@ -1,0 +1,95 @@
+// The tests behind `State.rules`. Each says whether a change, from `before` to `after`, keeps one
+// rule. They look only at the rows that changed.
+import server/private_rows { Private }
+import server/saved_state { Tx }
+import ./draw { Draw }
+import ./landing
+import ./roles { Role }
+import ./state { Entry, Job, State }
+
+fn is_by_operator(tx: Tx) -> Bool { tx.role >= Role.operator.rank() }
+
+pub fn may_set_names(before: State, after: State, tx: Tx) -> Bool {
+  is_by_operator(tx) or after.names.all_changes(before.names, (id, _, _) => id == tx.user_id)
+}
+
+// ## Jobs
+
+pub fn may_change_jobs(before: State, after: State, tx: Tx) -> Bool {
+  after.jobs.all_changes(before.jobs, (_, _, _) => is_by_operator(tx))
+}
+
+pub fn layouts_are_sound(before: State, after: State) -> Bool {
+  after.jobs.all_new_values(
+    before.jobs,
+    job => job.posting.sheet.layout,
+    layout => layout.flaw() is none,
+  )
+}
+
+pub fn entered_sheets_stay(before: State, after: State) -> Bool {
+  after.jobs.all_changes(before.jobs, (id, old_job, new_job) => {
+    (some(was), some(now)) = (old_job, new_job) else return true
+    was.posting.sheet == now.posting.sheet or before.entries.count_under(id) == 0
+  })
+}
+
+// ## Entries
+
+pub fn may_change_entries(before: State, after: State, tx: Tx) -> Bool {
+  after.entries.all_changes(before.entries, ((_, member_id), _, sealed) => {
+    member_id == tx.user_id and (sealed is none or sealed?.owner == member_id)
+  })
+}
+
+pub fn pieces_suit_their_sheets(before: State, after: State) -> Bool {
+  after.entries.all_changes(before.entries, ((job_id, _), _, new_entry) => {
+    sealed = new_entry else return true
+    entry = contents(sealed) else return false
+    after.jobs.get(job_id) is some(job) and entry.piece.objection(job.posting.sheet) is none
+  })
+}
+
+pub fn entries_are_in_time(before: State, after: State) -> Bool {
+  after.entries.all_changes(before.entries, ((job_id, _), _, _) => {
+    job = before.jobs.get(job_id) else return true
+    job.stage is :open
+  })
+}
+
+fn contents(sealed: Private<Entry>) -> read Entry? {
+  sealed.read(private_rows.read_as(sealed.owner))
+}
+
+// ## Draws
+
+pub fn closed_jobs_stay(before: State, after: State) -> Bool {
+  after.jobs.all_changes(before.jobs, (_, old_job, new_job) => {
+    job = old_job else return true
+    job.stage is :open and new_job is not none
+  })
+}
+
+pub fn draws_are_printable(before: State, after: State) -> Bool {
+  after.jobs.all_changes(before.jobs, (_, _, new_job) => {
+    some(Job { posting, stage: :drawn(held) }) = new_job else return true
+    landing.is_printable(held.pulls, posting.sheet.layout)
+  })
+}
+
+pub fn draws_are_complete(before: State, after: State) -> Bool {
+  after.jobs.all_changes(before.jobs, (id, _, new_job) => {
+    some(Job { stage: :drawn(held), .. }) = new_job else return true
+    has_each_entry(held, after, id)
+  })
+}
+
+fn has_each_entry(held: Draw, db: State, job_id: Int) -> Bool {
+  entered = db.entries.all().under(job_id).to_list()
+  for ((_, member_id), sealed) in entered {
+    pull = held.pulls.first_where(it => it.entrant.member_id == member_id) else return false
+    if contents(sealed)?.piece != pull.entrant.piece { return false }
+  }
+
+  entered.size == held.pulls.size
+}
