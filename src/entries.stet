@@ -16,17 +16,15 @@ export mutation enter(user: User, edit db: State, job_id: Int, seen: Seen<Sheet>
   }
 
   seen.check_unchanged(sheet)
-  check_accepted(piece, sheet)
-  db.entries.insert((job_id, user.id), Private(user.id, Entry { piece }))
+  put(edit db, job_id, user.id, piece)
 }
 
 export mutation change(user: User, edit db: State, job_id: Int, edited: Edit<Piece>) -> Piece {
-  sheet = access.open_job(db, job_id).posting.sheet
+  _ = access.open_job(db, job_id)
   saved =
     access.own_piece(db, user, job_id) else fail calls.not_found("You have no piece in this draw.")
   piece = edited.over(saved)
-  check_accepted(piece, sheet)
-  db.entries.put((job_id, user.id), Private(user.id, Entry { piece }))
+  put(edit db, job_id, user.id, piece)
   piece
 }
 
@@ -37,8 +35,11 @@ export mutation withdraw(user: User, edit db: State, job_id: Int, seen: Seen<Pie
   db.entries.remove((job_id, user.id))
 }
 
-fn check_accepted(piece: Piece, sheet: Sheet) {
+pub fn put(edit db: State, job_id: Int, member_id: Str, piece: Piece) {
+  sheet = access.open_job(db, job_id).posting.sheet
   if piece.objection(sheet) is some(objection) {
     fail calls.invalid(objection.message(sheet.layout))
   }
+
+  db.entries.put((job_id, member_id), Private(member_id, Entry { piece }))
 }

@@ -7,6 +7,9 @@ import ./landing
 import ./roles { Role }
 import ./state { Entry, Job, State }
 
+// A sample member's id begins with this, and no account's does.
+pub const sample_prefix = "sample:"
+
 fn is_by_operator(tx: Tx) -> Bool { tx.role >= Role.operator.rank() }
 
 pub fn may_set_names(before: State, after: State, tx: Tx) -> Bool {
@@ -37,8 +40,10 @@ pub fn entered_sheets_stay(before: State, after: State) -> Bool {
 // ## Entries
 
 pub fn may_change_entries(before: State, after: State, tx: Tx) -> Bool {
+  may_load_samples = is_by_operator(tx) and before.jobs.size() == 0
   after.entries.all_changes(before.entries, ((_, member_id), _, sealed) => {
-    member_id == tx.user_id and (sealed is none or sealed?.owner == member_id)
+    is_sample = may_load_samples and member_id.starts_with(sample_prefix)
+    (member_id == tx.user_id or is_sample) and (sealed is none or sealed?.owner == member_id)
   })
 }
 

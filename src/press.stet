@@ -12,8 +12,11 @@ import ./state { Job, State }
 // Returns the new job's id.
 export mutation post(_: Staff, edit db: State, edit tx: Tx, posting: Posting) -> Int {
   check_plate_date(posting.plates_on, tx.now)
-  check_layout(posting.sheet.layout)
+  add_job(edit db, posting)
+}
 
+pub fn add_job(edit db: State, posting: Posting) -> Int {
+  check_layout(posting.sheet.layout)
   id = db.jobs.size() + 1
   db.jobs.insert(id, Job { posting })
   id

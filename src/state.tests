@@ -145,3 +145,16 @@ test "a sheet doesn't change while anyone is entered" {
   expect broken_rule(with_anns_entry(), "olga", db => db.jobs.put(1, job))
     .contains("doesn't change")
 }
+
+fn put_job_with_entry(edit db: State, member_id: Str) {
+  db.jobs.put(1, Job { posting: cover_job() })
+  put_entry(edit db, member_id)
+}
+
+test "an operator enters pieces only for sample members, and only in an empty app" {
+  expect broken_rule(State {}, "olga", db => put_job_with_entry(edit db, "sample:ada")) == ""
+  expect broken_rule(State {}, "olga", db => put_job_with_entry(edit db, "ann"))
+    .contains("its owner")
+  expect broken_rule(with_job(), "olga", db => put_entry(edit db, "sample:ada"))
+    .contains("its owner")
+}

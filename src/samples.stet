@@ -1,0 +1,60 @@
+// Fills an empty app with samples. Their entries and draws go through the same code as real ones.
+import calls
+import random { Rng }
+import time
+import server/backend { Staff, Tx }
+import ../share/piece { Piece }
+import ../share/posting { Posting }
+import ../share/sheet { Inks, Sheet }
+import ./entries
+import ./house_rules { sample_prefix }
+import ./lottery
+import ./press
+import ./sample_data { Design, Member }
+import ./state { State }
+
+export mutation load(_: Staff, edit db: State, edit tx: Tx) {
+  if db.jobs.size() > 0 {
+    fail calls.invalid("The samples can only be loaded before any job has been posted.")
+  }
+
+  for member in Member.all { db.names.put(id_of(member), member.full_name) }
+
+  // The seed is fixed, so that everyone who tries the app sees the same book.
+  var rng = random.new(3)
+  for sample in sample_data.jobs {
+    plates_at = tx.now + 24h * sample.plates_in
+    posting = Posting {
+      title: sample.title,
+      note: sample.note,
+      run_length: sample.run_length,
+      plates_on: time.date(plates_at),
+      sheet: sample.sheet,
+    }
+
+    id = press.add_job(edit db, posting)
+    enter_pieces(edit db, id, sample.sheet, edit rng)
+    if sample.plates_in < 0 { lottery.hold(edit db, tx, id, plates_at, edit rng) }
+  }
+}
+
+fn id_of(member: Member) -> Text { "{sample_prefix}{member.name}" }
+
+fn enter_pieces(edit db: State, job_id: Int, sheet: Sheet, edit rng: Rng) {
+  designs = rng.sample(Design.all, Member.all.size)
+  for position, member in Member.all {
+    design = designs[position]
+    ink_count = 1 + rng.below(2)
+    inks =
+      Inks.of(rng.sample(sheet.inks, ink_count)) else panic("these are some of the sheet's inks")
+    piece = Piece {
+      title: design.title,
+      width: design.width,
+      height: design.height,
+      inks,
+      may_turn: design.may_turn,
+    }
+
+    if piece.objection(sheet) is none { entries.put(edit db, job_id, id_of(member), piece) }
+  }
+}

@@ -1,0 +1,27 @@
+import server/scenarios
+import ./account { joined, signed_in }
+import ./fixtures { draw_seen_by, refusal, with_one_job }
+import ./jobs
+import ./main { play }
+
+with scenarios
+
+test "the samples have two open jobs, and three draws with winners and losers" {
+  play(() => {
+    (operator, ann) = (signed_in("admin"), joined("ann"))
+    expect ann.send(Server.samples.load()) fails e and e.kind is :forbidden
+    operator.send(Server.samples.load())
+    expect ann.send(Server.jobs.board()).map(job => job.id) == [4, 5]
+    for id in 1..=3 {
+      pulls = draw_seen_by(ann, id).pulls
+      expect 0 < pulls.count(pull => pull.spot is none) < pulls.size
+      expect pulls.all(pull => not pull.member.is_empty())
+    }
+  })
+}
+
+test "the samples are never mixed in with real jobs" {
+  play(() => {
+    expect refusal(with_one_job(), Server.samples.load()).contains("before any job")
+  })
+}
