@@ -5,6 +5,7 @@ import server/private_rows { Private }
 import ../share/piece { Piece }
 import ../share/sheet { Sheet }
 import ./access
+import ./house_rules
 import ./state { Entry, State }
 
 // `seen` is the sheet that the member was shown, so nobody is entered for a paper they didn't
@@ -36,6 +37,8 @@ export mutation withdraw(user: User, edit db: State, job_id: Int, seen: Seen<Pie
 }
 
 pub fn put(edit db: State, job_id: Int, member_id: Str, piece: Piece) {
+  claim house_rules.new_pieces_suit(old db, db) and identical(db.jobs, old db.jobs)
+
   sheet = access.open_job(db, job_id).posting.sheet
   if piece.objection(sheet) is some(objection) {
     fail calls.invalid(objection.message(sheet.layout))

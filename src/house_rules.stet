@@ -2,6 +2,7 @@
 // rule. They look only at the rows that changed.
 import server/private_rows { Private }
 import server/saved_state { Tx }
+import ../share/sheet { Sheet }
 import ./draw { Draw }
 import ./landing
 import ./roles { Role }
@@ -50,9 +51,22 @@ pub fn may_change_entries(before: State, after: State, tx: Tx) -> Bool {
 pub fn pieces_suit_their_sheets(before: State, after: State) -> Bool {
   after.entries.all_changes(before.entries, ((job_id, _), _, new_entry) => {
     sealed = new_entry else return true
-    entry = contents(sealed) else return false
-    after.jobs.get(job_id) is some(job) and entry.piece.objection(job.posting.sheet) is none
+    after.jobs.get(job_id) is some(job) and suits(sealed, job.posting.sheet)
   })
+}
+
+// This is the same rule, in a form that a loop's invariant can use.
+pub spec fn new_pieces_suit(before: State, after: State) -> Bool {
+  every key: (Int, Text) {
+    if after.entries.row(key) is some(sealed)
+        and not identical(before.entries.row(key), after.entries.row(key)) {
+      after.jobs.row(key.0) is some(job) and suits(sealed, job.posting.sheet)
+    }
+  }
+}
+
+fn suits(sealed: Private<Entry>, sheet: Sheet) -> Bool {
+  contents(sealed) is some(entry) and entry.piece.objection(sheet) is none
 }
 
 pub fn entries_are_in_time(before: State, after: State) -> Bool {

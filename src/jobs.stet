@@ -58,3 +58,7 @@ export query board(user: User, db: State) -> List<ShownJob> {
 export query one(user: User, db: State, id: Int) -> ShownJob {
   shown(db, user, id, access.job(db, id))
 }
+
+export query may_load_samples(user: User, db: State) -> Bool {
+  access.is_operator(user) and db.jobs.size() == 0
+}

@@ -23,6 +23,8 @@ export mutation load(_: Staff, edit db: State, edit tx: Tx) {
   // The seed is fixed, so that everyone who tries the app sees the same book.
   var rng = random.new(3)
   for sample in sample_data.jobs {
+    invariant house_rules.new_pieces_suit(old db, db)
+
     plates_at = tx.now + 24h * sample.plates_in
     posting = Posting {
       title: sample.title,
@@ -33,14 +35,20 @@ export mutation load(_: Staff, edit db: State, edit tx: Tx) {
     }
 
     id = press.add_job(edit db, posting)
-    enter_pieces(edit db, id, sample.sheet, edit rng)
+    for (member, piece) in pieces_for(sample.sheet, edit rng) {
+      invariant house_rules.new_pieces_suit(old db, db)
+
+      entries.put(edit db, id, id_of(member), piece)
+    }
+
     if sample.plates_in < 0 { lottery.hold(edit db, tx, id, plates_at, edit rng) }
   }
 }
 
 fn id_of(member: Member) -> Text { "{sample_prefix}{member.name}" }
 
-fn enter_pieces(edit db: State, job_id: Int, sheet: Sheet, edit rng: Rng) {
+fn pieces_for(sheet: Sheet, edit rng: Rng) -> List<(Member, Piece)> {
+  var pieces = List<(Member, Piece)>()
   designs = rng.sample(Design.all, Member.all.size)
   for position, member in Member.all {
     design = designs[position]
@@ -55,6 +63,8 @@ fn enter_pieces(edit db: State, job_id: Int, sheet: Sheet, edit rng: Rng) {
       may_turn: design.may_turn,
     }
 
-    if piece.objection(sheet) is none { entries.put(edit db, job_id, id_of(member), piece) }
+    if piece.objection(sheet) is none { pieces.push((member, piece)) }
   }
+
+  pieces
 }

@@ -1,13 +1,71 @@
 // The first screen: the jobs that are waiting for their draw.
-import ../../src/jobs
-import ./layout { Layout }
+import locale
+import widgets/dialog
+import ../../src/account
+import ../../src/jobs { ShownJob }
+import ../../src/samples
+import ./inks { InkList }
+import ./layout { Shell }
+import ./sheet_drawing { SheetDrawing, Vacancy }
 
-view BoardScreen() at "/" in Layout {
+view BoardScreen() at "/" in Shell {
   live board = await Server.jobs.board()
+  live may_load_samples = await Server.jobs.may_load_samples()
 
-  <h1>"On the press"</h1>
-  for job in @board {
-    <article class="card job-card"><h2>{job.posting.title}</h2></article>
+  <header>
+    <hgroup>
+      <h1>"On the press"</h1>
+      <p>
+        "Each of these covers leaves some paper over. Enter a small piece, and it may ride along."
+      </p>
+    </hgroup>
+  </header>
+  <div class="stack">
+    for job in @board { <JobCard job={job}/> }
+    if @board.is_empty() {
+      <div class="empty">
+        <p>"No job is waiting for a draw. The next one will appear here when it's posted."</p>
+        if @may_load_samples {
+          <button on.click={await load_samples()}>"Load the samples"</button>
+        }
+      </div>
+    }
+  </div>
+}
+
+fn load_samples() {
+  detail = "They add nine made-up members and five jobs, and can't be removed. Load them only to try the app."
+  if await dialog.confirm("Load the samples?", detail: detail, accept: "Load them") {
+    await Server.samples.load()
   }
-  <button on.click={Server.sign_out("/")}>"Sign out"</button>
+}
+
+view JobCard(job: ShownJob) {
+  (posting, sheet) = (job.posting, job.posting.sheet)
+
+  <article class="card job-card">
+    <div class="press-bed">
+      <SheetDrawing sheet={sheet} title={posting.title}>
+        <Vacancy spare={sheet.layout.spare}/>
+      </SheetDrawing>
+    </div>
+    <div class="stack">
+      <hgroup>
+        <h2><a href="/jobs/{job.id}">{posting.title}</a></h2>
+        <p>"Plates on {locale.date(posting.plates_on)}"</p>
+      </hgroup>
+      <p class="run">"{posting.run_length.with_noun("sheet", "sheets")} of {sheet.paper}"</p>
+      <InkList inks={sheet.inks}/>
+      <div class="row">
+        if job.my_piece is some(piece) {
+          <span class="badge success">"You entered {piece.title}"</span>
+        } else {
+          <span class="badge primary">"Open for your piece"</span>
+        }
+        if job.entry_count is some(count) {
+          <span class="badge">{count.with_noun("entry", "entries")}</span>
+        }
+      </div>
+    </div>
+  </article>
 }
