@@ -1,0 +1,36 @@
+// One job. What it offers depends on whether its draw has been held.
+import locale
+import ../../src/jobs { ShownJob }
+import ./layout { Shell }
+import ./job_ticket { JobTicket }
+import ./my_entry { MyEntry }
+
+view JobScreen(id: Int) at "/jobs/{id}" in Shell {
+  live job = await Server.jobs.one(id)
+  live posting = @job.posting
+
+  <title>{@posting.title}</title>
+  <header>
+    <hgroup>
+      <h1>{@posting.title}</h1>
+      <p>"Job {id} · {progress(@job)}"</p>
+    </hgroup>
+  </header>
+  <JobTicket posting={@posting}/>
+  if not @posting.note.is_blank() { <p class="note">{@posting.note}</p> }
+  match @job.stage {
+    :open => <MyEntry job={@job}/>
+    :drawn(_) => <p class="alert">"The draw has been held."</p>
+    :called_off => <p class="alert warning">
+      "This job was called off, so there's no draw. Nobody's slips have changed."
+    </p>
+  }
+}
+
+fn progress(job: ShownJob) -> Text {
+  match job.stage {
+    :open => "Plates on {locale.date(job.posting.plates_on)}"
+    :drawn(held) => "Drawn by {held.operator} on {locale.moment_date(held.held_at)}"
+    :called_off => "Called off"
+  }
+}
