@@ -31,16 +31,17 @@ h2 { font-family: var(--font-heading); font-size: 1.4rem }
 
 @media (min-width: 56rem) {
   .bench { grid-template-columns: minmax(0, 1fr) 24rem }
+  .bench.even { grid-template-columns: repeat(2, minmax(0, 1fr)) }
   .bench > .press-bed { position: sticky; top: 4.5rem }
 }
 
-.fields { display: grid; grid-auto-flow: column; grid-auto-columns: minmax(0, 1fr); gap: 0.6rem }
+.fields { display: grid; grid-auto-flow: column; grid-auto-columns: minmax(0, 1fr); gap: 0.6rem; align-items: start }
 .tight { --gap: 0.35rem }
 .advice { font-size: 0.85rem }
 .note { font-family: var(--font-heading); font-size: 1.1rem; font-style: italic; white-space: pre-line }
 
 /* The table that a sheet lies on. */
-.press-bed { display: grid; align-content: center; gap: 0.9rem; margin: 0; padding: clamp(0.9rem, 2.5vw, 1.6rem); border-radius: var(--radius); background: var(--bed) }
+.press-bed { display: grid; align-content: center; gap: 0.9rem; margin: 0; padding: clamp(0.9rem, 2.5vw, 1.6rem); border-radius: var(--radius); background: var(--bed); overflow: hidden }
 .press-bed figcaption { color: var(--foreground); font-size: 0.8rem; text-align: center; opacity: 0.75 }
 .lettering { font-family: var(--font-heading) }
 .lettering text { text-anchor: middle; dominant-baseline: central }

@@ -7,7 +7,13 @@ import ../share/posting { Posting }
 import ../share/sheet { Layout }
 import ./access
 import ./lottery
+import ./sample_data
 import ./state { Job, State }
+
+// A new job's form begins with the last one's measurements, since the press is the same.
+export query usual_layout(_: Staff, db: State) -> Layout {
+  db.jobs.get(db.jobs.size())?.posting.sheet.layout else sample_data.strip_beside
+}
 
 // Returns the new job's id.
 export mutation post(_: Staff, edit db: State, edit tx: Tx, posting: Posting) -> Int {
@@ -20,6 +26,15 @@ pub fn add_job(edit db: State, posting: Posting) -> Int {
   id = db.jobs.size() + 1
   db.jobs.insert(id, Job { posting })
   id
+}
+
+pub data Correctable { posting: Posting, is_sheet_fixed: Bool }
+
+export query to_correct(_: Staff, db: State, id: Int) -> Correctable {
+  Correctable {
+    posting: access.open_job(db, id).posting,
+    is_sheet_fixed: db.entries.count_under(id) > 0,
+  }
 }
 
 export mutation correct(

@@ -40,7 +40,7 @@ pub data SampleJob {
   sheet: Sheet,
 }
 
-const strip_beside = Layout {
+pub const strip_beside = Layout {
   width: 640,
   height: 450,
   grain: :down,

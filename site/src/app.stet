@@ -6,6 +6,7 @@ import ./account_screen
 import ./board_screen
 import ./job_screen
 import ./people_screen
+import ./posting_screens
 import ./reset_screens
 import ./sign_in { SignInForm }
 

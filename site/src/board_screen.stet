@@ -1,4 +1,5 @@
 // The first screen: the jobs that are waiting for their draw.
+import icons { Icon }
 import locale
 import widgets/dialog
 import ../../src/account
@@ -10,6 +11,7 @@ import ./sheet_drawing { SheetDrawing, Vacancy }
 
 view BoardScreen() at "/" in Shell {
   live board = await Server.jobs.board()
+  live is_operator = await Server.account.is_operator()
   live may_load_samples = await Server.jobs.may_load_samples()
 
   <header>
@@ -19,6 +21,9 @@ view BoardScreen() at "/" in Shell {
         "Each of these covers leaves some paper over. Enter a small piece, and it may ride along."
       </p>
     </hgroup>
+    if @is_operator {
+      <a class="button primary" href="/post"><Icon name={icons.plus}/>"Post a job"</a>
+    }
   </header>
   <div class="stack">
     for job in @board { <JobCard job={job}/> }

@@ -4,6 +4,7 @@ import ../../src/jobs { ShownJob }
 import ./layout { Shell }
 import ./job_ticket { JobTicket }
 import ./my_entry { MyEntry }
+import ./operator_bar { OperatorBar }
 
 view JobScreen(id: Int) at "/jobs/{id}" in Shell {
   live job = await Server.jobs.one(id)
@@ -15,6 +16,9 @@ view JobScreen(id: Int) at "/jobs/{id}" in Shell {
       <h1>{@posting.title}</h1>
       <p>"Job {id} · {progress(@job)}"</p>
     </hgroup>
+    if @job.stage is :open and @job.entry_count is some(count) {
+      <OperatorBar job={@job} entry_count={count}/>
+    }
   </header>
   <JobTicket posting={@posting}/>
   if not @posting.note.is_blank() { <p class="note">{@posting.note}</p> }

@@ -1,0 +1,95 @@
+// The fields that describe a job, beside a drawing that follows them.
+import editing { Draft }
+import text_search
+import widgets/combobox { MultiSelect, Option }
+import ../../share/posting { Posting }
+import ../../share/sheet { Ink, Shade, Sheet }
+import ./inks { Can, InkName }
+import ./layout { Field }
+import ./measurement_fields { MeasurementFields }
+import ./sheet_drawing { SheetDrawing, Vacancy }
+
+// `children` are the form's buttons.
+pub view PostingFields(edit posting: Draft<Posting>, is_sheet_fixed: Bool, children: view()) {
+  <div class="bench even">
+    <div class="card stack">
+      <Field label="Book title" value={edit @posting.title} required/>
+      <div class="fields">
+        <Field
+          label="Run length (sheets)"
+          inputmode="numeric"
+          value={edit @posting.run_length}
+          required
+        />
+        <Field label="Plate date" type="date" value={edit @posting.plates_on} required/>
+      </div>
+      <div><label>"Note to members" <textarea value={edit @posting.note}></textarea></label></div>
+      <fieldset class="stack" disabled={is_sheet_fixed}>
+        <PaperFields sheet={edit @posting.sheet}/>
+        <MeasurementFields layout={edit @posting.sheet.layout}/>
+      </fieldset>
+      <div class="row">children()</div>
+    </div>
+    <Preview posting={@posting}/>
+  </div>
+}
+
+view PaperFields(edit sheet: Draft<Sheet>) {
+  var search = ""
+  live offered = Can.all.filter(can => text_search.contains(can.label, @search))
+
+  <h2>"Paper and ink"</h2>
+  <div class="fields">
+    <Field label="Paper" placeholder="Munken Pure, 300 gsm" value={edit @sheet.paper} required/>
+    <label>
+      "Shade"
+      <select value={edit @sheet.shade}>
+        for shade in Shade.all { <option value={shade.name}>{shade.name}</option> }
+      </select>
+    </label>
+  </div>
+  <div class="stack tight">
+    <label for="inks">"Inks"</label>
+    <MultiSelect
+      id="inks"
+      placeholder="Choose one, or type any name"
+      form-part={edit @sheet.inks}
+      allows_custom={true}
+      options={@offered.map(can => option_for(can.label))}
+      chosen={@sheet.inks.map(ink => option_for(ink.text()))}
+      on.search={@search = value}
+      on.change={
+        @sheet.inks.clear()
+        for chosen in value { editing.enter(edit @sheet.inks.add(), chosen.value) }
+      }
+    >
+      view row(ink) { <InkName ink={ink.label}/> }
+      view chip(ink) { <InkName ink={ink.label}/> }
+    </MultiSelect>
+  </div>
+}
+
+fn option_for(ink: Str) -> Option { Option { value: ink, label: ink } }
+
+view Preview(posting: Draft<Posting>) {
+  <figure class="press-bed">
+    if sketch(posting.sheet) is some(sheet) {
+      <SheetDrawing sheet={sheet} title={posting.title.value() else "The cover"}>
+        <Vacancy spare={sheet.layout.spare}/>
+      </SheetDrawing>
+      if sheet.layout.flaw() is some(flaw) { <p class="alert danger">{flaw.message}</p> }
+    } else {
+      <figcaption>"The sheet is drawn here once it has all its measurements."</figcaption>
+    }
+  </figure>
+}
+
+// Gives a sheet as soon as the draft has a layout, with stand-ins for whatever else is missing.
+fn sketch(draft: Draft<Sheet>) -> Sheet? {
+  Sheet {
+    paper: "Paper",
+    shade: draft.shade.value() else :white,
+    inks: draft.inks.value() else ["Silver"],
+    layout: try draft.layout.value(),
+  }
+}

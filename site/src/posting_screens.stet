@@ -1,0 +1,64 @@
+// Where an operator posts a job, and corrects one.
+import editing { Draft }
+import router
+import ../../share/posting { Posting }
+import ../../src/press
+import ./layout { Shell }
+import ./posting_fields { PostingFields }
+
+view PostJob() at "/post" in Shell {
+  live usual_layout = await Server.press.usual_layout()
+  var draft = Draft<Posting>.blank().preset((edit new) => {
+    new.sheet.layout.set(@usual_layout)
+    new.sheet.shade.set(:cream)
+  })
+
+  <title>"Post a job"</title>
+  <h1>"Post a job"</h1>
+  <form
+    edits={edit @draft}
+    key={0}
+    on.submit={
+      id = await Server.press.post(form)
+      router.push("/jobs/{id}")
+    }
+  >
+    <PostingFields posting={edit @draft} is_sheet_fixed={false}>
+      <button class="primary">"Post it"</button>
+      <button type="button" on.click={router.push("/")}>"Cancel"</button>
+    </PostingFields>
+  </form>
+}
+
+view CorrectJob(id: Int) at "/jobs/{id}/correct" in Shell {
+  live saved = await Server.press.to_correct(id)
+  var draft = Draft.of(@saved.posting)
+
+  // Someone may enter while the form is open. Whatever was typed about the sheet then has to go.
+  task restore_sheet {
+    restart on @saved.is_sheet_fixed
+
+    if @saved.is_sheet_fixed { @draft.sheet.set(@saved.posting.sheet) }
+  }
+
+  <title>"Correct a job"</title>
+  <h1>"Correct job {id}"</h1>
+  if @saved.is_sheet_fixed {
+    <p class="alert">
+      "Someone has entered, so the paper, inks and measurements are fixed. If they're wrong, call the job off and post it again."
+    </p>
+  }
+  <form
+    edits={edit @draft}
+    key={id}
+    on.submit={
+      await Server.press.correct(id, form)
+      router.push("/jobs/{id}")
+    }
+  >
+    <PostingFields posting={edit @draft} is_sheet_fixed={@saved.is_sheet_fixed}>
+      <button class="primary">"Save"</button>
+      <button type="button" on.click={router.push("/jobs/{id}")}>"Cancel"</button>
+    </PostingFields>
+  </form>
+}

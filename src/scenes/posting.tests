@@ -1,0 +1,97 @@
+import test_tabs { BrowserTab, css }
+import server/scenarios { becomes_true }
+import ../account { joined, signed_in }
+import ../fixtures { card, cover_job, entering, with_one_job }
+import ../jobs
+import ../main { play }
+import ./reading { drawn, says }
+
+with scenarios, test_tabs
+
+fn fill_in_cover_job(tab: BrowserTab) {
+  for (field, text) in [
+    ("Book title", "Salt Roads"),
+    ("Run length (sheets)", "1500"),
+    ("Plate date", "2027-03-05"),
+    ("Paper", "Munken 300 gsm"),
+    ("Sheet width", "640"),
+    ("Sheet height", "450"),
+    ("Cover from left", "10"),
+    ("Cover from top", "10"),
+    ("Cover width", "480"),
+    ("Cover height", "300"),
+    ("Spare from left", "500"),
+    ("Spare from top", "20"),
+    ("Spare width", "120"),
+    ("Spare height", "200"),
+  ] {
+    tab.type(field, text)
+  }
+}
+
+fn add_ink(tab: BrowserTab, name: Str) {
+  tab.type("Inks", name)
+  tab.press("enter")
+}
+
+test "an operator posts a job, and the next form begins from its measurements" {
+  play(() => {
+    operator = signed_in("admin")
+    tab = operator.open_tab("/")
+    tab.click("Post a job")
+    fill_in_cover_job(tab)
+    tab.click("Post it")
+    expect says(tab, "Choose from one to eight different inks.")
+
+    for ink in ["Black", "Warm Red"] { add_ink(tab, ink) }
+    tab.click("Post it")
+    expect tab.address() == "/jobs/1"
+    expect operator.send(Server.jobs.one(1)).posting == cover_job()
+
+    tab.visit("/post")
+    expect tab.value("Spare width") == "120" and tab.value("Book title") == ""
+  })
+}
+
+test "the form suggests a spare corner, and warns of one that touches the cover" {
+  play(() => {
+    tab = signed_in("admin").open_tab("/post")
+    fill_in_cover_job(tab)
+    tab.click("Use the strip beside the cover")
+    expect drawn(tab, ".spare") == "125×420 at 500,15"
+    tab.click("Use the strip below the cover")
+    expect drawn(tab, ".spare") == "610×115 at 15,320"
+    tab.type("Spare from top", "310")
+    expect says(tab, "The spare corner touches the cover.")
+  })
+}
+
+test "an entry that arrives during a correction fixes the sheet, and the rest is saved" {
+  play(() => {
+    (operator, ann) = (with_one_job(), joined("ann"))
+    tab = operator.open_tab("/jobs/1")
+    tab.click("Correct")
+    tab.type("Book title", "Salt Lanes")
+    tab.type("Spare width", "40")
+    ann.send(entering(card()))
+    expect becomes_true(10s, () => tab.is_disabled("Spare width"))
+    expect tab.value("Spare width") == "120"
+    tab.click("Save")
+    expect ann.send(Server.jobs.one(1)).posting == cover_job("Salt Lanes")
+  })
+}
+
+test "a member sees a job being called off, and has none of the operator's controls" {
+  play(() => {
+    (press, member) = (with_one_job().open_tab("/jobs/1"), joined("ann").open_tab("/jobs/1"))
+    expect not member.is_visible("Call off") and not says(member, "sealed entr")
+    press.click("Call off")
+    press.click("Call it off")
+    expect becomes_true(10s, () => says(member, "This job was called off"))
+
+    for address in ["/", "/post", "/jobs/1/correct"] {
+      member.visit(address)
+      expect not says(member, "Post a job") and not says(member, "Book title")
+    }
+  })
+}
