@@ -46,6 +46,9 @@ h2 { font-family: var(--font-heading); font-size: 1.4rem }
 .lettering { font-family: var(--font-heading) }
 .lettering text { text-anchor: middle; dominant-baseline: central }
 
+.slip { display: inline-block; width: 1rem; height: 1.9rem; margin-inline: 0.1rem; border: 1px solid #b39a66; border-top: 4px solid #b03d26; background: #fbf1d6; rotate: -6deg }
+.slip:nth-child(even) { rotate: 7deg }
+
 .inks { display: inline-flex; flex-wrap: wrap; gap: 0.2rem 0.9rem }
 .ink { display: inline-flex; align-items: center; gap: 0.4rem }
 .dab { flex: none; width: 0.85rem; height: 0.85rem; border-radius: 0 50% 50% 50%; rotate: 45deg; box-shadow: 0 0 0 1px #8886; print-color-adjust: exact }

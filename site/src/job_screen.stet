@@ -1,6 +1,7 @@
 // One job. What it offers depends on whether its draw has been held.
 import locale
 import ../../src/jobs { ShownJob }
+import ./draw_show { DrawShow }
 import ./layout { Shell }
 import ./job_ticket { JobTicket }
 import ./my_entry { MyEntry }
@@ -9,6 +10,7 @@ import ./operator_bar { OperatorBar }
 view JobScreen(id: Int) at "/jobs/{id}" in Shell {
   live job = await Server.jobs.one(id)
   live posting = @job.posting
+  var came_before_draw = @job.stage is :open
 
   <title>{@posting.title}</title>
   <header>
@@ -24,7 +26,7 @@ view JobScreen(id: Int) at "/jobs/{id}" in Shell {
   if not @posting.note.is_blank() { <p class="note">{@posting.note}</p> }
   match @job.stage {
     :open => <MyEntry job={@job}/>
-    :drawn(_) => <p class="alert">"The draw has been held."</p>
+    :drawn(held) => <DrawShow posting={@posting} held={held} plays_at_once={@came_before_draw}/>
     :called_off => <p class="alert warning">
       "This job was called off, so there's no draw. Nobody's slips have changed."
     </p>

@@ -1,11 +1,30 @@
 // What an operator can do to a job that's waiting for its draw.
 import calls
+import icons { Icon }
+import locale
 import widgets/dialog
 import ../../src/jobs { ShownJob }
 import ../../src/press
 
 pub view OperatorBar(job: ShownJob, entry_count: Int) {
   live decision = calls.deciding_on(job.posting)
+
+  fn start_draw() {
+    plates_on = job.posting.plates_on
+    var detail = "This closes the entries. A draw happens once, and nobody can run it again."
+    if locale.local_date(Clock.now()) is some(today) and today < plates_on {
+      detail += " The plates aren't due until {locale.date(plates_on)}, so others may still mean to enter."
+    }
+
+    if await dialog.confirm(
+      "Start the draw?",
+      detail: detail,
+      accept: "Draw now",
+      decline: "Not yet",
+    ) {
+      await Server.press.start_draw(job.id, @decision.seen)
+    }
+  }
 
   fn call_off() {
     detail = "There will be no draw, and nobody's slips will change. This can't be undone."
@@ -24,5 +43,8 @@ pub view OperatorBar(job: ShownJob, entry_count: Int) {
     <span class="badge">{entry_count.with_noun("sealed entry", "sealed entries")}</span>
     <a class="button ghost" href="/jobs/{job.id}/correct">"Correct"</a>
     <button class="ghost" on.click={await call_off()}>"Call off"</button>
+    <button class="primary" disabled={entry_count == 0} on.click={await start_draw()}>
+      <Icon name={icons.ticket}/>"Start the draw"
+    </button>
   </div>
 }

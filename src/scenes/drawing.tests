@@ -1,0 +1,73 @@
+import test_tabs { css }
+import server/scenarios { becomes_true, wait }
+import ../../share/piece { Piece }
+import ../account { joined }
+import ../fixtures { card, draw_seen_by, drawing, entering, poster, with_one_job }
+import ../main { play }
+import ./reading { drawn, says }
+
+with scenarios, test_tabs
+
+test "the operator starts the draw, and a member watches the winners land one by one" {
+  play(() => {
+    operator = with_one_job()
+    press = operator.open_tab("/jobs/1")
+    expect press.is_disabled("Start the draw")
+
+    // Two of these fit, one above the other.
+    members = ["ann", "bo", "cy"].map(name => joined(name))
+    for member in members { member.send(entering(card("Half", 114, 94))) }
+    watching = members[0].open_tab("/jobs/1")
+    expect becomes_true(10s, () => press.is_visible("3 sealed entries"))
+    press.click("Start the draw")
+    expect says(press, "The plates aren't due until Mar 5, 2027")
+    press.click("Draw now")
+
+    expect becomes_true(10s, () => says(watching, "The hat is being shaken"))
+    expect watching.count(css(".piece")) == 0 and says(watching, "3 slips still in the hat")
+    order = draw_seen_by(operator).pulls.map(pull => pull.member)
+    wait(2s)
+    expect watching.count(css(".piece")) == 1
+      and says(watching, "Half, by {order[0]}, lands on the sheet.")
+    wait(2s)
+    expect watching.count(css(".piece")) == 2 and says(watching, "1 slip still in the hat")
+    wait(2s)
+    expect watching.is_visible("2 of 3 pieces found room on the sheet.")
+    expect watching.texts(css(".pulls small")) == order.map(name => "{name} · 114 × 94 · 1 slip")
+    expect watching.texts(css(".pulls .badge")) == ["Won", "Won", "No room"]
+    expect drawn(watching, "[data-tip='Half, by {order[0]}'] .bleed") == "120×100 at 500,20"
+    expect drawn(watching, "[data-tip='Half, by {order[1]}'] .bleed") == "120×100 at 500,120"
+    expect not press.is_visible("Start the draw")
+  })
+}
+
+test "each entrant is told their own result, and a replay changes nothing" {
+  play(() => {
+    (operator, ann, bo) = (with_one_job(), joined("ann"), joined("bo"))
+    ann.send(entering(poster()))
+    bo.send(entering(poster()))
+    operator.send(drawing())
+    (winner, loser) = if draw_seen_by(ann).pulls[0].is_mine { (ann, bo) } else { (bo, ann) }
+    expect winner.open_tab("/jobs/1").is_visible("You won 1,500 copies of Poster.")
+
+    tab = loser.open_tab("/jobs/1")
+    result = tab.texts(css(".pulls li"))
+    tab.click("Watch the draw")
+    expect tab.count(css(".pulls li")) == 0 and not says(tab, "no room for yours")
+    tab.click("Skip to the end")
+    wait(10s)
+    expect tab.texts(css(".pulls li")) == result and says(tab, "no room for yours")
+  })
+}
+
+test "the plate's table gives a turned winner's trimmed edges" {
+  play(() => {
+    (operator, ann) = (with_one_job(), joined("ann"))
+    ann.send(entering(Piece { ..card("Wide", 148, 105), may_turn: true }))
+    operator.send(drawing())
+    tab = operator.open_tab("/jobs/1")
+    expect tab.is_visible("Won, turned") and tab.is_visible("Job 1 · Drawn by Admin on Mar 1, 2027")
+    expect tab.texts(css("tbody td, tbody th"))
+      == ["Wide", "ann", "Black", "1", "503", "23", "105", "148"]
+  })
+}
