@@ -33,7 +33,7 @@ fn shown(db: State, user: User, id: Int, job: Job) -> ShownJob {
   }
 }
 
-fn shown_draw(db: State, user: User, held: Draw) -> ShownDraw {
+pub fn shown_draw(db: State, user: User, held: Draw) -> ShownDraw {
   pulls = held.pulls.map(pull => ShownPull {
     member: account.name_of(db, pull.entrant.member_id),
     is_mine: pull.entrant.member_id == user.id,

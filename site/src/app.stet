@@ -4,6 +4,7 @@ import site
 import ./layout { Layout }
 import ./account_screen
 import ./board_screen
+import ./book_screen
 import ./job_screen
 import ./people_screen
 import ./posting_screens

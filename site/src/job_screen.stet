@@ -7,7 +7,7 @@ import ./job_ticket { JobTicket }
 import ./my_entry { MyEntry }
 import ./operator_bar { OperatorBar }
 
-view JobScreen(id: Int) at "/jobs/{id}" in Shell {
+view JobScreen(id: Int, replay: Bool = false) at "/jobs/{id}" in Shell {
   live job = await Server.jobs.one(id)
   live posting = @job.posting
   var came_before_draw = @job.stage is :open
@@ -26,7 +26,11 @@ view JobScreen(id: Int) at "/jobs/{id}" in Shell {
   if not @posting.note.is_blank() { <p class="note">{@posting.note}</p> }
   match @job.stage {
     :open => <MyEntry job={@job}/>
-    :drawn(held) => <DrawShow posting={@posting} held={held} plays_at_once={@came_before_draw}/>
+    :drawn(held) => <DrawShow
+      posting={@posting}
+      held={held}
+      plays_at_once={replay or @came_before_draw}
+    />
     :called_off => <p class="alert warning">
       "This job was called off, so there's no draw. Nobody's slips have changed."
     </p>

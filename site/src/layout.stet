@@ -38,6 +38,9 @@ pub view Shell(children: view()) in Layout {
         <a href="/" aria-current={if @section == "jobs" { "page" }}>
           <Icon name={icons.printer}/>"On the press"
         </a>
+        <a href="/book" aria-current={if @section == "book" { "page" }}>
+          <Icon name={icons.book_open}/>"Sample book"
+        </a>
         if @is_operator {
           <a href="/people" aria-current={if @section == "people" { "page" }}>
             <Icon name={icons.users}/>"People"
