@@ -30,7 +30,7 @@ h2 { font-family: var(--font-heading); font-size: 1.4rem }
 .bench { display: grid; grid-template-columns: minmax(0, 1fr); gap: 1.5rem; align-items: start }
 
 @media (min-width: 56rem) {
-  .bench { grid-template-columns: minmax(0, 1fr) 24rem }
+  .bench { grid-template-columns: minmax(0, 1fr) var(--side, 24rem) }
   .bench.even { grid-template-columns: repeat(2, minmax(0, 1fr)) }
   .bench > .press-bed { position: sticky; top: 4.5rem }
 }

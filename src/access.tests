@@ -20,6 +20,7 @@ test "each route keeps users apart" with scenarios {
     :shared("/_calls/reset/*"),
     :shared("/_calls/jobs/*"),
     :shared("/_calls/book/*"),
+    :shared("/_calls/slips/ledger"),
 
     // A job is everyone's, and each of these reaches only the caller's own entry for it.
     :shared_input("POST /_calls/entries/enter", "job_id"),

@@ -10,6 +10,7 @@ import ./people_screen
 import ./posting_screens
 import ./reset_screens
 import ./sign_in { SignInForm }
+import ./slips_screen
 
 const config = site.Config {}
 

@@ -8,3 +8,5 @@
 
 /* The title's link covers the whole card. */
 .job-card h2 a::after { content: ""; position: absolute; inset: 0 }
+
+.board { --side: 20rem }

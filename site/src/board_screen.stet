@@ -5,12 +5,16 @@ import widgets/dialog
 import ../../src/account
 import ../../src/jobs { ShownJob }
 import ../../src/samples
+import ../../src/slips
 import ./inks { InkList }
 import ./layout { Shell }
+import ./my_luck { MySlips, PastEntries }
 import ./sheet_drawing { SheetDrawing, Vacancy }
 
 view BoardScreen() at "/" in Shell {
   live board = await Server.jobs.board()
+  live my_slips = await Server.slips.mine()
+  live past = await Server.slips.my_past_entries()
   live is_operator = await Server.account.is_operator()
   live may_load_samples = await Server.jobs.may_load_samples()
 
@@ -25,16 +29,23 @@ view BoardScreen() at "/" in Shell {
       <a class="button primary" href="/post"><Icon name={icons.plus}/>"Post a job"</a>
     }
   </header>
-  <div class="stack">
-    for job in @board { <JobCard job={job}/> }
-    if @board.is_empty() {
-      <div class="empty">
-        <p>"No job is waiting for a draw. The next one will appear here when it's posted."</p>
-        if @may_load_samples {
-          <button on.click={await load_samples()}>"Load the samples"</button>
-        }
-      </div>
-    }
+  <div class="bench board">
+    <div class="stack">
+      for job in @board { <JobCard job={job}/> }
+      if @board.is_empty() {
+        <div class="empty">
+          <p>"No job is waiting for a draw. The next one will appear here when it's posted."</p>
+          if @may_load_samples {
+            <button on.click={await load_samples()}>"Load the samples"</button>
+          }
+        </div>
+      }
+    </div>
+    <aside class="card stack">
+      <h2>"Your luck"</h2>
+      <MySlips count={@my_slips}/>
+      <PastEntries past={@past}/>
+    </aside>
   </div>
 }
 

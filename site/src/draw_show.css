@@ -26,8 +26,8 @@
 @media (prefers-reduced-motion: no-preference) {
   .stage :global(.piece) { transform-box: fill-box; transform-origin: center; animation: land 0.6s ease-out }
   .pulls li { animation: pull 0.4s ease-out }
-  .hat .slip { animation: shake 0.35s ease-in-out infinite alternate }
-  .hat .slip:nth-child(even) { animation-direction: alternate-reverse }
+  .hat :global(.slip) { animation: shake 0.35s ease-in-out infinite alternate }
+  .hat :global(.slip:nth-child(even)) { animation-direction: alternate-reverse }
 }
 
 @keyframes land { from { opacity: 0; transform: translateY(-20%) scale(1.8) rotate(-9deg) } }

@@ -4,6 +4,7 @@ import icons { Icon }
 import extra/zoomable { Zoomable }
 import ../../share/posting { Posting }
 import ../../src/jobs { ShownDraw, ShownPull }
+import ./my_luck { SlipFan }
 import ./plate_table { PlateTable }
 import ./sheet_drawing { PrintedPiece, SheetDrawing, Vacancy }
 
@@ -109,9 +110,7 @@ view PulledSlip(pull: ShownPull, number: Int) {
 
 view Hat(slips: Int) {
   <p class="hat">
-    <span aria-hidden="true">
-      for _ in 0..min(slips, 12) { <span class="slip"></span> }
-    </span>
+    <SlipFan count={slips}/>
     "{slips.with_noun("slip", "slips")} still in the hat"
   </p>
 }

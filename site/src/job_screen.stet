@@ -1,6 +1,7 @@
 // One job. What it offers depends on whether its draw has been held.
 import locale
 import ../../src/jobs { ShownJob }
+import ../../src/slips
 import ./draw_show { DrawShow }
 import ./layout { Shell }
 import ./job_ticket { JobTicket }
@@ -9,6 +10,7 @@ import ./operator_bar { OperatorBar }
 
 view JobScreen(id: Int, replay: Bool = false) at "/jobs/{id}" in Shell {
   live job = await Server.jobs.one(id)
+  live my_slips = await Server.slips.mine()
   live posting = @job.posting
   var came_before_draw = @job.stage is :open
 
@@ -25,7 +27,7 @@ view JobScreen(id: Int, replay: Bool = false) at "/jobs/{id}" in Shell {
   <JobTicket posting={@posting}/>
   if not @posting.note.is_blank() { <p class="note">{@posting.note}</p> }
   match @job.stage {
-    :open => <MyEntry job={@job}/>
+    :open => <MyEntry job={@job} slips={@my_slips}/>
     :drawn(held) => <DrawShow
       posting={@posting}
       held={held}

@@ -41,6 +41,9 @@ pub view Shell(children: view()) in Layout {
         <a href="/book" aria-current={if @section == "book" { "page" }}>
           <Icon name={icons.book_open}/>"Sample book"
         </a>
+        <a href="/slips" aria-current={if @section == "slips" { "page" }}>
+          <Icon name={icons.ticket}/>"Slips"
+        </a>
         if @is_operator {
           <a href="/people" aria-current={if @section == "people" { "page" }}>
             <Icon name={icons.users}/>"People"

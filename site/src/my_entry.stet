@@ -8,11 +8,12 @@ import ../../share/piece { Piece }
 import ../../src/entries
 import ../../src/jobs { ShownJob }
 import ./inks { InkList }
+import ./my_luck { MySlips }
 import ./piece_fields { PieceFields, PiecePreview }
 
-pub view MyEntry(job: ShownJob) {
+pub view MyEntry(job: ShownJob, slips: Int) {
   if job.my_piece is some(piece) {
-    <SavedEntry job={job} piece={piece}/>
+    <SavedEntry job={job} piece={piece} slips={slips}/>
   } else {
     <NewEntry job={job}/>
   }
@@ -40,7 +41,7 @@ view NewEntry(job: ShownJob) {
   </div>
 }
 
-view SavedEntry(job: ShownJob, piece: Piece) {
+view SavedEntry(job: ShownJob, piece: Piece, slips: Int) {
   live decision = calls.deciding_on(piece)
   var is_changing = false
 
@@ -68,6 +69,7 @@ view SavedEntry(job: ShownJob, piece: Piece) {
         </p>
         <InkList inks={piece.inks}/>
         <p>"If it wins, you get {job.posting.run_length.with_noun("copy", "copies")}."</p>
+        <MySlips count={slips}/>
         <p class="muted">
           <Icon name={icons.lock}/>" Nobody else can see it until the draw, not even the operator."
         </p>

@@ -1,0 +1,35 @@
+// Everyone's slips, and how the draw works.
+import extra/data_table { DataTable }
+import ../../src/slips
+import ./layout { Shell }
+
+view SlipsScreen() at "/slips" in Shell {
+  live standings = await Server.slips.ledger()
+  live columns = [
+    data_table.column("member", "Member"),
+    data_table.column("won", "Won", numeric: true),
+    data_table.column("lost", "Lost", numeric: true),
+    data_table.column("slips", "Slips now", numeric: true),
+  ]
+  live table = data_table.table(@standings, standing => "{standing.place}", @columns)
+
+  <title>"Slips"</title>
+  <hgroup>
+    <h1>"Slips"</h1>
+    <p>"These are counted from the sample book. Nobody can hand one out, or take one away."</p>
+  </hgroup>
+  <div class="bench">
+    <div class="stack"><DataTable table={@table} label="Everyone's slips"/></div>
+    <aside class="card stack">
+      <h2>"How a draw works"</h2>
+      <ol class="steps">
+        <li>"You enter one piece. It stays sealed until the draw."</li>
+        <li>"Your slips go in the hat, and each is as likely to be pulled as any other."</li>
+        <li>
+          "When yours is pulled, your piece lands in the highest free place. If there's no room left for it, it's skipped."
+        </li>
+        <li>"Being skipped earns you an extra slip. You keep your extras until you win."</li>
+      </ol>
+    </aside>
+  </div>
+}

@@ -1,0 +1,52 @@
+// Who has how many slips, and why. All of it follows from draws that every member can see.
+import fields
+import server/backend { User }
+import ./access
+import ./draw { slips_held }
+import ./state { State }
+
+pub data Standing { place: Int, member: Text, won: Int, lost: Int, slips: Int }
+
+pub Standing is fields.Fields
+
+pub type Fate = won | lost | called_off
+pub data PastEntry { key job_id: Int, job_title: Text, piece_title: Text, fate: Fate }
+
+const past_entries_shown = 5
+
+export query mine(user: User, db: State) -> Int { slips_held(db.history(), user.id) }
+
+// Gives those with the most slips first.
+export query ledger(_: User, db: State) -> List<Standing> {
+  history = db.history()
+  var standings = db.names.all().to_list().map(((id, name)) => Standing {
+    place: 0,
+    member: name,
+    won: history.count(held => held.outcome(id) is :won),
+    lost: history.count(held => held.outcome(id) is :lost),
+    slips: slips_held(history, id),
+  })
+
+  standings.sort_by(standing => (-standing.slips, standing.member.lower_ascii()))
+  for i in 0..standings.size { standings[i].place = i + 1 }
+  standings
+}
+
+// Gives what became of the user's pieces, beginning with the newest job.
+export query my_past_entries(user: User, db: State) -> List<PastEntry> {
+  var past = List<PastEntry>()
+  for job_id in db.jobs.all().reversed().keys() {
+    piece = access.own_piece(db, user, job_id) else continue
+    job = access.job(db, job_id)
+    fate: Fate = match job.stage {
+      :open => continue
+      :drawn(held) => if held.outcome(user.id) is :won { :won } else { :lost }
+      :called_off => :called_off
+    }
+
+    past.push(PastEntry { job_id, job_title: job.posting.title, piece_title: piece.title, fate })
+    if past.size == past_entries_shown { break }
+  }
+
+  past
+}
