@@ -35,8 +35,12 @@ h2 { font-family: var(--font-heading); font-size: 1.4rem }
   .bench > .press-bed { position: sticky; top: 4.5rem }
 }
 
-.fields { display: grid; grid-auto-flow: column; grid-auto-columns: minmax(0, 1fr); gap: 0.6rem; align-items: start }
+form:has(> .bench) { max-width: none }
+.fields { display: grid; grid-template-columns: repeat(auto-fit, minmax(6.6rem, 1fr)); gap: 0.6rem; align-items: start }
+h3:has(+ .fields) { margin-bottom: -0.6rem }
+.loose { --gap: 0.5rem 1.2rem }
 .tight { --gap: 0.35rem }
+.steps { display: grid; gap: 0.6rem }
 .advice { font-size: 0.85rem }
 .note { font-family: var(--font-heading); font-size: 1.1rem; font-style: italic; white-space: pre-line }
 
@@ -53,6 +57,8 @@ h2 { font-family: var(--font-heading); font-size: 1.4rem }
 .ink { display: inline-flex; align-items: center; gap: 0.4rem }
 .dab { flex: none; width: 0.85rem; height: 0.85rem; border-radius: 0 50% 50% 50%; rotate: 45deg; box-shadow: 0 0 0 1px #8886; print-color-adjust: exact }
 
+.welcome { min-height: 100dvh; display: grid; align-content: center }
+.welcome .bench { align-items: center }
 .sign-in { width: 100%; max-width: 24rem; margin-inline: auto }
 .signed-out { visibility: hidden }
 .sign-in-again { width: 26rem; border: 0; background: none; box-shadow: none }

@@ -11,6 +11,7 @@
 }
 
 .leaf { display: flex; flex-direction: column; align-items: center; gap: 0.6rem; padding: clamp(1.1rem, 3.5vw, 2.8rem); background: #f6ecd2; text-align: center }
+.leaf, .leaf > * { margin: 0 }
 .verso { justify-content: center }
 
 /* Side by side, the pages darken toward the spine, and more lie under them. */
@@ -36,7 +37,7 @@
 }
 
 .dateline { color: #8f3420; font-size: 0.8rem; letter-spacing: 0.16em; text-transform: uppercase }
-.recto h2 { font-size: 2.1rem; font-weight: 400; line-height: 1.15 }
+.recto h2 { margin-top: 1rem; font-size: 2.1rem; font-weight: 400; line-height: 1.15 }
 .stock { font-style: italic }
 .recto ol { width: 100%; margin: 0.8rem 0; padding: 0; text-align: start }
 .recto li { display: flex; align-items: baseline; gap: 0.4rem; margin-block: 0.45rem }

@@ -4,6 +4,7 @@ import icons { Icon }
 import extra/zoomable { Zoomable }
 import ../../share/posting { Posting }
 import ../../src/jobs { ShownDraw, ShownPull }
+import ./job_ticket { JobTicket }
 import ./my_luck { SlipFan }
 import ./plate_table { PlateTable }
 import ./sheet_drawing { PrintedPiece, SheetDrawing, Vacancy }
@@ -55,6 +56,7 @@ pub view DrawShow(posting: Posting, held: ShownDraw, plays_at_once: Bool) {
       }
     </div>
   </div>
+  <JobTicket posting={posting}/>
   if not @is_playing {
     <PlateTable pulls={held.pulls} bleed={posting.sheet.layout.bleed}/>
   }

@@ -24,18 +24,20 @@ view JobScreen(id: Int, replay: Bool = false) at "/jobs/{id}" in Shell {
       <OperatorBar job={@job} entry_count={count}/>
     }
   </header>
-  <JobTicket posting={@posting}/>
-  if not @posting.note.is_blank() { <p class="note">{@posting.note}</p> }
   match @job.stage {
-    :open => <MyEntry job={@job} slips={@my_slips}/>
-    :drawn(held) => <DrawShow
-      posting={@posting}
-      held={held}
-      plays_at_once={replay or @came_before_draw}
-    />
-    :called_off => <p class="alert warning">
-      "This job was called off, so there's no draw. Nobody's slips have changed."
-    </p>
+    :open => {
+      <JobTicket posting={@posting}/>
+      <MyEntry job={@job} slips={@my_slips}/>
+    }
+    :drawn(held) => {
+      <DrawShow posting={@posting} held={held} plays_at_once={replay or @came_before_draw}/>
+    }
+    :called_off => {
+      <p class="alert warning">
+        "This job was called off, so there's no draw. Nobody's slips have changed."
+      </p>
+      <JobTicket posting={@posting}/>
+    }
   }
 }
 

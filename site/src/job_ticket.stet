@@ -15,4 +15,5 @@ pub view JobTicket(posting: Posting) {
     <div><dt>"Spare corner"</dt><dd>"{layout.spare.width} × {layout.spare.height} mm"</dd></div>
     <div><dt>"Bleed"</dt><dd>"{layout.bleed} mm"</dd></div>
   </dl>
+  if not posting.note.is_blank() { <p class="note">{posting.note}</p> }
 }

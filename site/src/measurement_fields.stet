@@ -13,6 +13,7 @@ pub view MeasurementFields(edit layout: Draft<Layout>) {
     <h2>"Measurements"</h2>
     <p>"In millimeters, from the sheet's top left corner."</p>
   </hgroup>
+  <h3>"The sheet, and the bleed that each piece gets"</h3>
   <div class="fields">
     <Field
       label="Width"

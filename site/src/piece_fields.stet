@@ -48,7 +48,7 @@ pub view PieceFields(edit piece: Draft<Piece>, sheet: Sheet) {
   </label>
   <fieldset>
     <legend>"Inks"</legend>
-    <div class="row">
+    <div class="row loose">
       for ink in sheet.inks {
         <label>
           <input type="checkbox" value={ink} checked={edit @piece.inks}/><InkName ink={ink}/>

@@ -74,7 +74,7 @@ view Cover(box: Rect, title: Str, inks: [Ink]) {
 }
 
 // Words across a box, which run up it if it's much taller than it is wide.
-view Caption(box: Rect, text: Str, color: Literal, margin: Int = 0) {
+view Caption(box: Rect, text: Str, color: Literal, margin: Int = 0, largest: F64 = 16.0) {
   is_tall = box.height * 2 > box.width * 3
   (along, across) = if is_tall { (box.height, box.width) } else { (box.width, box.height) }
   (x, y) = (F64(box.left + box.right()) / 2.0, F64(box.top + box.bottom()) / 2.0)
@@ -84,7 +84,7 @@ view Caption(box: Rect, text: Str, color: Literal, margin: Int = 0) {
       text={text}
       width={F64(along - 2 * margin) * 0.74}
       height={F64(across - 2 * margin) * 0.6}
-      largest={16.0}
+      largest={largest}
       color={color}
     />
   </g>
@@ -92,7 +92,12 @@ view Caption(box: Rect, text: Str, color: Literal, margin: Int = 0) {
 
 // Says how large the spare corner is, while nothing lies in it.
 pub view Vacancy(spare: Rect) {
-  <Caption box={spare} text="{spare.width} × {spare.height} mm to spare" color="#4a3f33"/>
+  <Caption
+    box={spare}
+    text="{spare.width} × {spare.height} mm to spare"
+    color="#4a3f33"
+    largest={22.0}
+  />
 }
 
 // The pale edge is the bleed, and the solid part is what's left after trimming.
