@@ -1,13 +1,12 @@
 // A member's small piece, and whether it can ride on a sheet. The page asks this as they type, and
 // the server asks it again.
 import ./geometry { Rect }
-import ./sheet { Ink, Inks, Layout, Sheet }
+import ./sheet { Ink, Inks, Layout, Sheet, shortest_side }
 
 pub type PieceTitle = Text
   where not it.is_blank() and it.char_count() <= 60, "Name your piece, in up to 60 characters."
 
-// Anything smaller can't be held under the guillotine.
-pub type Side = Int where 10 <= it <= 3_000, "Enter whole millimeters, from 10 to 3,000."
+pub type Side = Int where shortest_side <= it <= 3_000, "Enter whole millimeters, from 10 to 3,000."
 
 // The size is after trimming. The grain is meant to run along the height.
 pub data Piece { title: PieceTitle, width: Side, height: Side, inks: Inks, may_turn: Bool }

@@ -12,6 +12,9 @@ pub type Inks = List<Ink>
 
 pub type Bleed = Int where 0 <= it <= 10, "Enter a bleed from 0 to 10 mm."
 
+// Anything smaller can't be held under the guillotine.
+pub const shortest_side = 10
+
 // The color that the paper is drawn in.
 pub type Shade = white | cream | gray | kraft | blush | sky
 
@@ -37,6 +40,7 @@ pub table Flaw        | message: Str {
   cover_off_sheet     | "The cover runs off the edge of the sheet."
   spare_off_sheet     | "The spare corner runs off the edge of the sheet."
   spare_touches_cover | "The spare corner touches the cover. Leave at least 1 mm between them."
+  spare_too_small     | "The spare corner is too small for any piece and its bleed."
 }
 
 pub fn Layout.whole(self) -> Rect { Rect { left: 0, top: 0, width: @width, height: @height } }
@@ -46,5 +50,6 @@ pub fn Layout.flaw(self) -> Flaw? {
   if not @whole().contains(@cover) { return :cover_off_sheet }
   if not @whole().contains(@spare) { return :spare_off_sheet }
   if @spare.touches(@cover) { return :spare_touches_cover }
+  if min(@spare.width, @spare.height) < shortest_side + 2 * @bleed { return :spare_too_small }
   none
 }

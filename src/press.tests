@@ -87,3 +87,14 @@ test "a job whose plates are late can still be entered, corrected and drawn" {
     operator.send(Server.press.start_draw(1, Seen.of(cover_job("Late"))))
   })
 }
+
+test "a spare corner has to have room for the smallest piece" {
+  play(() => {
+    operator = signed_in("admin")
+    var layout = plain_layout
+    layout.spare.height = 15
+    expect refusal(operator, Server.press.post(cover_job(layout: layout))).contains("too small")
+    layout.spare.height = 16
+    expect operator.send(Server.press.post(cover_job(layout: layout))) == 1
+  })
+}
