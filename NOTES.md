@@ -45,5 +45,6 @@ Draws:
 - A job can't be given a plate date that has passed. The server doesn't know the shop's time zone, so it goes by the last one on Earth.
 - A job's title, note, run length and plate date can be corrected until the draw.
 - A job that's called off has no draw. Nobody's slips change, and its entries stay sealed for good.
+- Anyone can change their own name, and past draws then show the new one. Two people may have the same name.
 - A member who is disabled can't sign in, but a piece that they've entered stays in its draw.
 - The samples can be loaded only before any job is posted. They stay for good, and their draws count like any other. Sample members have no accounts.

@@ -13,6 +13,8 @@ pub fn name_of(db: State, user_id: Str) -> Text { db.names.get(user_id) else "" 
 
 export query my_name(user: User, db: State) -> Text { name_of(db, user.id) }
 
+export mutation rename(user: User, edit db: State, name: UserName) { db.names.put(user.id, name) }
+
 export query is_operator(user: User) -> Bool { access.is_operator(user) }
 export query is_admin(user: User) -> Bool { user.role >= Role.admin.rank() }
 

@@ -1,12 +1,24 @@
 // A user's own account.
+import widgets/toasts
 import ../../src/account
 import ./layout { Field, Shell }
 
 view AccountScreen() at "/account" in Shell {
+  live name = await Server.account.my_name()
   var is_changed = false
 
   <title>"Your account"</title>
   <h1>"Your account"</h1>
+  <form
+    class="card short-form"
+    on.submit={
+      await Server.account.rename(form)
+      toasts.show("Your name has been changed.", kind: :success)
+    }
+  >
+    <Field label="Your name, as the others see it" name="name" value={@name} required/>
+    <button>"Change name"</button>
+  </form>
   <form
     class="card short-form"
     on.submit={
