@@ -56,3 +56,10 @@ test "no paper is printed twice" (sizes: List<(Small, Small, Bool)>, bleed: Blee
     }
   }
 }
+
+test "three hundred pieces of odd sizes all land on a large sheet" {
+  layout = Layout { ..plain_layout, spare: Rect { left: 500, top: 0, width: 900, height: 1_000 } }
+  pulls =
+    land(List.filled_by(300, i => card(width: 10 + i * 7 % 41, height: 10 + i * 11 % 53)), layout)
+  expect pulls.all(pull => pull.spot is not none) and is_printable(pulls, layout)
+}

@@ -5,7 +5,7 @@ import ../account { joined }
 import ../fixtures { card, cover_job, draw_seen_by, drawing, entering, poster, with_one_job }
 import ../main { play }
 import ../press
-import ./reading { drawn, says }
+import ./helpers { drawn, says }
 
 with scenarios, test_tabs
 

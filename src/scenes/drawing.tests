@@ -4,7 +4,7 @@ import ../../share/piece { Piece }
 import ../account { joined }
 import ../fixtures { card, draw_seen_by, drawing, entering, poster, with_one_job }
 import ../main { play }
-import ./reading { drawn, says }
+import ./helpers { drawn, says }
 
 with scenarios, test_tabs
 

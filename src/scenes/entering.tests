@@ -1,21 +1,14 @@
 import calls { Edit }
-import test_tabs { BrowserTab, css }
+import test_tabs { css }
 import server/scenarios { becomes_true }
 import ../account { joined }
 import ../fixtures { card, cover_job, with_one_job }
 import ../jobs
 import ../main { play }
 import ../press
-import ./reading { drawn, says }
+import ./helpers { drawn, fill_in_card, says }
 
 with scenarios, test_tabs
-
-pub fn fill_in_card(tab: BrowserTab) {
-  tab.type("Name", "Card")
-  tab.type("Width (mm)", "54")
-  tab.type("Height (mm)", "84")
-  tab.click("Black")
-}
 
 test "a job's ticket and drawing show what was posted" {
   play(() => {

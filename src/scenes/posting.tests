@@ -4,7 +4,7 @@ import ../account { joined, signed_in }
 import ../fixtures { card, cover_job, entering, with_one_job }
 import ../jobs
 import ../main { play }
-import ./reading { drawn, says }
+import ./helpers { drawn, says }
 
 with scenarios, test_tabs
 

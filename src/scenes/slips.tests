@@ -5,7 +5,7 @@ import ../account { joined, signed_in }
 import ../fixtures { card, cover_job, draw_seen_by, drawing, entering, poster }
 import ../main { play }
 import ../press
-import ./reading { says }
+import ./helpers { says }
 
 with scenarios, test_tabs
 

@@ -1,4 +1,4 @@
-// Helpers that read a screen back.
+// What the scenes share.
 import test_tabs { BrowserTab, css }
 
 // Describes a rectangle in a drawing, as in "60×90 at 500,20".
@@ -8,3 +8,10 @@ pub fn drawn(tab: BrowserTab, selector: Str) -> Text {
 }
 
 pub fn says(tab: BrowserTab, text: Str) -> Bool { tab.has_text(css("body"), text) }
+
+pub fn fill_in_card(tab: BrowserTab) {
+  tab.type("Name", "Card")
+  tab.type("Width (mm)", "54")
+  tab.type("Height (mm)", "84")
+  tab.click("Black")
+}
