@@ -11,8 +11,7 @@ import ./entries
 import ./press
 
 // This fails if a user can see or change what's another's, or use what's only for staff. It finds
-// each export by itself, so keep it when you replace the example. If the app is meant to share
-// something, list that here.
+// each export by itself. What the app is meant to share is listed here.
 test "each route keeps users apart" with scenarios {
   set_time_limit(5m)
   access_test.run(play, set_up_users, [
@@ -29,9 +28,8 @@ test "each route keeps users apart" with scenarios {
   ])
 }
 
-// The test above lets a `:shared` route send anything. This one plays a scene twice, changing only
-// a secret, and fails if any route then sends an outsider something different. Copy it for each
-// thing that your app hides, such as a private title or a bid.
+// The test above lets a `:shared` route send anything. The next three each play a scene twice,
+// changing only a secret, and fail if any route then sends an outsider something different.
 test "only staff can tell what a member's email address is" with scenarios {
   set_time_limit(5m)
   two_worlds.run(play, worlds => {
@@ -102,6 +100,7 @@ fn set_up_users(name: Str) -> Customer {
   ((clerk, _), (leaver, leaver_id)) =
     (invited("clerk-{name}", :operator), invited("left-{name}", :operator))
   enter_a_piece(admin, user)
+  enter_a_job_thats_called_off(admin, user, name)
   Customer {
     people: [user],
     staff: [copy admin, copy clerk],  // They may see every user's data.
@@ -120,4 +119,11 @@ fn enter_a_piece(operator: TestClient, member: TestClient) {
   withdrawn = operator.send(Server.press.post(cover_job()))
   member.send(entering(piece, job_id: withdrawn))
   member.send(Server.entries.withdraw(withdrawn, Seen.of(piece)))
+}
+
+// Its entries are never unsealed, so nobody else may see this title.
+fn enter_a_job_thats_called_off(operator: TestClient, member: TestClient, name: Str) {
+  id = operator.send(Server.press.post(cover_job()))
+  member.send(entering(card("Card by {name}"), job_id: id))
+  operator.send(Server.press.call_off(id, Seen.of(cover_job())))
 }

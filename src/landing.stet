@@ -109,3 +109,16 @@ pub proof fn no_run_is_spoiled(pulls: [Pull], layout: Layout, first: Int, second
     not a.box.overlaps(b.box)
   }
 }
+
+// This spells the size out, so that it doesn't rest on `footprint`, which the code uses too.
+pub proof fn no_piece_is_spoiled(pulls: [Pull], layout: Layout, turn: Int) {
+  require are_well_placed(pulls, layout) and 0 <= turn < pulls.size
+
+  spec piece = pulls[turn].entrant.piece
+  claim if pulls[turn].spot is some(Spot { box, .. }) {
+    (across, down) = (box.width - 2 * layout.bleed, box.height - 2 * layout.bleed)
+    trimmed = if layout.grain is :down { (across, down) } else { (down, across) }
+    trimmed == (piece.width, piece.height)
+      or (piece.may_turn and trimmed == (piece.height, piece.width))
+  }
+}
