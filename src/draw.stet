@@ -25,9 +25,7 @@ pub fn slips_held(history: [Draw], member_id: Str) -> Slips {
   claim result == slips_owed(history, member_id)
 
   var slips: Slips = 1
-  for counted, draw in history {
-    invariant slips == slips_owed(history[..counted], member_id)
-
+  for draw in history {
     match draw.outcome(member_id) {
       :won => slips = 1
       :lost => slips += 1

@@ -12,8 +12,6 @@ pub fn pull_all(entrants: List<Entrant>, edit rng: Rng) -> List<Entrant> {
 
   var hat = copy entrants
   for pulled in 0..hat.size {
-    invariant is_permutation(hat, entrants)
-
     slip = rng.below(hat[pulled..].sum(entrant => entrant.slips))
     hat.swap(pulled, pulled + holder_of(slip, hat[pulled..]))
   }

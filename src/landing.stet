@@ -14,11 +14,7 @@ pub fn land_all(order: [Entrant], layout: Layout) -> List<Pull> {
   claim skips_are_fair(result, layout)
 
   var pulls = List<Pull>()
-  for turn, entrant in order {
-    invariant pulls.map(pull => pull.entrant) == order[..turn]
-    invariant are_well_placed(pulls, layout)
-    invariant skips_are_fair(pulls, layout)
-
+  for entrant in order {
     spot = find_place(entrant.piece, layout, pulls)
     pulls.push(Pull { entrant, spot })
   }

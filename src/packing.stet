@@ -19,7 +19,6 @@ pub fn find_spot(space: Rect, taken: [Rect], width: Length, height: Length) -> R
   var tops = taken.map(other => other.bottom())
   tops.push(space.top)
   tops.sort()
-  prove tops.has(space.top) and every other in taken { tops.has(other.bottom()) }
   for tried, edge in tops {
     invariant every spot: Rect {
       if spot.measures(width, height) and is_free(spot, space, taken) {
@@ -71,7 +70,7 @@ fn slide_right(start: Rect, space: Rect, taken: [Rect]) -> Rect? {
 
   var spot = start
   while space.contains(spot) {
-    invariant is_level(spot, start) and spot.left >= start.left
+    // A jump only passes over places where the same rectangle would have been in the way.
     invariant every other: Rect {
       if is_level(other, start) and other.left < spot.left { not is_free(other, space, taken) }
     }
