@@ -1,5 +1,5 @@
 // Joining, signing in, and a user's own account.
-import calls
+import calls { Edit }
 import server/backend { Password, Session, User }
 import ../share/joining { anyone_may_join }
 import ./access
@@ -11,9 +11,17 @@ pub type UserName = state.UserName
 
 pub fn name_of(db: State, user_id: Str) -> Text { db.names.get(user_id) else "" }
 
-export query my_name(user: User, db: State) -> Text { name_of(db, user.id) }
+fn own_name(db: State, user: User) -> UserName {
+  db.names.get(user.id) else panic("an account is saved with its name")
+}
 
-export mutation rename(user: User, edit db: State, name: UserName) { db.names.put(user.id, name) }
+export query my_name(user: User, db: State) -> UserName { own_name(db, user) }
+
+export mutation rename(user: User, edit db: State, edited: Edit<UserName>) -> UserName {
+  name = edited.over(own_name(db, user))
+  db.names.put(user.id, name)
+  name
+}
 
 export query is_operator(user: User) -> Bool { access.is_operator(user) }
 export query is_admin(user: User) -> Bool { user.role >= Role.admin.rank() }

@@ -1,22 +1,26 @@
 // A user's own account.
+import editing { Draft }
 import widgets/toasts
 import ../../src/account
 import ./layout { Field, Shell }
 
 view AccountScreen() at "/account" in Shell {
   live name = await Server.account.my_name()
+  var draft = Draft.of(@name)
   var is_changed = false
 
   <title>"Your account"</title>
   <h1>"Your account"</h1>
   <form
     class="card short-form"
+    edits={edit @draft}
+    key={0}
     on.submit={
       await Server.account.rename(form)
       toasts.show("Your name has been changed.", kind: :success)
     }
   >
-    <Field label="Your name, as the others see it" name="name" value={@name} required/>
+    <Field label="Your name, as the others see it" value={edit @draft} required/>
     <button>"Change name"</button>
   </form>
   <form

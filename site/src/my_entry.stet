@@ -59,7 +59,7 @@ view SavedEntry(job: ShownJob, piece: Piece, slips: Int) {
     <ChangedEntry job={job} piece={piece} on.close={@is_changing = false}/>
   } else {
     <div class="bench">
-      <PiecePreview posting={job.posting} piece={piece}/>
+      <PiecePreview posting={job.posting} piece={copy piece}/>
       <section class="card stack my-entry">
         <span class="status success">"In the hat"</span>
         <h2>{piece.title}</h2>
