@@ -61,3 +61,19 @@ test "each loss adds a slip to the next draw, and a win spends them" {
     }
   })
 }
+
+test "the same entries and slips don't always come out in the same order" {
+  play(() => {
+    (operator, ann) = (signed_in("admin"), joined("ann"))
+    var came_first = Set<Text>()
+    for id in 1..=24 {
+      _ = operator.send(Server.press.post(cover_job()))
+      ann.send(entering(card(), job_id: id))
+      operator.send(entering(card(), job_id: id))
+      operator.send(drawing(id))
+      came_first.add(draw_seen_by(ann, id).pulls[0].member)
+    }
+
+    expect came_first.size == 2
+  })
+}

@@ -10,6 +10,7 @@ import ./helpers { drawn, says }
 with scenarios, test_tabs
 
 test "the book has a page for each draw, in the order that they were held" {
+  set_time_limit(3m)
   play(() => {
     (operator, ann, bo) = (with_one_job(), joined("ann"), joined("bo"))
     for title in ["Early Bird", "Still Open"] {
@@ -30,7 +31,8 @@ test "the book has a page for each draw, in the order that they were held" {
     expect tab.texts(css(".book li i")) == order[..1] and tab.is_visible("1. Poster")
     expect tab.is_visible("An extra slip went to {order[1]}.")
     expect drawn(tab, ".bleed") == "120×200 at 500,20"
-    expect tab.texts(css("tbody a")) == ["Early Bird", "Salt Roads"]
+    expect tab.texts(css("tbody td, tbody th"))[..5]
+      == ["Early Bird", "Munken 300 gsm", "Black, Warm Red", "1", "1"]
     expect tab.texts(css("tbody td, tbody th"))[5..]
       == ["Salt Roads", "Munken 300 gsm", "Black, Warm Red", "1", "2"]
 

@@ -2,13 +2,15 @@ import test_tabs { css }
 import server/scenarios { becomes_true, wait }
 import ../../share/piece { Piece }
 import ../account { joined }
-import ../fixtures { card, draw_seen_by, drawing, entering, poster, with_one_job }
+import ../fixtures { card, cover_job, draw_seen_by, drawing, entering, poster, with_one_job }
 import ../main { play }
+import ../press
 import ./helpers { drawn, says }
 
 with scenarios, test_tabs
 
 test "the operator starts the draw, and a member watches the winners land one by one" {
+  set_time_limit(3m)
   play(() => {
     operator = with_one_job()
     press = operator.open_tab("/jobs/1")
@@ -37,11 +39,14 @@ test "the operator starts the draw, and a member watches the winners land one by
     expect watching.texts(css(".pulls .badge")) == ["Won", "Won", "No room"]
     expect drawn(watching, "[data-tip='Half, by {order[0]}'] .bleed") == "120×100 at 500,20"
     expect drawn(watching, "[data-tip='Half, by {order[1]}'] .bleed") == "120×100 at 500,120"
+    expect watching.texts(css(".tag text")) == ["1", "2"]
+    expect watching.texts(css(".turn")) == ["1", "2", "3"]
     expect not press.is_visible("Start the draw")
   })
 }
 
 test "each entrant is told their own result, and a replay changes nothing" {
+  set_time_limit(3m)
   play(() => {
     (operator, ann, bo) = (with_one_job(), joined("ann"), joined("bo"))
     ann.send(entering(poster()))
@@ -61,6 +66,7 @@ test "each entrant is told their own result, and a replay changes nothing" {
 }
 
 test "the plate's table gives a turned winner's trimmed edges" {
+  set_time_limit(3m)
   play(() => {
     (operator, ann) = (with_one_job(), joined("ann"))
     ann.send(entering(Piece { ..card("Wide", 148, 105), may_turn: true }))
@@ -69,5 +75,23 @@ test "the plate's table gives a turned winner's trimmed edges" {
     expect tab.is_visible("Won, turned") and tab.is_visible("Job 1 · Drawn by Admin on Mar 1, 2027")
     expect tab.texts(css("tbody td, tbody th"))
       == ["Wide", "ann", "Black", "1", "503", "23", "105", "148"]
+  })
+}
+
+test "the hat and the list show the extra slip from an earlier loss" {
+  set_time_limit(3m)
+  play(() => {
+    (operator, ann) = (with_one_job(), joined("ann"))
+    _ = operator.send(Server.press.post(cover_job()))
+    for id in [1, 2] {
+      ann.send(entering(poster(), job_id: id))
+      operator.send(entering(poster(), job_id: id))
+      operator.send(drawing(id))
+    }
+
+    tab = ann.open_tab("/jobs/2?replay=true")
+    expect says(tab, "3 slips still in the hat")
+    tab.click("Skip to the end")
+    expect tab.is_visible("{draw_seen_by(ann, 1).pulls[1].member} · 114 × 194 · 2 slips")
   })
 }

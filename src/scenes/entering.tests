@@ -18,6 +18,7 @@ test "a job's ticket and drawing show what was posted" {
     expect facts[0] == "Munken 300 gsm" and tab.texts(css(".ticket .ink")) == ["Black", "Warm Red"]
     expect facts[2..] == ["1,500 sheets", "640 × 450 mm, grain down", "120 × 200 mm", "3 mm"]
     expect tab.attribute(css(".sheet"), "viewBox") == "0 0 640 450"
+    expect tab.attribute(css(".grain line:first-child"), "y2") == "450"
     expect drawn(tab, ".cover") == "480×300 at 10,10"
     expect drawn(tab, ".spare") == "120×200 at 500,20"
 
