@@ -36,18 +36,40 @@ pub fn Rect.overlaps(self, other: Rect) -> Bool {
     and other.top < @bottom()
 }
 
-spec fn Rect.covers(self, x: Int, y: Int) -> Bool {
+// ## What the three tests mean on paper
+// The claims about a draw are made of them. One that erred either way would let winners collide, or
+// would skip a piece that had room, so each is tied to the paper in both directions.
+
+// Whether the square millimeter at (x, y) is part of this rectangle.
+pub spec fn Rect.covers(self, x: Int, y: Int) -> Bool {
   @left <= x < @left + @width and @top <= y < @top + @height
 }
 
-// The claims about a draw are made of these three tests, so this ties each to what it means for
-// the square millimeter of paper at (x, y).
-pub proof fn tests_mean_what_they_say(a: Rect, b: Rect, x: Int, y: Int) {
-  claim if a.covers(x, y) and b.covers(x, y) { a.overlaps(b) }
-  claim if a.contains(b) and b.covers(x, y) { a.covers(x, y) }
-  claim every dx in -1..=1 {
-    every dy in -1..=1 {
-      if a.covers(x, y) and b.covers(x + dx, y + dy) { a.touches(b) }
-    }
-  }
+pub proof fn to_overlap_is_to_share_paper(a: Rect, b: Rect) {
+  claim a.overlaps(b) == any x: Int { any y: Int { a.covers(x, y) and b.covers(x, y) } }
+
+  // If they share any paper, they share this corner.
+  (left, top) = (max(a.left, b.left), max(a.top, b.top))
+  prove if a.overlaps(b) { a.covers(left, top) and b.covers(left, top) }
+}
+
+pub proof fn to_contain_is_to_cover_all_of_it(a: Rect, b: Rect) {
+  claim a.contains(b) == every x: Int { every y: Int { if b.covers(x, y) { a.covers(x, y) } } }
+
+  // If any of it sticks out, one of these corners does.
+  prove b.covers(b.left, b.top) and b.covers(b.right() - 1, b.bottom() - 1)
+}
+
+// Whether (x, y) is in this rectangle, or beside it, if only diagonally.
+spec fn Rect.reaches(self, x: Int, y: Int) -> Bool {
+  any dx in -1..=1 { any dy in -1..=1 { @covers(x + dx, y + dy) } }
+}
+
+pub proof fn to_touch_is_to_leave_no_gap(a: Rect, b: Rect) {
+  claim a.touches(b) == any x: Int { any y: Int { a.covers(x, y) and b.reaches(x, y) } }
+
+  // This is the part of `a` that's nearest to `b`.
+  left = min(max(a.left, b.left), a.right() - 1)
+  top = min(max(a.top, b.top), a.bottom() - 1)
+  prove if a.touches(b) { a.covers(left, top) and b.reaches(left, top) }
 }

@@ -1,13 +1,21 @@
 type Near = Int where 0 <= it <= 14
 type Short = Int where 1 <= it <= 7
 
-// This tries every millimeter, in reading order.
+// Lists a rectangle's square millimeters.
+fn paper_under(rect: Rect) -> List<(Int, Int)> {
+  List.filled_by(
+    rect.width * rect.height,
+    i => (rect.left + i % rect.width, rect.top + i / rect.width),
+  )
+}
+
+// This tries every millimeter, in reading order, and shares no geometry with the code.
 fn slow_find_spot(space: Rect, taken: [Rect], width: Length, height: Length) -> Rect? {
-  for top in space.top..=space.bottom() - height {
-    for left in space.left..=space.right() - width {
-      spot = Rect { left, top, width, height }
-      if not taken.any(other => spot.overlaps(other)) { return spot }
-    }
+  inked = Set.of(taken.flat_map(paper_under))
+  blank = Set.of(paper_under(space).filter(square => not inked.has(square)))
+  for (left, top) in paper_under(space) {
+    spot = Rect { left, top, width, height }
+    if paper_under(spot).all(square => blank.has(square)) { return spot }
   }
 
   none
