@@ -12,6 +12,7 @@ pub fn land_all(order: [Entrant], layout: Layout) -> List<Pull> {
   claim result.map(pull => pull.entrant) == order
   claim are_well_placed(result, layout)
   claim skips_are_fair(result, layout)
+  claim have_best_places(result, layout)
 
   var pulls = List<Pull>()
   for entrant in order {
@@ -26,7 +27,9 @@ pub fn land_all(order: [Entrant], layout: Layout) -> List<Pull> {
 fn find_place(piece: Piece, layout: Layout, earlier: [Pull]) -> Spot? {
   claim if result is some(spot) { could_land(piece, spot, layout, earlier) }
   claim every spot: Spot {
-    if could_land(piece, spot, layout, earlier) { result is not none }
+    if could_land(piece, spot, layout, earlier) {
+      result is some(found) and is_no_worse(found, spot)
+    }
   }
 
   with_grain = find_place_facing(piece, layout, earlier, is_turned: false)
@@ -80,6 +83,23 @@ spec fn skips_are_fair(pulls: [Pull], layout: Layout) -> Bool {
   }
 }
 
+// A place with the grain beats any that's turned. After that, the highest wins, then the leftmost.
+spec fn is_no_worse(spot: Spot, other: Spot) -> Bool {
+  if spot.is_turned != other.is_turned { return other.is_turned }
+  (spot.box.top, spot.box.left) <= (other.box.top, other.box.left)
+}
+
+spec fn have_best_places(pulls: [Pull], layout: Layout) -> Bool {
+  every turn in 0..pulls.size {
+    every other: Spot {
+      if pulls[turn].spot is some(spot)
+          and could_land(pulls[turn].entrant.piece, other, layout, pulls[..turn]) {
+        is_no_worse(spot, other)
+      }
+    }
+  }
+}
+
 // The store runs this on every draw before it's saved.
 pub fn is_printable(pulls: [Pull], layout: Layout) -> Bool {
   claim result == are_well_placed(pulls, layout)
@@ -106,15 +126,47 @@ pub proof fn no_run_is_spoiled(pulls: [Pull], layout: Layout, first: Int, second
   }
 }
 
-// This spells the size out, so that it doesn't rest on `footprint`, which the code uses too.
+// The width and the height that are left of a box once it's trimmed, with the grain along the
+// height. This doesn't rest on `footprint`, which the code uses too.
+spec fn trimmed(box: Rect, layout: Layout) -> (Int, Int) {
+  (across, down) = (box.width - 2 * layout.bleed, box.height - 2 * layout.bleed)
+  if layout.grain is :down { (across, down) } else { (down, across) }
+}
+
 pub proof fn no_piece_is_spoiled(pulls: [Pull], layout: Layout, turn: Int) {
   require are_well_placed(pulls, layout) and 0 <= turn < pulls.size
 
   spec piece = pulls[turn].entrant.piece
   claim if pulls[turn].spot is some(Spot { box, .. }) {
-    (across, down) = (box.width - 2 * layout.bleed, box.height - 2 * layout.bleed)
-    trimmed = if layout.grain is :down { (across, down) } else { (down, across) }
-    trimmed == (piece.width, piece.height)
-      or (piece.may_turn and trimmed == (piece.height, piece.width))
+    trimmed(box, layout) == (piece.width, piece.height)
+      or (piece.may_turn and trimmed(box, layout) == (piece.height, piece.width))
+  }
+}
+
+// Nobody can point at a gap that their piece would have filled, and say that it was skipped or
+// turned for nothing.
+pub proof fn no_gap_is_passed_over(pulls: [Pull], layout: Layout, turn: Int, gap: Rect) {
+  require are_well_placed(pulls, layout) and 0 <= turn < pulls.size
+  require skips_are_fair(pulls, layout) and have_best_places(pulls, layout)
+  require layout.spare.contains(gap)
+  require every earlier in pulls[..turn] {
+    if earlier.spot is some(taken) { not gap.overlaps(taken.box) }
+  }
+
+  spec piece = pulls[turn].entrant.piece
+  claim if trimmed(gap, layout) == (piece.width, piece.height) {
+    pulls[turn].spot is some(spot) and trimmed(spot.box, layout) == (piece.width, piece.height)
+  }
+
+  claim if piece.may_turn and trimmed(gap, layout) == (piece.height, piece.width) {
+    pulls[turn].spot is not none
+  }
+
+  prove if trimmed(gap, layout) == (piece.width, piece.height) {
+    could_land(piece, Spot { box: gap, is_turned: false }, layout, pulls[..turn])
+  }
+
+  prove if piece.may_turn and trimmed(gap, layout) == (piece.height, piece.width) {
+    could_land(piece, Spot { box: gap, is_turned: true }, layout, pulls[..turn])
   }
 }

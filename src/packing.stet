@@ -13,7 +13,9 @@ pub fn find_spot(space: Rect, taken: [Rect], width: Length, height: Length) -> R
   claim if result is some(spot) { spot.measures(width, height) and is_free(spot, space, taken) }
 
   claim every spot: Rect {
-    if spot.measures(width, height) and is_free(spot, space, taken) { result is not none }
+    if spot.measures(width, height) and is_free(spot, space, taken) {
+      result is some(found) and (found.top, found.left) <= (spot.top, spot.left)
+    }
   }
 
   var tops = taken.map(other => other.bottom())
@@ -28,7 +30,15 @@ pub fn find_spot(space: Rect, taken: [Rect], width: Length, height: Length) -> R
 
     top = Offset.of(edge) else continue
     row_start = Rect { left: space.left, top, width, height }
-    if slide_right(row_start, space, taken) is some(spot) { return spot }
+    if slide_right(row_start, space, taken) is some(found) {
+      prove every spot: Rect {
+        if spot.measures(width, height) and is_free(spot, space, taken) { top <= spot.top }
+      } by {
+        can_slide_up(spot, space, taken, tops)
+      }
+
+      return found
+    }
   }
 
   prove every spot: Rect {
@@ -40,13 +50,14 @@ pub fn find_spot(space: Rect, taken: [Rect], width: Length, height: Length) -> R
   none
 }
 
-// If a spot is free, then so is one of the same size whose top is among `tops`.
+// If a spot is free, then so is one of the same size, and no lower, whose top is among `tops`.
 proof fn can_slide_up(spot: Rect, space: Rect, taken: [Rect], tops: [Int]) {
   require tops.has(space.top) and every other in taken { tops.has(other.bottom()) }
   decreases spot.top
   claim if is_free(spot, space, taken) {
     any higher: Rect {
       higher.measures(spot.width, spot.height)
+        and higher.top <= spot.top
         and tops.has(higher.top)
         and is_free(higher, space, taken)
     }
@@ -65,7 +76,9 @@ fn slide_right(start: Rect, space: Rect, taken: [Rect]) -> Rect? {
   claim if result is some(found) { is_level(found, start) and is_free(found, space, taken) }
 
   claim every other: Rect {
-    if is_level(other, start) and is_free(other, space, taken) { result is not none }
+    if is_level(other, start) and is_free(other, space, taken) {
+      result is some(found) and found.left <= other.left
+    }
   }
 
   var spot = start
