@@ -96,6 +96,31 @@ pub fn draws_are_printable(before: State, after: State) -> Bool {
   })
 }
 
+pub fn draws_skip_fairly(before: State, after: State) -> Bool {
+  after.jobs.all_changes(before.jobs, (_, _, new_job) => {
+    some(Job { posting, stage: :drawn(held) }) = new_job else return true
+    landing.skips_only_for_lack_of_room(held.pulls, posting.sheet.layout)
+  })
+}
+
+pub fn draws_give_best_places(before: State, after: State) -> Bool {
+  after.jobs.all_changes(before.jobs, (_, _, new_job) => {
+    some(Job { posting, stage: :drawn(held) }) = new_job else return true
+    landing.gives_best_places(held.pulls, posting.sheet.layout)
+  })
+}
+
+// These are the same three rules, in a form that a loop's invariant can use.
+pub spec fn all_draws_land_fairly(db: State) -> Bool {
+  every id: Int {
+    if db.jobs.row(id) is some(Job { posting, stage: :drawn(held) }) {
+      landing.are_well_placed(held.pulls, posting.sheet.layout)
+        and landing.skips_are_fair(held.pulls, posting.sheet.layout)
+        and landing.have_best_places(held.pulls, posting.sheet.layout)
+    }
+  }
+}
+
 pub fn draws_are_complete(before: State, after: State) -> Bool {
   after.jobs.all_changes(before.jobs, (id, _, new_job) => {
     some(Job { stage: :drawn(held), .. }) = new_job else return true

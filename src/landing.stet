@@ -73,7 +73,7 @@ pub spec fn are_well_placed(pulls: [Pull], layout: Layout) -> Bool {
   }
 }
 
-spec fn skips_are_fair(pulls: [Pull], layout: Layout) -> Bool {
+pub spec fn skips_are_fair(pulls: [Pull], layout: Layout) -> Bool {
   every turn in 0..pulls.size {
     every spot: Spot {
       if pulls[turn].spot is none {
@@ -84,12 +84,12 @@ spec fn skips_are_fair(pulls: [Pull], layout: Layout) -> Bool {
 }
 
 // A place with the grain beats any that's turned. After that, the highest wins, then the leftmost.
-spec fn is_no_worse(spot: Spot, other: Spot) -> Bool {
+fn is_no_worse(spot: Spot, other: Spot) -> Bool {
   if spot.is_turned != other.is_turned { return other.is_turned }
   (spot.box.top, spot.box.left) <= (other.box.top, other.box.left)
 }
 
-spec fn have_best_places(pulls: [Pull], layout: Layout) -> Bool {
+pub spec fn have_best_places(pulls: [Pull], layout: Layout) -> Bool {
   every turn in 0..pulls.size {
     every other: Spot {
       if pulls[turn].spot is some(spot)
@@ -100,7 +100,8 @@ spec fn have_best_places(pulls: [Pull], layout: Layout) -> Bool {
   }
 }
 
-// The store runs this on every draw before it's saved.
+// ## What the store runs on every draw before it's saved
+
 pub fn is_printable(pulls: [Pull], layout: Layout) -> Bool {
   claim result == are_well_placed(pulls, layout)
 
@@ -112,6 +113,32 @@ pub fn is_printable(pulls: [Pull], layout: Layout) -> Bool {
 
   true
 }
+
+pub fn skips_only_for_lack_of_room(pulls: [Pull], layout: Layout) -> Bool {
+  claim result == skips_are_fair(pulls, layout)
+
+  for turn, pull in pulls {
+    if pull.spot is none and find_place(pull.entrant.piece, layout, pulls[..turn]) is not none {
+      return false
+    }
+  }
+
+  true
+}
+
+pub fn gives_best_places(pulls: [Pull], layout: Layout) -> Bool {
+  claim result == have_best_places(pulls, layout)
+
+  for turn, pull in pulls {
+    spot = pull.spot else continue
+    best = find_place(pull.entrant.piece, layout, pulls[..turn]) else continue
+    if not is_no_worse(spot, best) { return false }
+  }
+
+  true
+}
+
+// ## The harm that those promises rule out
 
 // What would spoil a print run is ink on top of ink, or a cut that runs into the cover.
 pub proof fn no_run_is_spoiled(pulls: [Pull], layout: Layout, first: Int, second: Int) {

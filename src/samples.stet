@@ -24,6 +24,7 @@ export mutation load(_: Staff, edit db: State, edit tx: Tx) {
   var rng = random.new(3)
   for sample in sample_data.jobs {
     invariant house_rules.new_pieces_suit(old db, db)
+    invariant house_rules.all_draws_land_fairly(db)
 
     plates_at = tx.now + 24h * sample.plates_in
     posting = Posting {

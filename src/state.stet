@@ -128,5 +128,17 @@ pub State is saved_state.Stored {
       "every entry comes out of the hat exactly once",
       house_rules.draws_are_complete(before, after),
     )
+
+    kept_skips = tx.keeps_rule(
+      "a piece is skipped only if there's no room for it",
+      house_rules.draws_skip_fairly(before, after),
+    )
+    proved require kept_skips
+
+    kept_places = tx.keeps_rule(
+      "a winner keeps to the grain if it can, and takes the highest free place",
+      house_rules.draws_give_best_places(before, after),
+    )
+    proved require kept_places
   }
 }

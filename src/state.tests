@@ -124,6 +124,50 @@ test "every entry comes out of the hat exactly once" {
   expect rule_broken_by_draw([landed("ann", 500), skipped("bo"), impostor]).contains("exactly once")
 }
 
+// Enters each pull's piece first, so that only where they land is in question.
+fn rule_broken_by_landing(pulls: List<Pull>) -> Text {
+  var before = with_job()
+  for pull in pulls {
+    put_entry(edit before, pull.entrant.member_id, pull.entrant.piece)
+  }
+
+  broken_rule(before, "olga", db => put_draw(edit db, pulls))
+}
+
+fn placed(member_id: Str, piece: Piece, top: Offset, is_turned: Bool = false) -> Pull {
+  (width, height) = piece.footprint(plain_layout, is_turned)
+  Pull {
+    ..skipped(member_id, piece),
+    spot: Spot { box: Rect { left: 500, top, width, height }, is_turned },
+  }
+}
+
+const turnable_card = Piece { ..card(), may_turn: true }
+
+// This leaves a strip 60 mm high, where a card fits only if it's turned.
+const large_winner = placed("ann", card(width: 114, height: 134), top: 20)
+
+test "a piece is skipped only if there's no room for it" {
+  expect rule_broken_by_landing([large_winner, skipped("bo")]) == ""
+  expect rule_broken_by_landing([large_winner, skipped("bo", turnable_card)]).contains("no room")
+  expect rule_broken_by_landing([skipped("ann"), skipped("bo")]).contains("no room")
+
+  // A winner that comes later is no excuse.
+  expect rule_broken_by_landing([skipped("bo"), large_winner]).contains("no room")
+}
+
+test "a winner keeps to the grain if it can, and takes the highest free place" {
+  expect rule_broken_by_landing([
+    large_winner,
+    placed("bo", turnable_card, top: 160, is_turned: true),
+  ]) == ""
+  expect rule_broken_by_landing([placed("bo", turnable_card, top: 20)]) == ""
+  expect rule_broken_by_landing([placed("bo", turnable_card, top: 20, is_turned: true)])
+    .contains("the grain")
+  expect rule_broken_by_landing([each(placed("bo", card(), top: 21), landed("bo", 501))])
+    .contains("highest")
+}
+
 test "a draw is final, and no job is removed or reopened" {
   before = after_a_draw()
   rerun: List<Pull> = [landed("bo", 500), landed("ann", 560)]
