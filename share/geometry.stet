@@ -46,7 +46,9 @@ spec fn Rect.covers(self, x: Int, y: Int) -> Bool {
 }
 
 pub proof fn to_overlap_is_to_share_paper(a: Rect, b: Rect) {
-  claim a.overlaps(b) == any x: Int { any y: Int { a.covers(x, y) and b.covers(x, y) } }
+  claim a.overlaps(b) == any x: Int {
+    any y: Int { a.covers(x, y) and b.covers(x, y) }
+  }
 
   // If they share any paper, they share this corner.
   (left, top) = (max(a.left, b.left), max(a.top, b.top))
@@ -54,7 +56,11 @@ pub proof fn to_overlap_is_to_share_paper(a: Rect, b: Rect) {
 }
 
 pub proof fn to_contain_is_to_cover_all_of_it(a: Rect, b: Rect) {
-  claim a.contains(b) == every x: Int { every y: Int { if b.covers(x, y) { a.covers(x, y) } } }
+  claim a.contains(b) == every x: Int {
+    every y: Int {
+      if b.covers(x, y) { a.covers(x, y) }
+    }
+  }
 
   // If any of it sticks out, one of these corners does.
   prove b.covers(b.left, b.top) and b.covers(b.right() - 1, b.bottom() - 1)
@@ -62,11 +68,15 @@ pub proof fn to_contain_is_to_cover_all_of_it(a: Rect, b: Rect) {
 
 // Whether (x, y) is in this rectangle, or beside it, if only diagonally.
 spec fn Rect.reaches(self, x: Int, y: Int) -> Bool {
-  any dx in -1..=1 { any dy in -1..=1 { @covers(x + dx, y + dy) } }
+  any dx in -1..=1 {
+    any dy in -1..=1 { @covers(x + dx, y + dy) }
+  }
 }
 
 pub proof fn to_touch_is_to_leave_no_gap(a: Rect, b: Rect) {
-  claim a.touches(b) == any x: Int { any y: Int { a.covers(x, y) and b.reaches(x, y) } }
+  claim a.touches(b) == any x: Int {
+    any y: Int { a.covers(x, y) and b.reaches(x, y) }
+  }
 
   // This is the part of `a` that's nearest to `b`.
   left = min(max(a.left, b.left), a.right() - 1)
