@@ -4,6 +4,7 @@ import calls
 import server/backend { Tx, User }
 import server/private_rows
 import ../share/piece { Piece }
+import ./house_rules
 import ./roles { Role }
 import ./state { Job, State }
 
@@ -40,10 +41,22 @@ pub fn entry_count(db: State, user: User, job_id: Int) -> Int? {
 // transaction so that no query can call it.
 pub fn unseal(db: State, tx: Tx, job_id: Int) -> List<(Text, Piece)> {
   claim if succeeds { tx.role >= Role.operator.rank() }
+  claim if succeeds { result.all_distinct(entry => entry.0) }
+  claim if succeeds {
+    every (member_id, piece) in result {
+      house_rules.was_entered(db.entries, job_id, member_id, piece)
+    }
+  }
+
+  claim every member_id: Text {
+    if succeeds and db.entries.row((job_id, member_id)) is not none {
+      any entry in result { entry.0 == member_id }
+    }
+  }
 
   roles.check_at_least(tx.role, :operator)
-  db.entries.all().under(job_id).values().map(sealed => {
+  db.entries.all().under(job_id).to_list().map((((_, member_id), sealed)) => {
     entry = sealed.read(private_rows.read_as(sealed.owner)) else panic("its owner can read it")
-    (sealed.owner, entry.piece)
+    (member_id, entry.piece)
   })
 }

@@ -2,11 +2,14 @@
 // rule. They look only at the rows that changed.
 import server/private_rows { Private }
 import server/saved_state { Tx }
+import server/store
+import ../share/piece { Piece }
 import ../share/sheet { Sheet }
-import ./draw { Draw }
-import ./landing
+import ./landing { Pull }
 import ./roles { Role }
 import ./state { Entry, Job, State }
+
+pub type Entries = store.Table<(Int, Text), Private<Entry>>
 
 // A sample member's id begins with this, and no account's does.
 pub const sample_prefix = "sample:"
@@ -114,9 +117,7 @@ pub fn draws_give_best_places(before: State, after: State) -> Bool {
 pub spec fn all_draws_land_fairly(db: State) -> Bool {
   every id: Int {
     if db.jobs.row(id) is some(Job { posting, stage: :drawn(held) }) {
-      landing.are_well_placed(held.pulls, posting.sheet.layout)
-        and landing.skips_are_fair(held.pulls, posting.sheet.layout)
-        and landing.have_best_places(held.pulls, posting.sheet.layout)
+      landing.land_fairly(held.pulls, posting.sheet.layout)
     }
   }
 }
@@ -124,16 +125,43 @@ pub spec fn all_draws_land_fairly(db: State) -> Bool {
 pub fn draws_are_complete(before: State, after: State) -> Bool {
   after.jobs.all_changes(before.jobs, (id, _, new_job) => {
     some(Job { stage: :drawn(held), .. }) = new_job else return true
-    has_each_entry(held, after, id)
+    has_each_entry(held.pulls, after.entries, id)
   })
 }
 
-fn has_each_entry(held: Draw, db: State, job_id: Int) -> Bool {
-  entered = db.entries.all().under(job_id).to_list()
-  for ((_, member_id), sealed) in entered {
-    pull = held.pulls.first_where(it => it.entrant.member_id == member_id) else return false
-    if contents(sealed)?.piece != pull.entrant.piece { return false }
+// This is the same rule, in a form that a loop's invariant can use.
+pub spec fn all_draws_are_complete(db: State) -> Bool {
+  every id: Int {
+    if db.jobs.row(id) is some(Job { stage: :drawn(held), .. }) {
+      pulls_each_entry_once(held.pulls, db.entries, id)
+    }
+  }
+}
+
+fn has_each_entry(pulls: [Pull], entries: Entries, job_id: Int) -> Bool {
+  claim result == pulls_each_entry_once(pulls, entries, job_id)
+
+  for turn, Pull { entrant, .. } in pulls {
+    if pulls[..turn].any(earlier => earlier.entrant.member_id == entrant.member_id) { return false }
+    if not was_entered(entries, job_id, entrant.member_id, entrant.piece) { return false }
   }
 
-  entered.size == held.pulls.size
+  entries.keys_in(:under(job_id))
+    .all(((_, member_id)) => pulls.any(pull => pull.entrant.member_id == member_id))
+}
+
+pub spec fn pulls_each_entry_once(pulls: [Pull], entries: Entries, job_id: Int) -> Bool {
+  pulls.all_distinct(pull => pull.entrant.member_id)
+    and every pull in pulls {
+      was_entered(entries, job_id, pull.entrant.member_id, pull.entrant.piece)
+    }
+    and every member_id: Text {
+      if entries.row((job_id, member_id)) is not none {
+        any pull in pulls { pull.entrant.member_id == member_id }
+      }
+    }
+}
+
+pub fn was_entered(entries: Entries, job_id: Int, member_id: Text, piece: Piece) -> Bool {
+  entries.get((job_id, member_id)) is some(sealed) and contents(sealed)?.piece == piece
 }

@@ -65,7 +65,7 @@ fn could_land(piece: Piece, spot: Spot, layout: Layout, earlier: [Pull]) -> Bool
     and not earlier.any(pull => pull.spot is some(other) and spot.box.overlaps(other.box))
 }
 
-pub spec fn are_well_placed(pulls: [Pull], layout: Layout) -> Bool {
+spec fn are_well_placed(pulls: [Pull], layout: Layout) -> Bool {
   every turn in 0..pulls.size {
     if pulls[turn].spot is some(spot) {
       could_land(pulls[turn].entrant.piece, spot, layout, pulls[..turn])
@@ -73,7 +73,7 @@ pub spec fn are_well_placed(pulls: [Pull], layout: Layout) -> Bool {
   }
 }
 
-pub spec fn skips_are_fair(pulls: [Pull], layout: Layout) -> Bool {
+spec fn skips_are_fair(pulls: [Pull], layout: Layout) -> Bool {
   every turn in 0..pulls.size {
     every spot: Spot {
       if pulls[turn].spot is none {
@@ -89,7 +89,7 @@ fn is_no_worse(spot: Spot, other: Spot) -> Bool {
   (spot.box.top, spot.box.left) <= (other.box.top, other.box.left)
 }
 
-pub spec fn have_best_places(pulls: [Pull], layout: Layout) -> Bool {
+spec fn have_best_places(pulls: [Pull], layout: Layout) -> Bool {
   every turn in 0..pulls.size {
     every other: Spot {
       if pulls[turn].spot is some(spot)
@@ -98,6 +98,12 @@ pub spec fn have_best_places(pulls: [Pull], layout: Layout) -> Bool {
       }
     }
   }
+}
+
+pub spec fn land_fairly(pulls: [Pull], layout: Layout) -> Bool {
+  are_well_placed(pulls, layout)
+    and skips_are_fair(pulls, layout)
+    and have_best_places(pulls, layout)
 }
 
 // ## What the store runs on every draw before it's saved
@@ -173,8 +179,7 @@ pub proof fn no_piece_is_spoiled(pulls: [Pull], layout: Layout, turn: Int) {
 // Nobody can point at a gap that their piece would have filled, and say that it was skipped or
 // turned for nothing.
 pub proof fn no_gap_is_passed_over(pulls: [Pull], layout: Layout, turn: Int, gap: Rect) {
-  require are_well_placed(pulls, layout) and 0 <= turn < pulls.size
-  require skips_are_fair(pulls, layout) and have_best_places(pulls, layout)
+  require land_fairly(pulls, layout) and 0 <= turn < pulls.size
   require layout.spare.contains(gap)
   require every earlier in pulls[..turn] {
     if earlier.spot is some(taken) { not gap.overlaps(taken.box) }

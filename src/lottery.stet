@@ -3,15 +3,36 @@
 import calls
 import random { Rng }
 import server/backend { Tx }
+import ../share/sheet { Layout }
 import ./access
 import ./draw { Draw, slips_held }
 import ./hat { Entrant }
-import ./landing
+import ./house_rules
+import ./landing { Pull }
 import ./state { Job, State }
 
 pub fn hold(edit db: State, tx: Tx, job_id: Int, held_at: Moment, edit rng: Rng) {
   job = access.open_job(db, job_id)
   history = db.history()
+  pulls = pull_and_land(db, tx, job_id, job.posting.sheet.layout, history, edit rng)
+  held = Draw { number: history.size + 1, held_at, operator_id: tx.user_id, pulls }
+  db.jobs.put(job_id, Job { ..job, stage: :drawn(held) })
+}
+
+fn pull_and_land(
+  db: State,
+  tx: Tx,
+  job_id: Int,
+  layout: Layout,
+  history: [Draw],
+  edit rng: Rng,
+) -> List<Pull> {
+  claim if succeeds {
+    house_rules.pulls_each_entry_once(result, db.entries, job_id)
+  }
+
+  claim if succeeds { landing.land_fairly(result, layout) }
+
   entrants = access.unseal(db, tx, job_id).map(((member_id, piece)) => Entrant {
     member_id,
     piece,
@@ -22,7 +43,8 @@ pub fn hold(edit db: State, tx: Tx, job_id: Int, held_at: Moment, edit rng: Rng)
     fail calls.invalid("Nobody has entered, so there's nothing to draw. Wait, or call the job off.")
   }
 
-  pulls = landing.land_all(hat.pull_all(entrants, edit rng), job.posting.sheet.layout)
-  held = Draw { number: history.size + 1, held_at, operator_id: tx.user_id, pulls }
-  db.jobs.put(job_id, Job { ..job, stage: :drawn(held) })
+  order = hat.pull_all(entrants, edit rng)
+  proof permutation_distinct(order, entrants, entrant => entrant.member_id)
+  proof permutation_has_same_items(order, entrants)
+  landing.land_all(order, layout)
 }

@@ -24,7 +24,7 @@ export mutation load(_: Staff, edit db: State, edit tx: Tx) {
   var rng = random.new(3)
   for sample in sample_data.jobs {
     invariant house_rules.new_pieces_suit(old db, db)
-    invariant house_rules.all_draws_land_fairly(db)
+    invariant house_rules.all_draws_land_fairly(db) and house_rules.all_draws_are_complete(db)
 
     plates_at = tx.now + 24h * sample.plates_in
     posting = Posting {
@@ -37,7 +37,7 @@ export mutation load(_: Staff, edit db: State, edit tx: Tx) {
 
     id = press.add_job(edit db, posting)
     for (member, piece) in pieces_for(sample.sheet, edit rng) {
-      invariant house_rules.new_pieces_suit(old db, db)
+      invariant house_rules.new_pieces_suit(old db, db) and house_rules.all_draws_are_complete(db)
 
       entries.put(edit db, id, id_of(member), piece)
     }

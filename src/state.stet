@@ -124,10 +124,11 @@ pub State is saved_state.Stored {
     )
     proved require kept_apart
 
-    tx.guard_rule(
+    kept_entrants = tx.keeps_rule(
       "every entry comes out of the hat exactly once",
       house_rules.draws_are_complete(before, after),
     )
+    proved require kept_entrants
 
     kept_skips = tx.keeps_rule(
       "a piece is skipped only if there's no room for it",
