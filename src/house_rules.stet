@@ -5,6 +5,7 @@ import server/saved_state { Tx }
 import server/store
 import ../share/piece { Piece }
 import ../share/sheet { Sheet }
+import ./history
 import ./landing { Pull }
 import ./roles { Role }
 import ./state { Entry, Job, State }
@@ -164,4 +165,15 @@ pub spec fn pulls_each_entry_once(pulls: [Pull], entries: Entries, job_id: Int) 
 
 pub fn was_entered(entries: Entries, job_id: Int, member_id: Text, piece: Piece) -> Bool {
   entries.get((job_id, member_id)) is some(sealed) and contents(sealed)?.piece == piece
+}
+
+// ## One draw after another
+
+pub fn draws_are_numbered(before: State, after: State) -> Bool {
+  after.jobs.all_changes(before.jobs, (_, was, now) => draw_number(was) == draw_number(now))
+    or history.has_no_gap_or_repeat(after.jobs)
+}
+
+fn draw_number(job: Job?) -> Int? {
+  if job is some(Job { stage: :drawn(held), .. }) { held.number } else { none }
 }

@@ -7,16 +7,21 @@ import ../share/sheet { Layout }
 import ./access
 import ./draw { Draw, slips_held }
 import ./hat { Entrant }
+import ./history
 import ./house_rules
 import ./landing { Pull }
 import ./state { Job, State }
 
 pub fn hold(edit db: State, tx: Tx, job_id: Int, held_at: Moment, edit rng: Rng) {
+  claim if history.is_numbered(old db.jobs) { history.is_numbered(db.jobs) }
+
   job = access.open_job(db, job_id)
-  history = db.history()
-  pulls = pull_and_land(db, tx, job_id, job.posting.sheet.layout, history, edit rng)
-  held = Draw { number: history.size + 1, held_at, operator_id: tx.user_id, pulls }
+  earlier = history.all_draws(db.jobs)
+  pulls = pull_and_land(db, tx, job_id, job.posting.sheet.layout, earlier, edit rng)
+  held = Draw { number: earlier.size + 1, held_at, operator_id: tx.user_id, pulls }
+  spec added = held
   db.jobs.put(job_id, Job { ..job, stage: :drawn(held) })
+  proof history.the_next_number_stays_in_order(added, job_id, old db.jobs, db.jobs)
 }
 
 fn pull_and_land(
@@ -24,7 +29,7 @@ fn pull_and_land(
   tx: Tx,
   job_id: Int,
   layout: Layout,
-  history: [Draw],
+  earlier: [Draw],
   edit rng: Rng,
 ) -> List<Pull> {
   claim if succeeds {
@@ -36,7 +41,7 @@ fn pull_and_land(
   entrants = access.unseal(db, tx, job_id).map(((member_id, piece)) => Entrant {
     member_id,
     piece,
-    slips: slips_held(history, member_id),
+    slips: slips_held(earlier, member_id),
   })
 
   if entrants.is_empty() {

@@ -6,6 +6,7 @@ import server/backend { After, Staff, Tx }
 import ../share/posting { Posting }
 import ../share/sheet { Layout }
 import ./access
+import ./history
 import ./lottery
 import ./sample_data
 import ./state { Job, State }
@@ -22,9 +23,12 @@ export mutation post(_: Staff, edit db: State, edit tx: Tx, posting: Posting) ->
 }
 
 pub fn add_job(edit db: State, posting: Posting) -> Int {
+  claim if history.is_numbered(old db.jobs) { history.is_numbered(db.jobs) }
+
   check_layout(posting.sheet.layout)
   id = db.jobs.size() + 1
   db.jobs.insert(id, Job { posting })
+  proof history.same_numbers_stay_in_order(old db.jobs, db.jobs)
   id
 }
 

@@ -7,6 +7,7 @@ import ../share/piece { Piece }
 import ../share/posting { Posting }
 import ../share/sheet { Inks, Sheet }
 import ./entries
+import ./history
 import ./house_rules { sample_prefix }
 import ./lottery
 import ./press
@@ -25,6 +26,7 @@ export mutation load(_: Staff, edit db: State, edit tx: Tx) {
   for sample in sample_data.jobs {
     invariant house_rules.new_pieces_suit(old db, db)
     invariant house_rules.all_draws_land_fairly(db) and house_rules.all_draws_are_complete(db)
+    invariant if history.is_numbered(old db.jobs) { history.is_numbered(db.jobs) }
 
     plates_at = tx.now + 24h * sample.plates_in
     posting = Posting {

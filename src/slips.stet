@@ -3,6 +3,7 @@ import fields
 import server/backend { User }
 import ./access
 import ./draw { slips_held }
+import ./history
 import ./state { State }
 
 pub data Standing { place: Int, member: Text, won: Int, lost: Int, slips: Int }
@@ -14,17 +15,17 @@ pub data PastEntry { key job_id: Int, job_title: Text, piece_title: Text, fate: 
 
 const past_entries_shown = 5
 
-export query mine(user: User, db: State) -> Int { slips_held(db.history(), user.id) }
+export query mine(user: User, db: State) -> Int { slips_held(history.all_draws(db.jobs), user.id) }
 
 // Gives those with the most slips first.
 export query ledger(_: User, db: State) -> List<Standing> {
-  history = db.history()
+  draws = history.all_draws(db.jobs)
   var standings = db.names.all().to_list().map(((id, name)) => Standing {
     place: 0,
     member: name,
-    won: history.count(held => held.outcome(id) is :won),
-    lost: history.count(held => held.outcome(id) is :lost),
-    slips: slips_held(history, id),
+    won: draws.count(held => held.outcome(id) is :won),
+    lost: draws.count(held => held.outcome(id) is :lost),
+    slips: slips_held(draws, id),
   })
 
   standings.sort_by(standing => (-standing.slips, standing.member.lower_ascii()))

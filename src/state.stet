@@ -8,6 +8,7 @@ import server/store
 import ../share/piece { Piece }
 import ../share/posting { Posting }
 import ./draw { Draw }
+import ./history
 import ./house_rules
 import ./roles { Role }
 
@@ -41,12 +42,6 @@ pub type State {
 }
 
 pub State is store.Tables
-
-// Gives every draw, oldest first.
-pub fn State.history(self) -> List<Draw> {
-  drawn = @jobs.all_by(it => it.drawn).values()
-  drawn.filter_map(job => if job.stage is :drawn(held) { some(copy held) } else { none })
-}
 
 pub const database = saved_state.Database<State>.new()
 
@@ -141,5 +136,23 @@ pub State is saved_state.Stored {
       house_rules.draws_give_best_places(before, after),
     )
     proved require kept_places
+
+    // A test that breaks a rule on purpose skips this.
+    if not tx.skips_proof {
+      proof history.same_numbers_stay_in_order(before.jobs, after.jobs)
+      proved require if history.is_numbered(before.jobs) { history.is_numbered(after.jobs) }
+    }
+  }
+
+  // This runs after every change too, and on the saved rows when a new release starts.
+  fn invariants(before: State, after: State, edit checks: saved_state.Checks) {
+    is_in_order = house_rules.draws_are_numbered(before, after)
+    checks.guard_rule("each draw takes the next number", is_in_order)
+
+    // So the proofs in `rules` may take it that the draws were numbered before the change.
+    proof history.same_numbers_stay_in_order(before.jobs, after.jobs)
+    proved require if history.is_numbered(before.jobs) and is_in_order and checks.have_passed() {
+      history.is_numbered(after.jobs)
+    }
   }
 }

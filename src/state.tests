@@ -3,8 +3,8 @@
 import ../share/geometry { Length, Offset, Rect }
 import ../share/piece { Spot }
 import ../share/sheet { Layout }
-import ./fixtures { card, cover_job, plain_layout }
-import ./hat { Entrant }
+import ./fixtures { card, cover_job, plain_layout, poster }
+import ./hat { Entrant, Slips }
 import ./landing { Pull }
 
 // Returns the rule that this edit breaks, or "" if it's allowed. Only "olga" is an operator.
@@ -48,8 +48,8 @@ test "the spare corner is on the sheet, and clear of the cover" {
   expect rule_broken_by_spare_at(540, 351).contains("on the sheet")
 }
 
-fn put_entry(edit db: State, member_id: Str, piece: Piece = card()) {
-  db.entries.put((1, member_id), Private(member_id, Entry { piece }))
+fn put_entry(edit db: State, member_id: Str, piece: Piece = card(), job_id: Int = 1) {
+  db.entries.put((job_id, member_id), Private(member_id, Entry { piece }))
 }
 
 fn with_anns_entry() -> State {
@@ -90,9 +90,9 @@ fn landed(member_id: Str, left: Offset, width: Length = 60, height: Length = 90)
   Pull { ..skipped(member_id), spot }
 }
 
-fn put_draw(edit db: State, pulls: List<Pull>) {
-  held = Draw { number: 1, held_at: Moment.epoch(), operator_id: "olga", pulls }
-  db.jobs.put(1, Job { posting: cover_job(), stage: :drawn(held) })
+fn put_draw(edit db: State, pulls: List<Pull>, job_id: Int = 1, number: Int = 1) {
+  held = Draw { number, held_at: Moment.epoch(), operator_id: "olga", pulls }
+  db.jobs.put(job_id, Job { posting: cover_job(), stage: :drawn(held) })
 }
 
 fn rule_broken_by_draw(pulls: List<Pull>) -> Text {
@@ -201,4 +201,40 @@ test "an operator enters pieces only for sample members, and only in an empty ap
     .contains("its owner")
   expect broken_rule(with_job(), "olga", db => put_entry(edit db, "sample:ada"))
     .contains("its owner")
+}
+
+// Ann and Bo have entered jobs 1 to 4, and only one of their pieces fits on a sheet.
+fn with_rivals() -> State {
+  var db = State {}
+  for job_id in 1..=4 {
+    db.jobs.insert(job_id, Job { posting: cover_job() })
+    for member_id in ["ann", "bo"] { put_entry(edit db, member_id, poster(), job_id) }
+  }
+
+  db
+}
+
+fn duel(winner: (Text, Slips), loser: (Text, Slips)) -> List<Pull> {
+  var pulls: List<Pull> = [placed(winner.0, poster(), top: 20), skipped(loser.0, poster())]
+  (pulls[0].entrant.slips, pulls[1].entrant.slips) = (winner.1, loser.1)
+  pulls
+}
+
+test "each draw takes the next number" {
+  var before = with_rivals()
+  first = duel(winner: ("ann", 1), loser: ("bo", 1))
+  for number in [-1, 0, 2] {
+    expect broken_rule(before, "olga", db => put_draw(edit db, first, 3, number))
+      .contains("next number")
+  }
+
+  put_draw(edit before, first, job_id: 3, number: 1)
+  second = duel(winner: ("ann", 1), loser: ("bo", 2))
+  expect broken_rule(before, "olga", db => put_draw(edit db, second, 1, number: 2)) == ""
+  for number in [0, 3] {
+    expect broken_rule(before, "olga", db => put_draw(edit db, second, 1, number))
+      .contains("next number")
+  }
+
+  expect broken_rule(before, "olga", db => put_draw(edit db, first, 1, 1)).contains("next number")
 }
