@@ -48,3 +48,20 @@ spec fn slips_owed(history: [Draw], member_id: Str) -> Int {
     :sat_out => before
   }
 }
+
+// Whether everyone in a draw had just the slips that the earlier draws left them.
+pub fn has_slips_from(earlier: [Draw], pulls: [Pull]) -> Bool {
+  claim result == slips_follow(earlier, pulls)
+
+  for Pull { entrant, .. } in pulls {
+    if entrant.slips != slips_held(earlier, entrant.member_id) { return false }
+  }
+
+  true
+}
+
+pub spec fn slips_follow(earlier: [Draw], pulls: [Pull]) -> Bool {
+  every pull in pulls {
+    pull.entrant.slips == slips_owed(earlier, pull.entrant.member_id)
+  }
+}

@@ -62,6 +62,26 @@ fn is_in_place(id: Int, last: Int, jobs: Jobs) -> Bool {
     and jobs.all_with_key(it => it.drawn, held.number).keys().all(other => other == id)
 }
 
+// The store runs this on every draw before it's saved.
+pub fn has_right_slips(held: Draw, jobs: Jobs) -> Bool {
+  claim if is_numbered(jobs) and is_saved(held, jobs) { result == slips_were_earned(held, jobs) }
+
+  var earlier = all_draws(jobs)
+
+  // A wrong number is for `has_no_gap_or_repeat` to refuse.
+  if not (1 <= held.number <= earlier.size) { return true }
+  earlier.truncate(held.number - 1)
+  prove every other: List<Draw> {
+    if is_numbered(jobs) and is_start_of(other, jobs) and other.size == earlier.size {
+      identical(other, earlier)
+    }
+  } by {
+    has_one_start(other, earlier, jobs)
+  }
+
+  draw.has_slips_from(earlier, held.pulls)
+}
+
 // ## What it means for the draws to be in order
 
 pub spec fn draw_of(id: Int, jobs: Jobs) -> Draw? {
@@ -105,7 +125,30 @@ spec fn is_saved(held: Draw, jobs: Jobs) -> Bool {
   any id: Int { identical(draw_of(id, jobs), some(held)) }
 }
 
-// ## The two ways that the jobs change
+proof fn has_one_start(a: [Draw], b: [Draw], jobs: Jobs) {
+  require is_numbered(jobs) and is_start_of(a, jobs) and is_start_of(b, jobs) and a.size == b.size
+  claim identical(a, b)
+
+  prove every i in 0..a.size { identical(a[i], b[i]) }
+}
+
+// This draw's slips follow from all of the saved draws that have a lower number, in order.
+pub spec fn slips_were_earned(held: Draw, jobs: Jobs) -> Bool {
+  opaque
+  any earlier: List<Draw> {
+    is_start_of(earlier, jobs)
+      and earlier.size == held.number - 1
+      and draw.slips_follow(earlier, held.pulls)
+  }
+}
+
+pub spec fn all_slips_were_earned(jobs: Jobs) -> Bool {
+  every id: Int {
+    if draw_of(id, jobs) is some(held) { slips_were_earned(held, jobs) }
+  }
+}
+
+// ## What stays true as the jobs change
 
 pub proof fn same_numbers_stay_in_order(before: Jobs, after: Jobs) {
   spec are_same = every id: Int { draw_of(id, before)?.number == draw_of(id, after)?.number }
@@ -129,4 +172,18 @@ pub proof fn the_next_number_stays_in_order(held: Draw, job_id: Int, before: Job
   claim if is_numbered_to(held.number - 1, before) { is_numbered(after) }
 
   prove if is_numbered_to(held.number - 1, before) { is_numbered_to(held.number, after) }
+}
+
+pub proof fn earned_slips_stay_earned(before: Jobs, after: Jobs) {
+  require every id: Int {
+    draw_of(id, before) is none or identical(draw_of(id, before), draw_of(id, after))
+  }
+
+  claim every held: Draw {
+    if slips_were_earned(held, before) { slips_were_earned(held, after) }
+  }
+
+  prove every draws: List<Draw> {
+    if is_start_of(draws, before) { is_start_of(draws, after) }
+  }
 }

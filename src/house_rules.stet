@@ -177,3 +177,10 @@ pub fn draws_are_numbered(before: State, after: State) -> Bool {
 fn draw_number(job: Job?) -> Int? {
   if job is some(Job { stage: :drawn(held), .. }) { held.number } else { none }
 }
+
+pub fn slips_are_earned(before: State, after: State) -> Bool {
+  after.jobs.all_changes(before.jobs, (_, _, new_job) => {
+    some(Job { stage: :drawn(held), .. }) = new_job else return true
+    history.has_right_slips(held, after.jobs)
+  })
+}

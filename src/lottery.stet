@@ -14,14 +14,21 @@ import ./state { Job, State }
 
 pub fn hold(edit db: State, tx: Tx, job_id: Int, held_at: Moment, edit rng: Rng) {
   claim if history.is_numbered(old db.jobs) { history.is_numbered(db.jobs) }
+  claim if succeeds {
+    history.draw_of(job_id, db.jobs) is some(saved) and history.slips_were_earned(saved, db.jobs)
+  }
+
+  claim if history.all_slips_were_earned(old db.jobs) { history.all_slips_were_earned(db.jobs) }
 
   job = access.open_job(db, job_id)
   earlier = history.all_draws(db.jobs)
   pulls = pull_and_land(db, tx, job_id, job.posting.sheet.layout, earlier, edit rng)
   held = Draw { number: earlier.size + 1, held_at, operator_id: tx.user_id, pulls }
+  prove history.slips_were_earned(held, db.jobs)
   spec added = held
   db.jobs.put(job_id, Job { ..job, stage: :drawn(held) })
   proof history.the_next_number_stays_in_order(added, job_id, old db.jobs, db.jobs)
+  proof history.earned_slips_stay_earned(old db.jobs, db.jobs)
 }
 
 fn pull_and_land(
@@ -37,6 +44,7 @@ fn pull_and_land(
   }
 
   claim if succeeds { landing.land_fairly(result, layout) }
+  claim if succeeds { draw.slips_follow(earlier, result) }
 
   entrants = access.unseal(db, tx, job_id).map(((member_id, piece)) => Entrant {
     member_id,

@@ -24,11 +24,13 @@ export mutation post(_: Staff, edit db: State, edit tx: Tx, posting: Posting) ->
 
 pub fn add_job(edit db: State, posting: Posting) -> Int {
   claim if history.is_numbered(old db.jobs) { history.is_numbered(db.jobs) }
+  claim if history.all_slips_were_earned(old db.jobs) { history.all_slips_were_earned(db.jobs) }
 
   check_layout(posting.sheet.layout)
   id = db.jobs.size() + 1
   db.jobs.insert(id, Job { posting })
   proof history.same_numbers_stay_in_order(old db.jobs, db.jobs)
+  proof history.earned_slips_stay_earned(old db.jobs, db.jobs)
   id
 }
 

@@ -137,10 +137,15 @@ pub State is saved_state.Stored {
     )
     proved require kept_places
 
-    // A test that breaks a rule on purpose skips this.
+    kept_slips = house_rules.slips_are_earned(before, after)
+    tx.guard_rule("a draw has the slips that the earlier ones left", kept_slips)
+
+    // These two proofs rest on the invariant below. A test that breaks a rule on purpose skips
+    // them.
     if not tx.skips_proof {
       proof history.same_numbers_stay_in_order(before.jobs, after.jobs)
       proved require if history.is_numbered(before.jobs) { history.is_numbered(after.jobs) }
+      proved require if history.is_numbered(before.jobs) { kept_slips }
     }
   }
 

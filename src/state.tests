@@ -238,3 +238,20 @@ test "each draw takes the next number" {
 
   expect broken_rule(before, "olga", db => put_draw(edit db, first, 1, 1)).contains("next number")
 }
+
+test "a draw has the slips that the earlier ones left" {
+  // Ann loses and then wins twice. By the jobs' ids, it would seem that Bo had won last.
+  var before = with_rivals()
+  put_draw(edit before, duel(winner: ("bo", 1), loser: ("ann", 1)), job_id: 4, number: 1)
+  put_draw(edit before, duel(winner: ("ann", 2), loser: ("bo", 1)), job_id: 2, number: 2)
+  put_draw(edit before, duel(winner: ("ann", 1), loser: ("bo", 2)), job_id: 3, number: 3)
+
+  anns: Slips = each(1, 2)
+  bos: Slips = each(1, 2, 3, 4)
+  broken = broken_rule(
+    before,
+    "olga",
+    db => put_draw(edit db, duel(("ann", anns), ("bo", bos)), number: 4),
+  )
+  expect if (anns, bos) == (1, 3) { broken == "" } else { broken.contains("the slips") }
+}
