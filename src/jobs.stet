@@ -52,7 +52,7 @@ pub fn shown_draw(db: State, user: User, held: Draw) -> ShownDraw {
 
 // Gives the open jobs, with the one whose plates are due soonest first.
 export query board(user: User, db: State) -> List<ShownJob> {
-  db.jobs.all_by(it => it.open).map(row => shown(db, user, row.key(), row.value()))
+  db.jobs.all_by(it => it.open).to_list().map(((id, job)) => shown(db, user, id, job))
 }
 
 export query one(user: User, db: State, id: Int) -> ShownJob {

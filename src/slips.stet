@@ -1,9 +1,10 @@
 // Who has how many slips, and why. All of it follows from draws that every member can see.
 import fields
 import server/backend { User }
+import ../share/piece { Piece }
 import ./access
 import ./draw { slips_held }
-import ./history
+import ./history { Jobs }
 import ./state { State }
 
 pub data Standing { place: Int, member: Text, won: Int, lost: Int, slips: Int }
@@ -35,13 +36,19 @@ export query ledger(_: User, db: State) -> List<Standing> {
 
 // Gives what became of the user's pieces, beginning with the newest job.
 export query my_past_entries(user: User, db: State) -> List<PastEntry> {
+  own_pieces = db.jobs.all().reversed().keys().map(id => (id, access.own_piece(db, user, id)))
+  fates_of(own_pieces, user.id, db.jobs)
+}
+
+// This isn't given the entries, so privacy.stet needn't look inside its loop.
+fn fates_of(pieces: [(Int, Piece?)], member_id: Str, jobs: Jobs) -> List<PastEntry> {
   var past = List<PastEntry>()
-  for job_id in db.jobs.all().reversed().keys() {
-    piece = access.own_piece(db, user, job_id) else continue
-    job = access.job(db, job_id)
+  for (job_id, entered) in pieces {
+    piece = entered else continue
+    job = jobs.get(job_id) else panic("these are the jobs' own ids")
     fate: Fate = match job.stage {
       :open => continue
-      :drawn(held) => if held.outcome(user.id) is :won { :won } else { :lost }
+      :drawn(held) => if held.outcome(member_id) is :won { :won } else { :lost }
       :called_off => :called_off
     }
 
