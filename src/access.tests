@@ -9,12 +9,13 @@ import ./main { play }
 import ./people { invited }
 import ./entries
 import ./press
+import ./samples
 
 // This fails if a user can see or change what's another's, or use what's only for staff. It finds
 // each export by itself. What the app is meant to share is listed here.
 test "each route keeps users apart" with scenarios {
   set_time_limit(5m)
-  access_test.run(play, set_up_users, [
+  access_test.run(play_with_two_jobs, set_up_users, [
     :shared("/_calls/account/join"),
     :shared("/_calls/reset/*"),
     :shared("/_calls/jobs/*"),
@@ -84,6 +85,7 @@ fn try_everything(outsider: TestClient) {
   _ = outsider.post_call(Server.press.correct(2, Edit.of(cover_job(), cover_job())))
   _ = outsider.post_call(drawing(job_id: 2))
   _ = outsider.post_call(Server.press.call_off(2, Seen.of(cover_job())))
+  _ = outsider.post_call(Server.samples.load())
 }
 
 // List what a lower role may use after `except`, so that a route that's added later is refused too.
@@ -99,7 +101,7 @@ fn set_up_users(name: Str) -> Customer {
   expect signed_out.post("/_calls/sign_out", "").status() == 204
   ((clerk, _), (leaver, leaver_id)) =
     (invited("clerk-{name}", :operator), invited("left-{name}", :operator))
-  enter_a_piece(admin, user)
+  enter_a_piece(user)
   enter_a_job_thats_called_off(admin, user, name)
   Customer {
     people: [user],
@@ -110,13 +112,20 @@ fn set_up_users(name: Str) -> Customer {
   }
 }
 
-fn enter_a_piece(operator: TestClient, member: TestClient) {
+// Both users enter the same two jobs, so each has the other's entry within reach.
+fn play_with_two_jobs(scene: fn()) {
+  play(() => {
+    _ = with_one_job().send(Server.press.post(cover_job()))
+    scene()
+  })
+}
+
+fn enter_a_piece(member: TestClient) {
+  (kept, withdrawn) = (1, 2)
   piece = Piece { ..card(), inks: ["Black", "Warm Red"] }
-  kept = operator.send(Server.press.post(cover_job()))
   member.send(entering(piece, job_id: kept))
   _ = member.send(Server.entries.change(kept, Edit.of(piece, piece)))
 
-  withdrawn = operator.send(Server.press.post(cover_job()))
   member.send(entering(piece, job_id: withdrawn))
   member.send(Server.entries.withdraw(withdrawn, Seen.of(piece)))
 }
