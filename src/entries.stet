@@ -6,11 +6,21 @@ import ../share/piece { Piece }
 import ../share/sheet { Sheet }
 import ./access
 import ./house_rules
-import ./state { Entry, State }
+import ./state { Entry, Job, State }
 
 // `seen` is the sheet that the member was shown, so nobody is entered for a paper they didn't
 // choose.
 export mutation enter(user: User, edit db: State, job_id: Int, seen: Seen<Sheet>, piece: Piece) {
+  // The store's rules would be kept by a server that refused everyone, or that saved another piece.
+  claim if (old db).jobs.row(job_id) is some(Job { posting, stage: :open })
+      and (old db).entries.row((job_id, user.id)) is none
+      and identical(seen, Seen.of(posting.sheet))
+      and piece.objection(posting.sheet) is none {
+    succeeds
+  }
+
+  claim if succeeds { house_rules.was_entered(db.entries, job_id, user.id, piece) }
+
   sheet = access.open_job(db, job_id).posting.sheet
   if db.entries.has((job_id, user.id)) {
     fail calls.invalid("You already have a piece in this draw. Change or withdraw that one.")
@@ -21,6 +31,8 @@ export mutation enter(user: User, edit db: State, job_id: Int, seen: Seen<Sheet>
 }
 
 export mutation change(user: User, edit db: State, job_id: Int, edited: Edit<Piece>) -> Piece {
+  claim if succeeds { house_rules.was_entered(db.entries, job_id, user.id, result) }
+
   _ = access.open_job(db, job_id)
   saved =
     access.own_piece(db, user, job_id) else fail calls.not_found("You have no piece in this draw.")
@@ -30,6 +42,8 @@ export mutation change(user: User, edit db: State, job_id: Int, edited: Edit<Pie
 }
 
 export mutation withdraw(user: User, edit db: State, job_id: Int, seen: Seen<Piece>) {
+  claim if succeeds { db.entries.row((job_id, user.id))?.owner != user.id }
+
   _ = access.open_job(db, job_id)
   saved = access.own_piece(db, user, job_id) else return
   seen.check_unchanged(saved)

@@ -10,9 +10,14 @@ import ./hat { Entrant }
 import ./history
 import ./house_rules
 import ./landing { Pull }
+import ./roles { Role }
 import ./state { Job, State }
 
 pub fn hold(edit db: State, tx: Tx, job_id: Int, held_at: Moment, edit rng: Rng) {
+  // An operator can always draw an open job that has an entry.
+  claim succeeds
+    == ((old db).jobs.row(job_id) is some(Job { stage: :open, .. })
+      and may_draw(old db, tx, job_id))
   claim if history.is_numbered(old db.jobs) { history.is_numbered(db.jobs) }
   claim if succeeds {
     history.draw_of(job_id, db.jobs) is some(saved) and history.slips_were_earned(saved, db.jobs)
@@ -29,6 +34,11 @@ pub fn hold(edit db: State, tx: Tx, job_id: Int, held_at: Moment, edit rng: Rng)
   db.jobs.put(job_id, Job { ..job, stage: :drawn(held) })
   proof history.the_next_number_stays_in_order(added, job_id, old db.jobs, db.jobs)
   proof history.earned_slips_stay_earned(old db.jobs, db.jobs)
+}
+
+spec fn may_draw(db: State, tx: Tx, job_id: Int) -> Bool {
+  tx.role >= Role.operator.rank()
+    and any member_id: Text { db.entries.row((job_id, member_id)) is not none }
 }
 
 fn pull_and_land(

@@ -207,6 +207,7 @@ pub fn correcting(
 
   worlds.look_alike_to_staff(start => worlds.aftermath(start, key, db => {
     var own_tx = copy tx
+
     // allow(lost-edit): each world has its own copy, and neither is saved.
     press.correct(staff, edit db, edit own_tx, id, edited)
   }))
