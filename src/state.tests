@@ -183,6 +183,23 @@ test "entries are frozen once a job is drawn or called off" {
   expect broken_rule(after_a_draw(), "bo", db => db.entries.remove((1, "bo"))).contains("frozen")
 }
 
+test "a job that's called off is as final as one that's drawn" {
+  var before = with_anns_entry()
+  before.jobs.put(1, Job { posting: cover_job(), stage: :called_off })
+  expect broken_rule(before, "olga", db => put_draw(edit db, [landed("ann", 500)]))
+    .contains("is final")
+  expect broken_rule(before, "olga", db => db.jobs.put(1, Job { posting: cover_job() }))
+    .contains("is final")
+  expect broken_rule(before, "bo", db => put_entry(edit db, "bo")).contains("frozen")
+  expect broken_rule(before, "ann", db => db.entries.remove((1, "ann"))).contains("frozen")
+}
+
+test "an entry is sealed for the member whose key it's under" {
+  sealed_for_bo = Private("bo", Entry { piece: card() })
+  expect broken_rule(with_job(), "ann", db => db.entries.put((1, "ann"), sealed_for_bo))
+    .contains("its owner")
+}
+
 test "a sheet doesn't change while anyone is entered" {
   job = Job { posting: cover_job(layout: Layout { ..plain_layout, bleed: 5 }) }
   expect broken_rule(with_job(), "olga", db => db.jobs.put(1, job)) == ""
