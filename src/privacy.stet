@@ -193,7 +193,24 @@ pub fn renaming(
   )
 }
 
-// ## What an operator may do to a job, short of drawing it
+// ## What an operator may do, short of starting a draw
+
+pub fn posting_a_job(
+  worlds: Worlds,
+  key: EntryKey,
+  staff: Staff,
+  tx: Tx,
+  posted: Posting,
+) -> Verdict fails nothing {
+  claim result
+
+  worlds.look_alike_to_staff(start => worlds.aftermath(start, key, db => {
+    var own_tx = copy tx
+
+    // allow(lost-edit): each world has its own copy, and neither is saved.
+    press.post(staff, edit db, edit own_tx, posted)
+  }))
+}
 
 pub fn correcting(
   worlds: Worlds,

@@ -15,6 +15,9 @@ import ./sample_data { Design, Member }
 import ./state { State }
 
 export mutation load(_: Staff, edit db: State, edit tx: Tx) {
+  // Once there's a job to have entered, this does nothing, so it can't unseal a real entry.
+  claim if (old db).jobs.count_in(:all) > 0 { fails and identical(db, old db) }
+
   if db.jobs.size() > 0 {
     fail calls.invalid("The samples can only be loaded before any job has been posted.")
   }
