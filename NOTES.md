@@ -28,15 +28,16 @@ Draws:
 6. Each draw happens once. Nobody can rerun it, change it or remove it, not even the operator.
 7. Every entry comes out of the hat exactly once, as it was entered.
 8. Winners never overlap, bleed included. They stay in the spare corner, and never touch the cover.
-9. My piece is printed at the size I gave, and is never turned against the grain unless I allowed it.
+9. My piece is printed at the size I gave, and is turned only if I allowed it and it won't fit with the grain.
 10. My piece is skipped only if there's no room for it beside the winners that came before it.
 11. I have one slip, and one more for each draw that I've lost since I last won.
+12. Draws are numbered from 1 in the order that they're held, with no gap or repeat.
 
 ## Other rules that a user would notice
 - Measurements are whole millimeters, up to 3,000, from the sheet's top left corner. A piece is at least 10 mm each way.
 - A piece's size is its trimmed size. The job sets the bleed, up to 10 mm, which is added on all four sides. Two bleeds may meet edge to edge.
 - The cover's rectangle includes its own bleed and marks. The spare corner has to be at least 1 mm clear of it, with room for the smallest piece.
-- The grain runs along a piece's height. A piece that may be turned is turned only if it won't fit with the grain.
+- The grain runs along a piece's height.
 - A winner takes the highest free place, and then the leftmost. It's never moved to make room for a later one.
 - A draw needs at least one entry. A job with none can wait, or be called off.
 - Slips are counted when the draw starts, and not when the piece is entered.

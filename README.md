@@ -15,29 +15,46 @@ Members join by invitation, from the People screen. With no mail settings, the s
 `stet prove --thorough` and `stet test --thorough --scripts` check it. The tests need Node 22.15 or later, and Chromium.
 
 ## What's proved
-For every change that the server can save:
-- Only an operator posts, changes or draws a job. A job that's been drawn or called off never changes again, and nor do its entries.
-- Only you can enter, change or withdraw your piece. The one exception is the sample members' pieces, which an operator loads into an empty app.
-- A saved piece fits the empty spare corner with its bleed, and adds no ink. The sheet doesn't change while anyone is entered.
-- Winners never overlap, bleed included. They stay in the spare corner and never touch the cover. Each has the size that its draw records, and is turned only if that allows it.
+The numbers are those of the rules in NOTES.md.
 
-For the functions that decide:
-- Every piece that fits and adds no ink passes the check.
-- The hat gives back each entrant that it's given, once.
-- A piece is skipped only if there's no place for it, to the millimeter, beside the earlier winners.
-- Given the past draws in order, you have one slip, and one more for each loss since you last won.
+For every change that the server can save, including the samples. The store also checks each of these before it saves.
+- Only an operator posts, changes or draws a job. A job that's been drawn or called off never changes again, and nor do its entries (5, 6).
+- Only you can enter, change or withdraw your piece (1). The one exception is the sample members' pieces, which an operator loads into an empty app.
+- A saved piece fits the empty spare corner with its bleed, and adds no ink (2). The sheet doesn't change while anyone is entered (4).
+- A draw has each of its job's entries once, as it was entered, and no others (7).
+- Winners never overlap, bleed included. They stay in the spare corner and never touch the cover (8).
+- A winner has the size that was entered. It's turned only if that was allowed, and there was no room with the grain (9). It takes the highest free place, and then the leftmost.
+- A piece is skipped only if there's no place for it, to the millimeter, beside the earlier winners (10).
+- Each draw takes the next number (12). In it you have one slip, and one more for each saved draw that you've lost since you last won (11).
+
+"Overlap", "stay in" and "touch" are proved to mean just what they do on paper, square millimeter by square millimeter.
+
+That entries stay secret (3):
+- Until its draw, your entry makes no difference to what another member is told about the jobs, the book or the slips. Nor does it affect what happens when they enter, change or withdraw a piece, or change their name. That covers refusals too.
+- The same goes for an operator, who may learn only whether there's an entry, and for her posting, correcting or calling off a job. Once there's a job, loading the samples is always refused.
+
+That the server doesn't just refuse:
+- If you have no piece in an open job, and have seen its current sheet, any piece that fits and adds no ink is accepted, and saved as you gave it.
+- The lottery holds an operator's draw for any open job that has an entry.
+
+## Where the proofs stop
+- They cover calls that return, so they don't rule out a panic. They trust Stet's store, and that sign-in finds the right user. They don't cover the page.
+- They're about the changes that this release makes. Of the rows that it starts with, only the draws' numbers are checked.
+- The proofs of secrecy cover the exports that src/privacy.stet lists. Those leave out starting a draw, signing in, passwords, the People screen and the live refresh. They say nothing of how long a reply takes.
 
 ## What's checked or only tested
-- That a draw has each of the job's entries once, as it was entered, is checked every time that one is saved.
-- Entries are sealed, and the compiler checks that only the owner's lookup, the draw and the store's rules can open one. That no reply gives one away is tested, by comparing servers that differ only in an entry.
-- That the odds follow the slips, that a draw is given the right history, and that a winner takes the highest free place are tested.
+- That only an operator sets someone else's name is checked at each save.
+- Entries are sealed, and the compiler checks that only the owner's lookup, the draw and the store's rules can open one.
+- The routes, including any new one, are also tested for leaks, by comparing servers that differ only in an entry. That leaves out an operator's starting a draw.
+- The live refresh is tested: when someone enters, changes or withdraws a piece, another member's open screen is sent the same bytes as before, and no sooner or later, to a tenth of a second. That's on a simulated clock, so nothing checks the small delays of a real server at work.
+- That the odds follow the slips is tested. So are the slips that the screens show, and that a valid change, withdrawal or press of **Start the draw** gets through.
 - So are the screens, the accounts, races, lost replies, crashes and restarts.
 
 Whoever runs the server can read its data, and an operator could invite a made-up member. Both are trusted not to.
 
 ## Finding your way
 - share/ has what the page and the server both use: rectangles, sheets, and whether a piece fits.
-- src/ is the server. state.stet has the data and lists its rules, and access.stet says who sees what. A draw is lottery.stet, which uses hat.stet, landing.stet and packing.stet. src/scenes/ tests the screens.
+- src/ is the server. state.stet has the data and lists its rules, and access.stet says who sees what. A draw is lottery.stet, which uses history.stet, hat.stet, landing.stet and packing.stet. privacy.stet has the proofs of secrecy. src/scenes/ tests the screens.
 - site/src/ is the page, which starts in app.stet.
 
 The page uses Stet's look, data_table, zoomable, combobox, dialog, toasts, tooltips, avatar and icons. It leaves out menus and shortcuts, since no screen has more than a few commands, and tabs, since each screen has its own address. The order of a draw is a plain list, since it mustn't be sorted. There are no uploads: a draw needs only sizes and inks, and winners hand their artwork to the operator.
