@@ -14,7 +14,7 @@ export mutation enter(user: User, edit db: State, job_id: Int, seen: Seen<Sheet>
   // The store's rules would be kept by a server that refused everyone, or that saved another piece.
   claim if (old db).jobs.row(job_id) is some(Job { posting, stage: :open })
       and (old db).entries.row((job_id, user.id)) is none
-      and identical(seen, Seen.of(posting.sheet))
+      and seen.value == posting.sheet
       and piece.objection(posting.sheet) is none {
     succeeds
   }
