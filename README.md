@@ -45,7 +45,7 @@ That the server doesn't just refuse:
 ## What's checked or only tested
 - That only an operator sets someone else's name is checked at each save.
 - Entries are sealed, and the compiler checks that only the owner's lookup, the draw and the store's rules can open one.
-- The routes, including any new one, are also tested for leaks, by comparing servers that differ only in an entry. That leaves out an operator's starting a draw.
+- The routes, including any new one, are also tested for leaks, by comparing servers that differ only in an entry. That leaves out an operator's starting a draw or loading the samples.
 - The live refresh is tested: when someone enters, changes or withdraws a piece, another member's open screen is sent the same bytes as before, and no sooner or later, to a tenth of a second. That's on a simulated clock, so nothing checks the small delays of a real server at work.
 - That the odds follow the slips is tested. So are the slips that the screens show, and that a valid change, withdrawal or press of **Start the draw** gets through.
 - So are the screens, the accounts, races, lost replies, crashes and restarts.
