@@ -53,6 +53,17 @@ test "an operator posts a job, and the next form begins from its measurements" {
   })
 }
 
+test "a job that's typed as red and blue is posted in red and blue" {
+  play(() => {
+    operator = signed_in("admin")
+    tab = operator.open_tab("/post")
+    fill_in_cover_job(tab)
+    for ink in ["Red", "Blue"] { add_ink(tab, ink) }
+    tab.click("Post it")
+    expect operator.send(Server.jobs.one(1)).posting.sheet.inks == ["Red", "Blue"]
+  })
+}
+
 test "the form suggests a spare corner, and warns of one that touches the cover" {
   play(() => {
     tab = signed_in("admin").open_tab("/post")
