@@ -64,6 +64,27 @@ test "a job that's typed as red and blue is posted in red and blue" {
   })
 }
 
+test "Enter adds the ink that was typed, even if it's part of one that's offered" {
+  play(() => {
+    tab = signed_in("admin").open_tab("/post")
+    tab.press_in("Inks", "arrowdown")
+    offered = tab.texts(css("[role=option]"))
+    expect offered.has("Warm Red")
+    for name in offered {
+      for typed in [name[..], name[..3], name[1..]] {
+        add_ink(tab, typed)
+        expect tab.is_visible("Remove: {typed}")
+        tab.click("Remove: {typed}")
+      }
+
+      // A whole name is spelled as it is on the can.
+      add_ink(tab, " {name.lower_ascii()} ")
+      expect tab.is_visible("Remove: {name}")
+      tab.click("Remove: {name}")
+    }
+  })
+}
+
 test "the form suggests a spare corner, and warns of one that touches the cover" {
   play(() => {
     tab = signed_in("admin").open_tab("/post")
