@@ -18,7 +18,7 @@ pub table Can | label: Ink    | color: Literal | is_pale: Bool {
   silver      | "Silver"      | "#b4b7ba"      | true
 }
 
-fn can_of(ink: Str) -> Can? {
+pub fn can_of(ink: Str) -> Can? {
   Can.all.first_where(can => can.label.equals_no_case_ascii(ink))
 }
 

@@ -4,7 +4,7 @@ import text_search
 import widgets/combobox { MultiSelect, Option }
 import ../../share/posting { Posting }
 import ../../share/sheet { Ink, Shade, Sheet }
-import ./inks { Can, InkName }
+import ./inks { Can, InkName, can_of }
 import ./layout { Field }
 import ./measurement_fields { MeasurementFields }
 import ./sheet_drawing { SheetDrawing, Vacancy }
@@ -36,7 +36,6 @@ pub view PostingFields(edit posting: Draft<Posting>, is_sheet_fixed: Bool, child
 
 view PaperFields(edit sheet: Draft<Sheet>) {
   var search = ""
-  live offered = Can.all.filter(can => text_search.contains(can.label, @search))
 
   <h2>"Paper and ink"</h2>
   <div class="fields">
@@ -55,7 +54,7 @@ view PaperFields(edit sheet: Draft<Sheet>) {
       placeholder="Choose one, or type any name"
       form-part={edit @sheet.inks}
       allows_custom={true}
-      options={@offered.map(can => option_for(can.label))}
+      options={offered_inks(@search.trim()).map(ink => option_for(ink))}
       chosen={@sheet.inks.map(ink => option_for(ink.text()))}
       on.search={@search = value}
       on.change={
@@ -67,6 +66,17 @@ view PaperFields(edit sheet: Draft<Sheet>) {
       view chip(ink) { <InkName ink={ink.label}/> }
     </MultiSelect>
   </div>
+}
+
+// Enter picks the first of these, so that has to be the name that was typed.
+fn offered_inks(typed: Str) -> List<Text> {
+  var names: List<Text> = Can.all.map(can => can.label)
+  if typed.is_empty() { return names }
+
+  exact: Text = can_of(typed)?.label else typed
+  names.retain(name => name != exact and text_search.contains(name, typed))
+  names.insert(0, exact)
+  names
 }
 
 fn option_for(ink: Str) -> Option { Option { value: ink, label: ink } }
