@@ -1,7 +1,9 @@
+import calls { Seen }
 import test_tabs { css }
 import server/scenarios { becomes_true, wait }
 import ../../share/piece { Piece }
-import ../account { joined }
+import ../account { joined, signed_in }
+import ../entries
 import ../fixtures { card, cover_job, draw_seen_by, drawing, entering, poster, with_one_job }
 import ../main { play }
 import ../press
@@ -75,6 +77,21 @@ test "the plate's table gives a turned winner's trimmed edges" {
     expect tab.is_visible("Won, turned") and tab.is_visible("Job 1 · Drawn by Admin on Mar 1, 2027")
     expect tab.texts(css("tbody td, tbody th"))
       == ["Wide", "ann", "Black", "1", "503", "23", "105", "148"]
+  })
+}
+
+test "the plate's table shows all of a four-color winner's inks" {
+  set_time_limit(3m)
+  play(() => {
+    operator = signed_in("admin")
+    var job = cover_job()
+    job.sheet.inks = ["Cyan", "Magenta", "Yellow", "Black"]
+    _ = operator.send(Server.press.post(job))
+    piece = Piece { ..card(), inks: job.sheet.inks }
+    operator.send(Server.entries.enter(1, Seen.of(job.sheet), piece))
+    operator.send(Server.press.start_draw(1, Seen.of(job)))
+    tab = operator.open_tab("/jobs/1")
+    expect not tab.overflows_horizontally(css("td", text: "Cyan, Magenta, Yellow, Black"))
   })
 }
 
