@@ -1,0 +1,44 @@
+import calls { Edit, Seen }
+import test_tabs { css }
+import server/scenarios { TestClient }
+import ../../share/piece { Piece }
+import ../account { signed_in }
+import ../entries
+import ../fixtures { card, cover_job }
+import ../main { play }
+import ../press
+
+with scenarios, test_tabs
+
+// Leaves job 1 drawn and job 2 open, with every text as long as it may be.
+fn fill_with_long_text(operator: TestClient) {
+  _ = operator.send(Server.account.rename(Edit.of("Admin", "n".repeat(100))))
+  var job = cover_job("t".repeat(80))
+  (job.note, job.sheet.paper) = ("o".repeat(500), "p".repeat(80))
+  job.sheet.inks = List.filled_by(8, i => "{i}".repeat(40))
+  piece = Piece { ..card("c".repeat(60)), inks: job.sheet.inks }
+  for _ in 0..2 {
+    id = operator.send(Server.press.post(job))
+    operator.send(Server.entries.enter(id, Seen.of(job.sheet), piece))
+  }
+
+  operator.send(Server.press.start_draw(1, Seen.of(job)))
+}
+
+test "no table or screen cuts off the longest text, on a phone, a tablet or a laptop" {
+  set_time_limit(5m)
+  width = each(390, 820, 1280)
+  play(() => {
+    operator = signed_in("admin")
+    fill_with_long_text(operator)
+    tab = operator.open_tab("/")
+    tab.resize(width, 800)
+    for address in ["/jobs/1", "/jobs/2", "/jobs/2/correct", "/", "/book", "/slips", "/people"] {
+      tab.visit(address)
+      expect not tab.overflows_horizontally(css("html, tbody td, tbody th, .badge"))
+
+      bar = tab.bounding_box(css(".shell > header"))
+      for item in tab.bounding_boxes(css(".brand, .me")) { expect item.height <= bar.height }
+    }
+  })
+}
