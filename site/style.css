@@ -15,8 +15,18 @@ main { overflow-wrap: anywhere }
 h1 { font-size: 2.2rem; letter-spacing: -0.01em }
 h2 { font-family: var(--font-heading); font-size: 1.4rem }
 
-.brand { font-family: var(--font-heading); font-size: 1.2rem }
-.me { --gap: 0.5rem; color: inherit; text-decoration: none }
+.brand { font-family: var(--font-heading); font-size: 1.2rem; white-space: nowrap }
+.me { --gap: 0.5rem; flex-wrap: nowrap; color: inherit; text-decoration: none }
+.me .name { max-width: 10rem; overflow: hidden; text-overflow: ellipsis; white-space: nowrap }
+
+/* An operator's links leave no room for her name. */
+@media (max-width: 68rem) {
+  .me .name { display: none }
+}
+
+@media (48rem < width < 56rem) {
+  .shell > header nav svg { display: none }
+}
 
 /* A sheet with one red corner. */
 .mark {

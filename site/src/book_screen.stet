@@ -89,9 +89,9 @@ view Colophon(page: Page) {
 
 view Contents(contents: List<Listing>) {
   live columns = [
-    data_table.column("title", "Cover"),
-    data_table.column("paper", "Paper"),
-    data_table.column("inks", "Inks"),
+    data_table.column("title", "Cover", cell_class: "wrap"),
+    data_table.column("paper", "Paper", cell_class: "wrap"),
+    data_table.column("inks", "Inks", cell_class: "wrap"),
     data_table.column("winners", "Winners", numeric: true),
     data_table.column("page", "Page", numeric: true),
   ]

@@ -18,9 +18,9 @@ Position is fields.Fields
 
 pub view PlateTable(pulls: [ShownPull], bleed: Int) {
   live columns = [
-    data_table.column("piece", "Piece"),
-    data_table.column("member", "Member"),
-    data_table.column("inks", "Inks"),
+    data_table.column("piece", "Piece", cell_class: "wrap"),
+    data_table.column("member", "Member", cell_class: "wrap"),
+    data_table.column("inks", "Inks", cell_class: "wrap"),
     data_table.column("number", "No.", numeric: true),
     data_table.column("left", "From left", numeric: true),
     data_table.column("top", "From top", numeric: true),

@@ -6,7 +6,7 @@ import ./layout { Shell }
 view SlipsScreen() at "/slips" in Shell {
   live standings = await Server.slips.ledger()
   live columns = [
-    data_table.column("member", "Member"),
+    data_table.column("member", "Member", cell_class: "wrap"),
     data_table.column("won", "Won", numeric: true),
     data_table.column("lost", "Lost", numeric: true),
     data_table.column("slips", "Slips now", numeric: true),

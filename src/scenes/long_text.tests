@@ -39,6 +39,8 @@ test "no table or screen cuts off the longest text, on a phone, a tablet or a la
 
       bar = tab.bounding_box(css(".shell > header"))
       for item in tab.bounding_boxes(css(".brand, .me")) { expect item.height <= bar.height }
+      me = tab.bounding_box(css(".me"))
+      expect not tab.bounding_boxes(css(".shell > header nav a")).any(link => link.overlaps(me))
     }
   })
 }
