@@ -1,5 +1,5 @@
 import test_tabs { BrowserTab, css }
-import server/scenarios { becomes_true }
+import server/scenarios { becomes_true, wait }
 import ../account { joined, signed_in }
 import ../fixtures { card, cover_job, entering, with_one_job }
 import ../jobs
@@ -125,5 +125,23 @@ test "a member sees a job being called off, and has none of the operator's contr
       member.visit(address)
       expect not says(member, "Post a job") and not says(member, "Book title")
     }
+  })
+}
+
+test "a job that looked empty isn't called off if someone has just entered" {
+  play(() => {
+    (tab, ann) = (with_one_job().open_tab("/jobs/1"), joined("ann"))
+    expect tab.is_visible("0 sealed entries")
+    tab.click("Call off")
+    ann.send(entering(card()))
+    wait(each(0s, 2s))
+    tab.click("Call it off")
+    expect ann.send(Server.jobs.one(1)).stage is :open
+    expect says(tab, "has changed since") and tab.is_visible("1 sealed entry")
+
+    wait(1s)
+    tab.click("Call off")
+    tab.click("Call it off")
+    expect ann.send(Server.jobs.one(1)).stage is :called_off
   })
 }
