@@ -4,7 +4,7 @@ import server/scenarios { TestClient, anonymous }
 import server/two_worlds
 import ../share/piece { Piece }
 import ./account { joined, signed_in }
-import ./fixtures { card, cover_job, drawing, entering, with_one_job }
+import ./fixtures { calling_off, card, cover_job, drawing, entering, with_one_job }
 import ./main { play }
 import ./people { invited }
 import ./entries
@@ -84,7 +84,7 @@ fn try_everything(outsider: TestClient) {
   _ = outsider.post_call(Server.press.post(cover_job()))
   _ = outsider.post_call(Server.press.correct(2, Edit.of(cover_job(), cover_job())))
   _ = outsider.post_call(drawing(job_id: 2))
-  _ = outsider.post_call(Server.press.call_off(2, Seen.of(cover_job())))
+  _ = outsider.post_call(calling_off(job_id: 2))
   _ = outsider.post_call(Server.samples.load())
 }
 
@@ -134,5 +134,5 @@ fn enter_a_piece(member: TestClient) {
 fn enter_a_job_thats_called_off(operator: TestClient, member: TestClient, name: Str) {
   id = operator.send(Server.press.post(cover_job()))
   member.send(entering(card("Card by {name}"), job_id: id))
-  operator.send(Server.press.call_off(id, Seen.of(cover_job())))
+  operator.send(calling_off(id, entry_count: 1))
 }

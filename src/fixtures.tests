@@ -9,7 +9,7 @@ import ../share/sheet { Layout, Sheet }
 import ./account { signed_in }
 import ./entries
 import ./jobs { ShownDraw }
-import ./press
+import ./press { Stakes }
 
 pub fn day(text: Str) -> time.Date { time.Date.parse(text) else panic("that isn't a date") }
 
@@ -58,6 +58,10 @@ pub fn entering(piece: Piece, job_id: Int = 1) -> ExportCall<()> {
 
 pub fn drawing(job_id: Int = 1) -> ExportCall<()> {
   Server.press.start_draw(job_id, Seen.of(cover_job()))
+}
+
+pub fn calling_off(job_id: Int = 1, entry_count: Int = 0) -> ExportCall<()> {
+  Server.press.call_off(job_id, Seen.of(Stakes { posting: cover_job(), entry_count }))
 }
 
 pub fn draw_seen_by(member: TestClient, job_id: Int = 1) -> ShownDraw {

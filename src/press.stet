@@ -64,9 +64,18 @@ export mutation correct(
   posting
 }
 
-export mutation call_off(_: Staff, edit db: State, id: Int, seen: Seen<Posting>) {
+// All that an operator weighs before she calls a job off.
+pub data Stakes { posting: Posting, entry_count: Int }
+
+export mutation call_off(_: Staff, edit db: State, id: Int, seen: Seen<Stakes>) {
+  // Nobody loses their draw unless she knew which job it was, and how many were in it.
+  claim if succeeds {
+    (old db).jobs.row(id)?.posting == seen.value.posting
+      and (old db).entries.count_under(id) == seen.value.entry_count
+  }
+
   job = access.open_job(db, id)
-  seen.check_unchanged(job.posting)
+  seen.check_unchanged(Stakes { ..seen.value, posting: job.posting })
   db.jobs.put(id, Job { ..job, stage: :called_off })
 }
 

@@ -2,7 +2,9 @@ import test_tabs { css }
 import server/scenarios { anonymous, wait }
 import ../share/geometry { Rect }
 import ./account { joined, signed_in }
-import ./fixtures { card, cover_job, drawing, entering, plain_layout, refusal, with_one_job }
+import ./fixtures {
+  calling_off, card, cover_job, drawing, entering, plain_layout, refusal, with_one_job,
+}
 import ./jobs
 import ./main { play }
 
@@ -54,7 +56,7 @@ test "a sheet can be corrected until someone enters, and a title until the draw"
     expect refusal(operator, drawing()).contains("changed since you saw it")
     operator.send(Server.press.start_draw(1, Seen.of(renamed)))
     expect refusal(operator, Server.press.correct(1, Edit.of(renamed, first))).contains("final")
-    expect refusal(operator, Server.press.call_off(1, Seen.of(renamed))).contains("final")
+    expect refusal(operator, calling_off(entry_count: 1)).contains("final")
   })
 }
 
@@ -62,7 +64,7 @@ test "a job that's called off takes no entries, and has no draw" {
   play(() => {
     (operator, ann, bo) = (with_one_job(), joined("ann"), joined("bo"))
     ann.send(entering(card()))
-    operator.send(Server.press.call_off(1, Seen.of(cover_job())))
+    operator.send(calling_off(entry_count: 1))
     expect refusal(bo, entering(card())) == "This job has been called off."
     expect refusal(operator, drawing()) == "This job has been called off."
     expect bo.send(Server.jobs.board()).is_empty()
@@ -74,7 +76,7 @@ test "a member can't correct a job, or call it off" {
     (_, ann) = (with_one_job(), joined("ann"))
     expect ann.send(Server.press.correct(1, Edit.of(cover_job(), cover_job("Mine")))) fails e
       and e.kind is :forbidden
-    expect ann.send(Server.press.call_off(1, Seen.of(cover_job()))) fails e and e.kind is :forbidden
+    expect ann.send(calling_off()) fails e and e.kind is :forbidden
   })
 }
 

@@ -235,7 +235,7 @@ pub fn calling_off(
   key: EntryKey,
   staff: Staff,
   id: Int,
-  seen: Seen<Posting>,
+  seen: Seen<press.Stakes>,
 ) -> Verdict fails nothing {
   claim result
 

@@ -4,10 +4,11 @@ import icons { Icon }
 import locale
 import widgets/dialog
 import ../../src/jobs { ShownJob }
-import ../../src/press
+import ../../src/press { Stakes }
 
 pub view OperatorBar(job: ShownJob, entry_count: Int) {
-  live decision = calls.deciding_on(job.posting)
+  live drawing = calls.deciding_on(job.posting)
+  live calling_off = calls.deciding_on(Stakes { posting: job.posting, entry_count })
 
   fn start_draw() {
     plates_on = job.posting.plates_on
@@ -22,7 +23,7 @@ pub view OperatorBar(job: ShownJob, entry_count: Int) {
       accept: "Draw now",
       decline: "Not yet",
     ) {
-      await Server.press.start_draw(job.id, @decision.seen)
+      await Server.press.start_draw(job.id, @drawing.seen)
     }
   }
 
@@ -35,7 +36,7 @@ pub view OperatorBar(job: ShownJob, entry_count: Int) {
       decline: "Keep it",
       is_destructive: true,
     ) {
-      await Server.press.call_off(job.id, @decision.seen)
+      await Server.press.call_off(job.id, @calling_off.seen)
     }
   }
 

@@ -1,8 +1,7 @@
-import calls { Seen }
 import test_tabs { css }
 import server/scenarios
 import ../account { joined, signed_in }
-import ../fixtures { card, cover_job, draw_seen_by, drawing, entering, poster }
+import ../fixtures { calling_off, card, cover_job, draw_seen_by, drawing, entering, poster }
 import ../main { play }
 import ../press
 import ./helpers { says }
@@ -22,7 +21,7 @@ test "an extra slip outlasts a draw that's sat out and a job that's called off" 
     winner.send(entering(card(), job_id: 2))
     operator.send(drawing(job_id: 2))
     loser.send(entering(card(), job_id: 3))
-    operator.send(Server.press.call_off(3, Seen.of(cover_job())))
+    operator.send(calling_off(job_id: 3, entry_count: 1))
     loser.send(entering(card(), job_id: 4))
 
     tab = loser.open_tab("/jobs/4")
