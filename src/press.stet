@@ -75,7 +75,7 @@ export mutation call_off(_: Staff, edit db: State, id: Int, seen: Seen<Stakes>) 
   }
 
   job = access.open_job(db, id)
-  seen.check_unchanged(Stakes { ..seen.value, posting: job.posting })
+  seen.check_unchanged(Stakes { posting: job.posting, entry_count: db.entries.count_under(id) })
   db.jobs.put(id, Job { ..job, stage: :called_off })
 }
 
