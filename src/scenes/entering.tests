@@ -1,7 +1,7 @@
 import calls { Edit }
 import test_tabs { css }
-import server/scenarios { becomes_true }
-import ../account { joined }
+import server/scenarios { becomes_true, wait }
+import ../account { joined, sign_in_by_form }
 import ../fixtures { card, cover_job, with_one_job }
 import ../jobs
 import ../main { play }
@@ -88,5 +88,38 @@ test "a member can still enter after the ink that they ticked is taken off the j
     expect says(tab, "has changed since")
     tab.click("Put it in the hat")
     expect tab.texts(css(".my-entry .ink")) == ["Teal"]
+  })
+}
+
+test "a piece that's half entered, or half changed, is still there after a reload" {
+  play(() => {
+    (_, ann) = (with_one_job(), joined("ann"))
+    tab = ann.open_tab("/jobs/1")
+    fill_in_card(tab)
+    tab.click("Bookmark")
+    tab.reload()
+    tab.click("Put it in the hat")
+    expect ann.send(Server.jobs.one(1)).my_piece == card(width: 50, height: 180)
+
+    tab.click("Change")
+    tab.click("Tag")
+    tab.reload()
+    tab.click("Change")
+    expect tab.value("Width (mm)") == "45"
+    tab.click("Cancel")
+    tab.click("Change")
+    expect tab.value("Width (mm)") == "50"
+  })
+}
+
+test "signing out leaves no half-entered piece on the shop's computer" {
+  play(() => {
+    (_, tab) = (with_one_job(), joined("ann").open_tab("/jobs/1"))
+    tab.type("Name", "Surprise")
+    wait(5s)
+    tab.click("Sign out")
+    sign_in_by_form(tab, "ann", "a-password")
+    tab.visit("/jobs/1")
+    expect tab.value("Name") == "" and not says(tab, "Surprise")
   })
 }

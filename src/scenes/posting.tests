@@ -53,6 +53,36 @@ test "an operator posts a job, and the next form begins from its measurements" {
   })
 }
 
+test "a job that's half posted, or half corrected, is still there after a reload" {
+  play(() => {
+    operator = signed_in("admin")
+    tab = operator.open_tab("/post")
+    fill_in_cover_job(tab)
+    for ink in ["Black", "Warm Red"] { add_ink(tab, ink) }
+    tab.reload()
+    expect tab.value("Book title") == "Salt Roads"
+    tab.click("Post it")
+    expect operator.send(Server.jobs.one(1)).posting == cover_job()
+
+    tab.click("Correct")
+    add_ink(tab, "Gold")
+    tab.reload()
+    tab.click("Save")
+    expect operator.send(Server.jobs.one(1)).posting.sheet.inks == ["Black", "Warm Red", "Gold"]
+  })
+}
+
+test "Cancel throws away what was typed about a job" {
+  (address, title) = each(("/post", ""), ("/jobs/1/correct", "Salt Roads"))
+  play(() => {
+    tab = with_one_job().open_tab(address)
+    tab.type("Book title", "Second thoughts")
+    tab.click("Cancel")
+    tab.visit(address)
+    expect tab.value("Book title") == title
+  })
+}
+
 test "a job that's typed as red and blue is posted in red and blue" {
   play(() => {
     operator = signed_in("admin")
