@@ -45,6 +45,8 @@ Draws:
 - A job has from one to eight inks. Any name will do, and the common ones are drawn in their color.
 - A job can't be given a plate date that has passed. The server doesn't know the shop's time zone, so it goes by the last one on Earth.
 - A job's title, note, run length and plate date can be corrected until the draw.
+- A half-filled job or piece comes back after a reload. It's kept on that device until it's sent or canceled, or its owner signs out.
+- If the count of entries has changed since the operator looked, her first try at calling the job off is stopped.
 - A job that's called off has no draw. Nobody's slips change, and its entries stay sealed for good.
 - Anyone can change their own name, and past draws then show the new one. Two people may have the same name.
 - A member who is disabled can't sign in, but a piece that they've entered stays in its draw.

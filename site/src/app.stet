@@ -12,7 +12,8 @@ import ./reset_screens
 import ./slips_screen
 import ./welcome { Welcome }
 
-const config = site.Config {}
+// Members may share the shop's computer, and a piece is as secret while it's being typed.
+const config = site.Config { erase_unsent_at_sign_out: true }
 
 // This takes a screen's place if there's no such address, or if a query that the screen awaits is
 // refused.

@@ -1,5 +1,6 @@
 // A member's own entry for an open job: making it, looking at it, changing it and withdrawing it.
 import calls
+import drafts
 import editing { Draft }
 import icons { Icon }
 import widgets/dialog
@@ -35,6 +36,7 @@ view NewEntry(job: ShownJob) {
       }
     >
       <h2>"Enter a piece"</h2>
+      <drafts.Autosave name="new piece"/>
       <PieceFields piece={edit @draft} sheet={job.posting.sheet}/>
       <button class="primary">"Put it in the hat"</button>
     </form>
@@ -97,10 +99,19 @@ view ChangedEntry(job: ShownJob, piece: Piece, on.close) {
       }
     >
       <h2>"Change your piece"</h2>
+      <drafts.Autosave name="changed piece"/>
       <PieceFields piece={edit @draft} sheet={job.posting.sheet}/>
       <footer>
         <button class="primary">"Save"</button>
-        <button type="button" on.click={on.close()}>"Cancel"</button>
+        <button
+          type="button"
+          on.click={
+            form.reset()
+            on.close()
+          }
+        >
+          "Cancel"
+        </button>
       </footer>
     </form>
   </div>

@@ -1,4 +1,5 @@
 // Where an operator posts a job, and corrects one.
+import drafts
 import editing { Draft }
 import router
 import ../../share/posting { Posting }
@@ -23,9 +24,18 @@ view PostJob() at "/post" in Shell {
       router.push("/jobs/{id}")
     }
   >
+    <drafts.Autosave name="job"/>
     <PostingFields posting={edit @draft} is_sheet_fixed={false}>
       <button class="primary">"Post it"</button>
-      <button type="button" on.click={router.push("/")}>"Cancel"</button>
+      <button
+        type="button"
+        on.click={
+          form.reset()
+          router.push("/")
+        }
+      >
+        "Cancel"
+      </button>
     </PostingFields>
   </form>
 }
@@ -56,9 +66,18 @@ view CorrectJob(id: Int) at "/jobs/{id}/correct" in Shell {
       router.push("/jobs/{id}")
     }
   >
+    <drafts.Autosave name="job"/>
     <PostingFields posting={edit @draft} is_sheet_fixed={@saved.is_sheet_fixed}>
       <button class="primary">"Save"</button>
-      <button type="button" on.click={router.push("/jobs/{id}")}>"Cancel"</button>
+      <button
+        type="button"
+        on.click={
+          form.reset()
+          router.push("/jobs/{id}")
+        }
+      >
+        "Cancel"
+      </button>
     </PostingFields>
   </form>
 }

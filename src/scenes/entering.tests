@@ -112,6 +112,23 @@ test "a piece that's half entered, or half changed, is still there after a reloa
   })
 }
 
+test "a half-entered piece comes back without an ink that has since been taken off the job" {
+  play(() => {
+    (operator, ann) = (with_one_job(), joined("ann"))
+    tab = ann.open_tab("/jobs/1")
+    fill_in_card(tab)
+    tab.visit("/")
+    var in_teal = cover_job()
+    in_teal.sheet.inks = ["Teal"]
+    _ = operator.send(Server.press.correct(1, Edit.of(cover_job(), in_teal)))
+
+    tab.visit("/jobs/1")
+    tab.click("Teal")
+    tab.click("Put it in the hat")
+    expect tab.texts(css(".my-entry .ink")) == ["Teal"]
+  })
+}
+
 test "signing out leaves no half-entered piece on the shop's computer" {
   play(() => {
     (_, tab) = (with_one_job(), joined("ann").open_tab("/jobs/1"))

@@ -72,6 +72,21 @@ test "a job that's half posted, or half corrected, is still there after a reload
   })
 }
 
+test "a half-made correction to the sheet is only listed, if someone has since entered" {
+  play(() => {
+    (operator, ann) = (with_one_job(), joined("ann"))
+    tab = operator.open_tab("/jobs/1/correct")
+    tab.type("Book title", "Salt Lanes")
+    tab.type("Spare width", "40")
+    tab.visit("/")
+    ann.send(entering(card()))
+
+    tab.visit("/jobs/1/correct")
+    expect tab.value("Spare width") == "120"
+    expect says(tab, "couldn't be put back") and says(tab, "Salt Lanes")
+  })
+}
+
 test "Cancel throws away what was typed about a job" {
   (address, title) = each(("/post", ""), ("/jobs/1/correct", "Salt Roads"))
   play(() => {
