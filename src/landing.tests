@@ -1,3 +1,4 @@
+import tasks
 import ../share/sheet { Bleed, Grain }
 import ./fixtures { card, plain_layout }
 
@@ -62,4 +63,22 @@ test "three hundred pieces of odd sizes all land on a large sheet" {
   pulls =
     land(List.filled_by(300, i => card(width: 10 + i * 7 % 41, height: 10 + i * 11 % 53)), layout)
   expect pulls.all(pull => pull.spot is not none) and is_printable(pulls, layout)
+}
+
+// A request may compute for 10 seconds, and the store lands each piece again as it checks the draw.
+test "a thousand narrow pieces land in half of the time that a request has" {
+  set_time_limit(2m)
+  layout = Layout {
+    ..plain_layout,
+    bleed: 0,
+    spare: Rect { left: 500, top: 0, width: 2_500, height: 600 },
+  }
+
+  pieces = List.filled_by(1_000, i => Piece {
+    ..card(width: 10 + i % 3, height: 10 + i * 211 % 491),
+    may_turn: true,
+  })
+
+  pulls = tasks.isolated(limits: tasks.Limits { cpu: :total(5s) }, () => land(pieces, layout))
+  expect pulls.count(pull => pull.spot is not none) > 500 and is_printable(pulls, layout)
 }
