@@ -2,6 +2,7 @@
 //
 // A rectangle that fits anywhere can slide up, and then left, until each edge lines up with the
 // border or with another rectangle. So only those few places have to be tried.
+import cost
 import ../share/geometry { Length, Offset, Rect }
 
 pub spec fn is_free(spot: Rect, space: Rect, taken: [Rect]) -> Bool {
@@ -17,6 +18,9 @@ pub fn find_spot(space: Rect, taken: [Rect], width: Length, height: Length) -> R
       result is some(found) and (found.top, found.left) <= (spot.top, spot.left)
     }
   }
+
+  // A draw calls this for every piece, and all other changes wait for it.
+  claim cost.steps() <= (25 * taken.size + 3_000) * (taken.size + 1)
 
   var tops = taken.map(other => other.bottom())
   tops.push(space.top)
@@ -73,6 +77,7 @@ spec fn is_level(a: Rect, b: Rect) -> Bool { a.top == b.top and a.measures(b.wid
 // Moves a spot past whatever is in its way, until it's free or has left the space.
 fn slide_right(start: Rect, space: Rect, taken: [Rect]) -> Rect? {
   require start.left == space.left
+  claim cost.steps() <= 20 * (taken.size + 1)
   claim if result is some(found) { is_level(found, start) and is_free(found, space, taken) }
 
   claim every other: Rect {
