@@ -22,6 +22,7 @@ pub fn find_spot(space: Rect, taken: [Rect], width: Length, height: Length) -> R
   // A draw calls this for every piece, and all other changes wait for it.
   claim cost.steps() <= (25 * taken.size + 3_000) * (taken.size + 1)
 
+  from_the_left = taken.sorted_by(other => other.left)
   var tops = taken.map(other => other.bottom())
   tops.push(space.top)
   tops.sort()
@@ -34,7 +35,7 @@ pub fn find_spot(space: Rect, taken: [Rect], width: Length, height: Length) -> R
 
     top = Offset.of(edge) else continue
     row_start = Rect { left: space.left, top, width, height }
-    if slide_right(row_start, space, taken) is some(found) {
+    if slide_right(row_start, space, from_the_left) is some(found) {
       prove every spot: Rect {
         if spot.measures(width, height) and is_free(spot, space, taken) { top <= spot.top }
       } by {
@@ -74,9 +75,14 @@ proof fn can_slide_up(spot: Rect, space: Rect, taken: [Rect], tops: [Int]) {
 
 spec fn is_level(a: Rect, b: Rect) -> Bool { a.top == b.top and a.measures(b.width, b.height) }
 
-// Moves a spot past whatever is in its way, until it's free or has left the space.
+// Moves a spot past whatever is in its way, and returns it if it's still in the space. `taken` is
+// in order from the left, so a jump never lands on one that has been passed.
 fn slide_right(start: Rect, space: Rect, taken: [Rect]) -> Rect? {
   require start.left == space.left
+  proved require every j in 0..taken.size {
+    every i in 0..j { taken[i].left <= taken[j].left }
+  }
+
   claim cost.steps() <= 20 * (taken.size + 1)
   claim if result is some(found) { is_level(found, start) and is_free(found, space, taken) }
 
@@ -87,15 +93,17 @@ fn slide_right(start: Rect, space: Rect, taken: [Rect]) -> Rect? {
   }
 
   var spot = start
-  while space.contains(spot) {
+  for passed, in_the_way in taken {
+    invariant is_level(spot, start) and spot.left >= start.left
+    invariant every other in taken[..passed] { not spot.overlaps(other) }
+
     // A jump only passes over places where the same rectangle would have been in the way.
     invariant every other: Rect {
       if is_level(other, start) and other.left < spot.left { not is_free(other, space, taken) }
     }
 
-    in_the_way = taken.first_where(other => spot.overlaps(other)) else return spot
-    spot.left = try Offset.of(in_the_way.right())
+    if spot.overlaps(in_the_way) { spot.left = try Offset.of(in_the_way.right()) }
   }
 
-  none
+  if space.contains(spot) { spot } else { none }
 }
