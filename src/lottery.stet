@@ -25,6 +25,15 @@ pub fn hold(edit db: State, tx: Tx, job_id: Int, held_at: Moment, edit rng: Rng)
 
   claim if history.all_slips_were_earned(old db.jobs) { history.all_slips_were_earned(db.jobs) }
 
+  // The hat is emptied once, and what's saved is just what came out, in that order.
+  claim hat.pull_all.calls.size <= 1
+  claim before hat.pull_all(_, luck) { identical(luck, old rng) }
+  claim if succeeds {
+    last hat.pull_all returned order
+      and history.draw_of(job_id, db.jobs) is some(saved)
+      and saved.pulls.map(pull => pull.entrant) == order
+  }
+
   job = access.open_job(db, job_id)
   earlier = history.all_draws(db.jobs)
   pulls = pull_and_land(db, tx, job_id, job.posting.sheet.layout, earlier, edit rng)

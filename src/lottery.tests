@@ -8,6 +8,7 @@ import ./fixtures {
 import ./jobs
 import ./main { play }
 import ./press
+import ./samples
 
 with scenarios
 
@@ -76,4 +77,22 @@ test "the same entries and slips don't always come out in the same order" {
 
     expect came_first.size == 2
   })
+}
+
+// The sample members have the same ids, pieces and slips on every server.
+fn order_on_a_new_server() -> List<Text> {
+  var order = List<Text>()
+  play(() => {
+    operator = signed_in("admin")
+    operator.send(Server.samples.load())
+    job = operator.send(Server.jobs.board())[0]
+    operator.send(Server.press.start_draw(job.id, Seen.of(job.posting)))
+    order = draw_seen_by(operator, job.id).pulls.map(pull => pull.member)
+  })
+
+  order
+}
+
+test "rehearsing a draw on another server doesn't show how it will come out" {
+  expect order_on_a_new_server() != order_on_a_new_server()
 }

@@ -15,13 +15,18 @@ import server/saved_state
 import ./access
 import ./lottery
 import ./people
+import ./press
 import ./privacy
 import ./routes
+import ./samples
 import ./state { database }
 
 // Only these can look inside a sealed entry.
 claim never uses private_rows.read_as except [access.own_piece, access.unseal, state.State.rules]
 claim never uses access.unseal except [lottery.hold]
+
+// So nothing can try a draw on a copy of the data, to see the entries or who would win.
+claim never uses lottery.hold except [press.DrawOrder.save, samples.load]
 
 fn main() {
   system.private_file_modes()  // so that this machine's other users can't read what it saves

@@ -81,6 +81,9 @@ export mutation call_off(_: Staff, edit db: State, id: Int, seen: Seen<Stakes>) 
 
 // The seed comes from the server, and is neither shown nor saved.
 export mutation start_draw(_: Staff, id: Int, seen: Seen<Posting>) -> After<DrawOrder, ()> {
+  claim succeeds and last Random.bytes returned bytes
+    and identical(result, After<DrawOrder, ()>(DrawOrder { id, seen, seed: bytes.load_le64(0) }))
+
   After(DrawOrder { id, seen, seed: Random.bytes(8).load_le64(0) })
 }
 
@@ -88,6 +91,8 @@ data DrawOrder { id: Int, seen: Seen<Posting>, seed: u64 }
 
 DrawOrder is backend.Change {
   fn save(self, _: Staff, edit db: State, edit tx: Tx) {
+    claim before lottery.hold(_, _, _, _, luck) { identical(luck, random.new(@seed)) }
+
     @seen.check_unchanged(access.open_job(db, @id).posting)
     var rng = random.new(@seed)
     lottery.hold(edit db, tx, @id, tx.now, edit rng)

@@ -18,8 +18,8 @@ table UsualSize | label: Str      | width: Side | height: Side {
 pub view PieceFields(edit piece: Draft<Piece>, sheet: Sheet) {
   live has_missing_ink = @piece.inks.any(ink => not sheet.inks.any(it => it == ink.text()))
 
-  // If the operator takes an ink off the job, its box goes, and nobody could untick it. A draft from
-  // an earlier visit can have such an ink too.
+  // If the operator takes an ink off the job, its box goes, and nobody could untick it. A draft
+  // from an earlier visit can have such an ink too.
   task drop_missing_inks {
     run while @has_missing_ink
 
