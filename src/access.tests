@@ -29,7 +29,7 @@ test "each route keeps users apart" with scenarios {
   ])
 }
 
-// The test above lets a `:shared` route send anything. The next three each play a scene twice,
+// The test above lets a `:shared` route send anything. The rest each play a scene twice,
 // changing only a secret, and fail if any route then sends an outsider something different.
 test "only staff can tell what a member's email address is" with scenarios {
   set_time_limit(5m)
@@ -69,6 +69,43 @@ test "until the draw, not even an operator can tell what a member has entered" w
         outsiders: [operator],
         () => ann.post_call(entering(card("Large", 114, 194))),
         () => ann.post_call(entering(card("Small", 20, 20))),
+      )
+      try_everything(operator)
+    },
+    except: ["POST /_calls/press/start_draw"],
+  )
+}
+
+test "an operator can't tell who entered a job that she called off, even by drawing another"
+    with scenarios {
+  set_time_limit(5m)
+  two_worlds.run(play, worlds => {
+    (operator, ann, bo) = (with_one_job(), joined("ann"), joined("bo"))
+    _ = worlds.secretly_either(
+      owner: ann,
+      outsiders: [operator],
+      () => ann.post_call(entering(card("Large", 114, 194))),
+      () => bo.post_call(entering(card("Small", 20, 20))),
+    )
+    operator.send(calling_off(entry_count: 1))
+    _ = operator.send(Server.press.post(cover_job()))
+    operator.send(entering(card(), job_id: 2))
+    _ = operator.send(Server.entries.change(2, Edit.of(card(), card("Tag"))))
+    try_everything(operator)
+  })
+}
+
+test "until the draw, not even an operator can tell who has entered" with scenarios {
+  set_time_limit(5m)
+  two_worlds.run(
+    play,
+    worlds => {
+      (operator, ann, bo) = (with_one_job(), joined("ann"), joined("bo"))
+      _ = worlds.secretly_either(
+        owner: ann,
+        outsiders: [operator],
+        () => ann.post_call(entering(card())),
+        () => bo.post_call(entering(card())),
       )
       try_everything(operator)
     },

@@ -16,22 +16,23 @@ import ./roles { Role }
 import ./slips
 import ./state { Entry, State }
 
-// Any saved data, and anything else that one member might have entered for one job, or nothing.
-pub data Worlds { db: State, job_id: Int, owner: Text, instead: Piece? }
+// Any saved data, and anything else that might have been entered in place of one member's piece for
+// one job, or nothing. It's entered by `other`, who may be the same member.
+pub data Worlds { db: State, job_id: Int, owner: Text, instead: Piece?, other: Text }
 
 fn Worlds.altered(self) -> State {
   var db = copy @db
+  db.entries.remove((@job_id, @owner))
   if @instead is some(piece) {
-    db.entries.put((@job_id, @owner), Private(@owner, Entry { piece }))
-  } else {
-    db.entries.remove((@job_id, @owner))
+    db.entries.put((@job_id, @other), Private(@other, Entry { piece }))
   }
 
   db
 }
 
 fn Worlds.have_same_count(self) -> Bool {
-  @db.entries.has((@job_id, @owner)) == (@instead is not none)
+  adds_one = @instead is not none and (@other == @owner or not @db.entries.has((@job_id, @other)))
+  @db.entries.has((@job_id, @owner)) == adds_one
 }
 
 // A refusal can give a secret away too.
@@ -41,10 +42,11 @@ fn outcome<T, E>(db: State, call: fn(State) -> T fails E) -> Outcome<T, E> {
   :replied(call(db) catch refusal { return :refused(refusal) })
 }
 
-// A member may learn nothing of another's entry, and an operator only that it's there. This doesn't
+// A member may learn nothing of another's entry, and an operator only how many there are. This doesn't
 // call access.stet, or a mistake there would change the rule along with the code.
 fn Worlds.look_alike_to<T, E>(self, user: User, call: fn(State) -> T fails E) -> Verdict {
-  is_hidden = @owner != user.id and (user.role < Role.operator.rank() or @have_same_count())
+  is_anothers = @owner != user.id and @other != user.id
+  is_hidden = is_anothers and (user.role < Role.operator.rank() or @have_same_count())
   (first, second) = (outcome(@db, call), outcome(@altered(), call))
   proof_only(not is_hidden or identical(first, second))
 }
@@ -55,7 +57,7 @@ fn Worlds.look_alike_to_staff<T, E>(self, call: fn(State) -> T fails E) -> Verdi
 }
 
 // Returns a mutation's reply, with all that it leaves for its caller to see. `key` stands for any
-// entry but the secret one.
+// entry but the secret ones.
 fn Worlds.aftermath<T, E>(
   self,
   db: State,
@@ -64,7 +66,8 @@ fn Worlds.aftermath<T, E>(
 ) -> (T, State, Private<Entry>?) fails E {
   var after = copy db
   reply = mutate(edit after)
-  entry = if key == (@job_id, @owner) { none } else { after.entries.get(key) }
+  is_secret = key == (@job_id, @owner) or key == (@job_id, @other)
+  entry = if is_secret { none } else { after.entries.get(key) }
   (reply, State { ..after, entries: copy @db.entries }, entry)
 }
 
