@@ -20,6 +20,7 @@ export mutation enter(user: User, edit db: State, job_id: Int, seen: Seen<Sheet>
   }
 
   claim if succeeds { house_rules.was_entered(db.entries, job_id, user.id, piece) }
+  claim leaves_the_rest(old db, db, (job_id, user.id))
 
   sheet = access.open_job(db, job_id).posting.sheet
   if db.entries.has((job_id, user.id)) {
@@ -32,6 +33,7 @@ export mutation enter(user: User, edit db: State, job_id: Int, seen: Seen<Sheet>
 
 export mutation change(user: User, edit db: State, job_id: Int, edited: Edit<Piece>) -> Piece {
   claim if succeeds { house_rules.was_entered(db.entries, job_id, user.id, result) }
+  claim leaves_the_rest(old db, db, (job_id, user.id))
 
   _ = access.open_job(db, job_id)
   saved =
@@ -43,11 +45,19 @@ export mutation change(user: User, edit db: State, job_id: Int, edited: Edit<Pie
 
 export mutation withdraw(user: User, edit db: State, job_id: Int, seen: Seen<Piece>) {
   claim if succeeds { db.entries.row((job_id, user.id))?.owner != user.id }
+  claim leaves_the_rest(old db, db, (job_id, user.id))
 
   _ = access.open_job(db, job_id)
   saved = access.own_piece(db, user, job_id) else return
   seen.check_unchanged(saved)
   db.entries.remove((job_id, user.id))
+}
+
+// The store's rules would let a call touch its caller's pieces in other jobs too.
+spec fn leaves_the_rest(before: State, after: State, own: (Int, Text)) -> Bool {
+  every key: (Int, Text) {
+    key == own or identical(before.entries.row(key), after.entries.row(key))
+  }
 }
 
 pub fn put(edit db: State, job_id: Int, member_id: Str, piece: Piece) {
