@@ -81,7 +81,8 @@ export mutation call_off(_: Staff, edit db: State, id: Int, seen: Seen<Stakes>) 
 
 // The seed comes from the server, and is neither shown nor saved.
 export mutation start_draw(_: Staff, id: Int, seen: Seen<Posting>) -> After<DrawOrder, ()> {
-  claim succeeds and last Random.bytes returned bytes
+  claim succeeds
+    and last Random.bytes returned bytes
     and identical(result, After<DrawOrder, ()>(DrawOrder { id, seen, seed: bytes.load_le64(0) }))
 
   After(DrawOrder { id, seen, seed: Random.bytes(8).load_le64(0) })

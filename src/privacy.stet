@@ -42,8 +42,8 @@ fn outcome<T, E>(db: State, call: fn(State) -> T fails E) -> Outcome<T, E> {
   :replied(call(db) catch refusal { return :refused(refusal) })
 }
 
-// A member may learn nothing of another's entry, and an operator only how many there are. This doesn't
-// call access.stet, or a mistake there would change the rule along with the code.
+// A member may learn nothing of another's entry, and an operator only how many there are. This
+// doesn't call access.stet, or a mistake there would change the rule along with the code.
 fn Worlds.look_alike_to<T, E>(self, user: User, call: fn(State) -> T fails E) -> Verdict {
   is_anothers = @owner != user.id and @other != user.id
   is_hidden = is_anothers and (user.role < Role.operator.rank() or @have_same_count())
