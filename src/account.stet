@@ -9,16 +9,14 @@ import ./state { database, State }
 
 pub type UserName = state.UserName
 
-pub fn name_of(db: State, user_id: Str) -> Text { db.names.get(user_id) else "" }
-
-fn own_name(db: State, user: User) -> UserName {
-  db.names.get(user.id) else panic("an account is saved with its name")
+pub fn name_of(db: State, user_id: Str) -> UserName {
+  db.names.get(user_id) else panic("an account is saved with its name")
 }
 
-export query my_name(user: User, db: State) -> UserName { own_name(db, user) }
+export query my_name(user: User, db: State) -> UserName { name_of(db, user.id) }
 
 export mutation rename(user: User, edit db: State, edited: Edit<UserName>) -> UserName {
-  name = edited.over(own_name(db, user))
+  name = edited.over(name_of(db, user.id))
   db.names.put(user.id, name)
   name
 }
