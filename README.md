@@ -29,9 +29,16 @@ For every change that the server can save, including the samples. The store also
 
 "Overlap", "stay in" and "touch" are proved to mean just what they do on paper, square millimeter by square millimeter.
 
+That nobody picks the order:
+- A draw that an operator starts gets a new seed from the system. The hat is emptied once, with that seed and the saved slips, and the entries land in just the order that they came out.
+
 That entries stay secret (3):
 - Until its draw, your entry makes no difference to what another member is told about the jobs, the book or the slips. Nor does it affect what happens when they enter, change or withdraw a piece, or change their name. That covers refusals too.
-- The same goes for an operator, who may learn only whether there's an entry, and for her posting, correcting or calling off a job. Once there's a job, loading the samples is always refused.
+- The same goes for an operator, who may learn how many entries there are, but not whose, and for her posting, correcting or calling off a job. Once there's a job, loading the samples is always refused.
+
+That no entry is lost by accident:
+- Entering, changing or withdrawing a piece leaves every other entry as it was, including your own in other jobs.
+- A job is called off only if the request has its current details, and its current count of entries.
 
 That the server doesn't just refuse:
 - If you have no piece in an open job, and have seen its current sheet, any piece that fits and adds no ink is accepted, and saved as you gave it.
@@ -39,15 +46,16 @@ That the server doesn't just refuse:
 
 ## Where the proofs stop
 - They cover calls that return, so they don't rule out a panic. They trust Stet's store, and that sign-in finds the right user. They don't cover the page.
+- They take time to be unlimited, and a request gets 10 seconds. Finding one piece's place is proved to take work that grows no faster than the square of the winners so far. A whole draw is only measured: 1,000 small pieces on a large sheet take under 2 seconds.
 - They're about the changes that this release makes. Of the rows that it starts with, only the draws' numbers are checked.
 - The proofs of secrecy cover the exports that src/privacy.stet lists. Those leave out starting a draw, signing in, passwords, the People screen and the live refresh. They say nothing of how long a reply takes.
 
 ## What's checked or only tested
 - That only an operator sets someone else's name is checked at each save.
-- Entries are sealed, and the compiler checks that only the owner's lookup, the draw and the store's rules can open one.
-- The routes, including any new one, are also tested for leaks, by comparing servers that differ only in an entry. That leaves out an operator's starting a draw or loading the samples.
-- The live refresh is tested: when someone enters, changes or withdraws a piece, another member's open screen is sent the same bytes as before, and no sooner or later, to a tenth of a second. That's on a simulated clock, so nothing checks the small delays of a real server at work.
-- That the odds follow the slips is tested. So are the slips that the screens show, and that a valid change, withdrawal or press of **Start the draw** gets through.
+- Entries are sealed, and the compiler checks that only the owner's lookup, the draw and the store's rules can open one. It also checks that only starting a draw and loading the samples can hold a draw.
+- The routes, including any new one, are also tested for leaks, by comparing servers that differ only in an entry. That leaves out an operator's loading the samples, and her starting a draw while the entry's own job is open.
+- The live refresh is tested: when someone enters, changes or withdraws a piece, another member's open screen is sent the same bytes as before, and no sooner or later, to a tenth of a second. That's on a simulated clock. A real server's next reply is slower after anyone saves anything: with 250 draws, about 15 ms in place of 1. NOTES.md asks whether that matters.
+- That the hat's odds follow the slips is tested. So are the slips that the screens show, and that a valid change, withdrawal or press of **Start the draw** gets through.
 - So are the screens, the accounts, races, lost replies, crashes and restarts.
 
 Whoever runs the server can read its data, and an operator could invite a made-up member. Both are trusted not to.

@@ -25,7 +25,7 @@ import ./state { database }
 claim never uses private_rows.read_as except [access.own_piece, access.unseal, state.State.rules]
 claim never uses access.unseal except [lottery.hold]
 
-// So nothing can try a draw on a copy of the data, to see the entries or who would win.
+// So no new export can try a draw on a copy of the data, to see the entries or who would win.
 claim never uses lottery.hold except [press.DrawOrder.save, samples.load]
 
 fn main() {
