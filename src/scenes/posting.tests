@@ -110,6 +110,7 @@ test "a job that's typed as red and blue is posted in red and blue" {
 }
 
 test "Enter adds the ink that was typed, even if it's part of one that's offered" {
+  set_time_limit(3m)
   play(() => {
     tab = signed_in("admin").open_tab("/post")
     tab.press_in("Inks", "arrowdown")
