@@ -46,7 +46,7 @@ That the server doesn't just refuse:
 
 ## Where the proofs stop
 - They cover calls that return, so they don't rule out a panic. They trust Stet's store, and that sign-in finds the right user. They don't cover the page.
-- They take time to be unlimited, and a request gets 10 seconds. Finding one piece's place is proved to take work that grows no faster than the square of the winners so far. A whole draw is only measured: 1,000 small pieces on a large sheet take under 2 seconds.
+- They take time to be unlimited, and a request gets 10 seconds. A draw's speed is only tested. With 1,000 small pieces on a large sheet, it takes under 2 seconds.
 - They're about the changes that this release makes. Of the rows that it starts with, only the draws' numbers are checked.
 - The proofs of secrecy cover the exports that src/privacy.stet lists. Those leave out starting a draw, signing in, passwords, the People screen and the live refresh. They say nothing of how long a reply takes.
 

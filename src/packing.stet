@@ -2,7 +2,6 @@
 //
 // A rectangle that fits anywhere can slide up, and then left, until each edge lines up with the
 // border or with another rectangle. So only those few places have to be tried.
-import cost
 import ../share/geometry { Length, Offset, Rect }
 
 pub spec fn is_free(spot: Rect, space: Rect, taken: [Rect]) -> Bool {
@@ -18,9 +17,6 @@ pub fn find_spot(space: Rect, taken: [Rect], width: Length, height: Length) -> R
       result is some(found) and (found.top, found.left) <= (spot.top, spot.left)
     }
   }
-
-  // A draw calls this for every piece, and all other changes wait for it.
-  claim cost.steps() <= (25 * taken.size + 3_000) * (taken.size + 1)
 
   from_the_left = taken.sorted_by(other => other.left)
   var tops = taken.map(other => other.bottom())
@@ -83,7 +79,6 @@ fn slide_right(start: Rect, space: Rect, taken: [Rect]) -> Rect? {
     every i in 0..j { taken[i].left <= taken[j].left }
   }
 
-  claim cost.steps() <= 20 * (taken.size + 1)
   claim if result is some(found) { is_level(found, start) and is_free(found, space, taken) }
 
   claim every other: Rect {

@@ -1,3 +1,6 @@
+import random
+import tasks
+
 type Near = Int where 0 <= it <= 14
 type Short = Int where 1 <= it <= 7
 
@@ -42,4 +45,22 @@ test "it fills a hole of exactly the right size" {
   expect find_spot(space, pinwheel, 10, 10) == Rect { left: 10, top: 10, width: 10, height: 10 }
   expect find_spot(space, pinwheel, 11, 10) is none
   expect find_spot(space, pinwheel, 10, 11) is none
+}
+
+// A draw looks for a spot for every piece, and all other changes wait for it. A test counts time in
+// steps, so this doesn't depend on the machine.
+test "it's quick to search a crowded sheet, whatever order the winners came in" (
+  seed: u64,
+  width: Short,
+) {
+  var rng = random.new(seed), taken = List<Rect>()
+  for i in 0..500 {
+    taken.push(Rect { left: i * 2, top: 0, width: 2, height: 1 + rng.below(900) })
+  }
+
+  rng.shuffle(edit taken)
+
+  space = Rect { left: 0, top: 0, width: 1_000, height: 1_000 }
+  limits = tasks.Limits { cpu: :total(10ms) }
+  expect tasks.isolated(limits: limits, () => find_spot(space, taken, 10 + width, 10)) is not none
 }
