@@ -47,6 +47,7 @@ test "a member enters a piece, changes it and withdraws it" {
     tab.click("Withdraw")
     tab.click("Withdraw it")
     expect tab.is_visible("Enter a piece") and ann.send(Server.jobs.one(1)).my_piece is none
+    expect tab.value("Name") == "" and not says(tab, "saved")
   })
 }
 
