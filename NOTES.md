@@ -1,19 +1,7 @@
 # Notes
 
 ## Open questions for the owner
-The brief leaves these open. Each has the answer that the app gives today.
-
-- **Do extra slips add up?** Yes. Each loss adds one, they wait for you if you sit a draw out, and a win spends them all. There's no cap, so someone can save slips by entering large pieces that seldom fit. The other reading is that nobody ever has more than two.
-- **How small is a "small piece"?** Any size that fits. One that fills the corner shuts everyone else out if it's pulled first, and earns a slip if it isn't. A job could have a largest size instead.
-- **May the run length or the title change after someone has entered?** Yes, and entrants aren't told. If a run is cut to one sheet, its winners still spend all their slips. Both could be fixed along with the sheet.
-- **Should a disabled member's piece still be drawn?** It is, and it can win room from a present member. Leaving it out would let an operator remove a rival by disabling them.
-- **Should the samples count?** They do. A real member can enter a sample job, and earn or spend real slips there. The app could refuse that, or let the samples be removed.
-- **May two members have the same name?** Yes, and a name can even be made of invisible marks. Results show only names, so someone can pose as a winner. Names could be unique, or set only by an operator.
-- **Does it matter if a member can tell that something was just saved?** With a long history, they can, by timing the live refresh with a script. It doesn't say who saved, or what. Hiding it would probably mean giving up the live refresh, and having each screen ask every few seconds.
-- **May the operator see entries before the draw?** No. She sees how many there are, and nothing else. That's why she may enter a piece herself.
-- **May members see how many have entered?** No, since "only their own entries" is read strictly.
-- **Does the plate date close the entries?** No, the draw does. The operator may start it before or after that date, and is warned if she's early. So she could post a job, enter it and draw it before anyone else has seen it. The app could refuse an early draw.
-- **Who counts as a member?** Whoever an operator or an admin has invited. If anyone could join, one person could enter under many addresses. An operator still can, by inviting them, unless inviting is left to admins.
+None.
 
 ## Rules that always hold
 Who may do what:
@@ -50,10 +38,21 @@ Draws:
 - After a draw, every member sees all of its entries, including those that were skipped.
 - A job has from one to eight inks. Any name will do, and the common ones are drawn in their color.
 - A job can't be given a plate date that has passed. The server doesn't know the shop's time zone, so it goes by the last one on Earth.
-- A job's title, note, run length and plate date can be corrected until the draw.
+- A job's run length can be corrected until the draw.
 - A half-filled job or piece comes back after a reload. It's kept on that device until it's sent or canceled, or its owner signs out.
 - If the count of entries has changed since the operator looked, her first try at calling the job off is stopped.
 - A job that's called off has no draw. Nobody's slips change, and its entries stay sealed for good.
 - Anyone can change their own name, and past draws then show the new one.
 - The Slips screen lists everyone, including those who are disabled or haven't yet accepted their invitation.
-- The samples can be loaded only before any job is posted. They stay for good, and their draws count like any other. Sample members have no accounts.
+- The samples can be loaded only before any job is posted. They stay for good. Sample members have no accounts.
+
+The owner has settled these:
+- Extra slips add up, with no cap. They wait for you if you sit a draw out, and a win spends them all.
+- A piece of any size that fits may enter, even one that fills the corner.
+- A job's title, note and plate date can be corrected until the draw. Entrants aren't told.
+- A disabled member's piece is still drawn.
+- The samples count. A real member can enter a sample job, and earn or spend slips there.
+- It doesn't matter that the timing of the live refresh can show that somebody has saved something.
+- Before the draw, an operator sees only a count of the entries, so she may enter a piece herself. Members see no count.
+- Only the draw closes the entries. The operator may start it before or after the plate date, and is warned if she's early.
+- Operators invite members, as admins do. Nobody joins without an invitation.

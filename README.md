@@ -54,7 +54,7 @@ That the server doesn't just refuse:
 - That only an operator sets someone else's name is checked at each save.
 - Entries are sealed, and the compiler checks that only the owner's lookup, the draw and the store's rules can open one. It also checks that only starting a draw and loading the samples can hold a draw.
 - The routes, including any new one, are also tested for leaks, by comparing servers that differ only in an entry. That leaves out an operator's loading the samples, and her starting a draw while the entry's own job is open.
-- The live refresh is tested: when someone enters, changes or withdraws a piece, another member's open screen is sent the same bytes as before, and no sooner or later, to a tenth of a second. That's on a simulated clock. A real server's next reply is slower after anyone saves anything: with 250 draws, about 15 ms in place of 1. NOTES.md asks whether that matters.
+- The live refresh is tested: when someone enters, changes or withdraws a piece, another member's open screen is sent the same bytes as before, and no sooner or later, to a tenth of a second. That's on a simulated clock. A real server's next reply is slower after anyone saves anything: with 250 draws, about 15 ms in place of 1. The owner accepts that.
 - That the hat's odds follow the slips is tested. So are the slips that the screens show, and that a valid change, withdrawal or press of **Start the draw** gets through.
 - So are the screens, the accounts, races, lost replies, crashes and restarts.
 
