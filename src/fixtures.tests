@@ -1,10 +1,10 @@
 // The job and the people that the tests share.
-import calls { ExportCall, Seen }
+import calls { Edit, ExportCall, Seen }
 import time
 import server/scenarios { TestClient }
 import ../share/geometry { Rect }
 import ../share/piece { Piece, PieceTitle, Side }
-import ../share/posting { Posting, Title }
+import ../share/posting { Posting, RunLength, Title }
 import ../share/sheet { Layout, Sheet }
 import ./account { signed_in }
 import ./entries
@@ -23,16 +23,19 @@ pub const plain_layout = Layout {
   spare: Rect { left: 500, top: 20, width: 120, height: 200 },
 }
 
+const usual_run = 1_500
+
 // A scene starts on 2027-03-01.
 pub fn cover_job(
   title: Title = "Salt Roads",
   plates_on: Str = "2027-03-05",
   layout: Layout = plain_layout,
+  run_length: RunLength = usual_run,
 ) -> Posting {
   Posting {
     title,
     note: "",
-    run_length: 1_500,
+    run_length,
     plates_on: day(plates_on),
     sheet: Sheet { paper: "Munken 300 gsm", shade: :cream, inks: ["Black", "Warm Red"], layout },
   }
@@ -46,14 +49,18 @@ pub fn card(title: PieceTitle = "Card", width: Side = 54, height: Side = 84) -> 
 pub fn poster(title: PieceTitle = "Poster") -> Piece { card(title, 114, 194) }
 
 // Posts `cover_job` as job 1, and returns the operator who did.
-pub fn with_one_job() -> TestClient {
+pub fn with_one_job(run_length: RunLength = usual_run) -> TestClient {
   operator = signed_in("admin")
-  expect operator.send(Server.press.post(cover_job())) == 1
+  expect operator.send(Server.press.post(cover_job(run_length: run_length))) == 1
   operator
 }
 
 pub fn entering(piece: Piece, job_id: Int = 1) -> ExportCall<()> {
   Server.entries.enter(job_id, Seen.of(cover_job().sheet), piece)
+}
+
+pub fn correcting_run(was: RunLength, now: RunLength) -> ExportCall<Posting> {
+  Server.press.correct(1, Edit.of(cover_job(run_length: was), cover_job(run_length: now)))
 }
 
 pub fn drawing(job_id: Int = 1) -> ExportCall<()> {

@@ -1,0 +1,64 @@
+// A winner gets at least the run that they entered for.
+import calls { Edit, Seen }
+import test_tabs
+import server/scenarios { becomes_true, wait }
+import ../account { joined }
+import ../entries
+import ../fixtures { card, correcting_run, cover_job, entering, refusal, with_one_job }
+import ../jobs
+import ../main { play }
+import ../press
+import ./helpers { fill_in_card, says }
+
+with scenarios, test_tabs
+
+const cant_be_shortened =
+  "Someone has entered, so the run can't be shortened. Call the job off and post it again."
+
+test "while anyone is entered, a run can be lengthened but not shortened" {
+  set_time_limit(3m)
+  play(() => {
+    (operator, ann) = (with_one_job(2_000), joined("ann"))
+    ann.send(entering(card()))
+    posted = cover_job(run_length: 2_000)
+    retitled = cover_job("Salt Lanes", run_length: 1_999)
+    expect refusal(operator, Server.press.correct(1, Edit.of(posted, retitled)))
+      == cant_be_shortened
+    expect ann.send(Server.jobs.one(1)).posting == posted
+
+    lengthened = operator.send(correcting_run(2_000, 2_500))
+    expect refusal(operator, correcting_run(2_500, 2_000)) == cant_be_shortened
+    operator.send(Server.press.start_draw(1, Seen.of(lengthened)))
+    expect ann.open_tab("/jobs/1").is_visible("You won 2,500 copies of Card.")
+  })
+}
+
+test "a run can be shortened again once everyone has withdrawn" {
+  play(() => {
+    (operator, ann) = (with_one_job(2_000), joined("ann"))
+    ann.send(entering(card()))
+    ann.send(Server.entries.withdraw(1, Seen.of(card())))
+    _ = operator.send(correcting_run(2_000, 500))
+    expect ann.open_tab("/jobs/1").is_visible("500 sheets")
+  })
+}
+
+test "an entry that's overtaken by a shorter run is stopped once, but not by a longer one" {
+  run = each(500, 3_000)
+  play(() => {
+    (operator, ann) = (with_one_job(2_000), joined("ann"))
+    tab = ann.open_tab("/jobs/1")
+    fill_in_card(tab)
+    tab.set_network(:late_request(2s))
+    tab.click("Put it in the hat")
+    _ = operator.send(correcting_run(2_000, run))
+    wait(5s)
+    expect tab.is_visible("{run.with_commas()} sheets")
+    if run == 500 {
+      expect ann.send(Server.jobs.one(1)).my_piece is none and says(tab, "has changed since")
+      tab.click("Put it in the hat")
+    }
+
+    expect becomes_true(10s, () => ann.send(Server.jobs.one(1)).my_piece == card())
+  })
+}
