@@ -3,20 +3,34 @@ import calls { Edit, Seen }
 import server/backend { User }
 import server/private_rows { Private }
 import ../share/piece { Piece }
+import ../share/posting { RunLength }
 import ../share/sheet { Sheet }
 import ./access
 import ./house_rules
 import ./state { Entry, Job, State }
 
-// `seen` is the sheet that the member was shown, so nobody is entered for a paper they didn't
-// choose.
-export mutation enter(user: User, edit db: State, job_id: Int, seen: Seen<Sheet>, piece: Piece) {
+// `seen` and `seen_run` are what the member was shown, so nobody is entered for a paper they didn't
+// choose, or for fewer copies.
+export mutation enter(
+  user: User,
+  edit db: State,
+  job_id: Int,
+  seen: Seen<Sheet>,
+  seen_run: Seen<RunLength>,
+  piece: Piece,
+) {
   // The store's rules would be kept by a server that refused everyone, or that saved another piece.
   claim if (old db).jobs.row(job_id) is some(Job { posting, stage: :open })
       and (old db).entries.row((job_id, user.id)) is none
       and seen.value == posting.sheet
+      and seen_run.value <= posting.run_length
       and piece.objection(posting.sheet) is none {
     succeeds
+  }
+
+  // From here to the draw, the store's rules keep the run from shrinking.
+  claim if succeeds {
+    db.jobs.row(job_id) is some(job) and job.posting.run_length >= seen_run.value
   }
 
   claim if succeeds { house_rules.was_entered(db.entries, job_id, user.id, piece) }

@@ -55,8 +55,8 @@ pub fn with_one_job(run_length: RunLength = usual_run) -> TestClient {
   operator
 }
 
-pub fn entering(piece: Piece, job_id: Int = 1) -> ExportCall<()> {
-  Server.entries.enter(job_id, Seen.of(cover_job().sheet), piece)
+pub fn entering(piece: Piece, job_id: Int = 1, seen_run: RunLength = usual_run) -> ExportCall<()> {
+  Server.entries.enter(job_id, Seen.of(cover_job().sheet), Seen.of(seen_run), piece)
 }
 
 pub fn correcting_run(was: RunLength, now: RunLength) -> ExportCall<Posting> {

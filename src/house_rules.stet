@@ -42,6 +42,13 @@ pub fn entered_sheets_stay(before: State, after: State) -> Bool {
   })
 }
 
+pub fn entered_runs_never_shrink(before: State, after: State) -> Bool {
+  after.jobs.all_changes(before.jobs, (id, old_job, new_job) => {
+    (some(was), some(now)) = (old_job, new_job) else return true
+    now.posting.run_length >= was.posting.run_length or after.entries.count_under(id) == 0
+  })
+}
+
 // ## Entries
 
 pub fn may_change_entries(before: State, after: State, tx: Tx) -> Bool {

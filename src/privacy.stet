@@ -5,7 +5,7 @@ import calls { Edit, Seen }
 import server/backend { Staff, Tx, User }
 import server/private_rows { Private }
 import ../share/piece { Piece }
-import ../share/posting { Posting }
+import ../share/posting { Posting, RunLength }
 import ../share/sheet { Sheet }
 import ./account
 import ./book
@@ -152,13 +152,18 @@ pub fn entering(
   user: User,
   id: Int,
   seen: Seen<Sheet>,
+  seen_run: Seen<RunLength>,
   piece: Piece,
 ) -> Verdict fails nothing {
   claim result
 
   worlds.look_alike_to(
     user,
-    start => worlds.aftermath(start, key, db => entries.enter(user, edit db, id, seen, piece)),
+    start => worlds.aftermath(
+      start,
+      key,
+      db => entries.enter(user, edit db, id, seen, seen_run, piece),
+    ),
   )
 }
 

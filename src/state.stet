@@ -89,6 +89,12 @@ pub State is saved_state.Stored {
     )
     proved require kept_sheets
 
+    kept_runs = tx.keeps_rule(
+      "a run isn't shortened while anyone is entered",
+      house_rules.entered_runs_never_shrink(before, after),
+    )
+    proved require kept_runs
+
     kept_owners = tx.keeps_rule(
       "only its owner can enter, change or withdraw a piece",
       house_rules.may_change_entries(before, after, tx),

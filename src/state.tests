@@ -207,6 +207,21 @@ test "a sheet doesn't change while anyone is entered" {
     .contains("doesn't change")
 }
 
+test "a run isn't shortened while anyone is entered" {
+  (shorter, longer) =
+    (Job { posting: cover_job(run_length: 1_499) }, Job { posting: cover_job(run_length: 1_501) })
+  expect broken_rule(with_job(), "olga", db => db.jobs.put(1, shorter)) == ""
+  expect broken_rule(with_anns_entry(), "olga", db => db.jobs.put(1, longer)) == ""
+  expect broken_rule(with_anns_entry(), "olga", db => db.jobs.put(1, shorter)).contains("shortened")
+
+  cut_by_the_draw = broken_rule(with_anns_entry(), "olga", db => {
+    put_draw(edit db, [landed("ann", 500)])
+    _ = db.jobs.update(1, job => { job.posting.run_length = 1 })
+  })
+
+  expect cut_by_the_draw.contains("shortened")
+}
+
 fn put_job_with_entry(edit db: State, member_id: Str) {
   db.jobs.put(1, Job { posting: cover_job() })
   put_entry(edit db, member_id)

@@ -1,5 +1,5 @@
 // A member's own entry for an open job: making it, looking at it, changing it and withdrawing it.
-import calls
+import calls { Seen }
 import drafts
 import editing { Draft }
 import icons { Icon }
@@ -31,7 +31,7 @@ view NewEntry(job: ShownJob) {
       edits={edit @draft}
       key={job.id}
       on.submit={
-        await Server.entries.enter(job.id, @decision.seen, form)
+        await Server.entries.enter(job.id, @decision.seen, Seen.of(job.posting.run_length), form)
         toasts.show("Your piece is in the hat.", kind: :success)
       }
     >

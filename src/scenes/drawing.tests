@@ -88,7 +88,7 @@ test "the plate's table shows all of a four-color winner's inks" {
     job.sheet.inks = ["Cyan", "Magenta", "Yellow", "Black"]
     _ = operator.send(Server.press.post(job))
     piece = Piece { ..card(), inks: job.sheet.inks }
-    operator.send(Server.entries.enter(1, Seen.of(job.sheet), piece))
+    operator.send(Server.entries.enter(1, Seen.of(job.sheet), Seen.of(job.run_length), piece))
     operator.send(Server.press.start_draw(1, Seen.of(job)))
     tab = operator.open_tab("/jobs/1")
     expect not tab.overflows_horizontally(css("td", text: "Cyan, Magenta, Yellow, Black"))

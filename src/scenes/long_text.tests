@@ -19,7 +19,7 @@ fn fill_with_long_text(operator: TestClient) {
   piece = Piece { ..card("c".repeat(60)), inks: job.sheet.inks }
   for _ in 0..2 {
     id = operator.send(Server.press.post(job))
-    operator.send(Server.entries.enter(id, Seen.of(job.sheet), piece))
+    operator.send(Server.entries.enter(id, Seen.of(job.sheet), Seen.of(job.run_length), piece))
   }
 
   operator.send(Server.press.start_draw(1, Seen.of(job)))

@@ -1,7 +1,9 @@
 // A winner gets at least the run that they entered for.
 import calls { Edit, Seen }
+import tasks
 import test_tabs
 import server/scenarios { becomes_true, wait }
+import ../../share/posting { RunLength }
 import ../account { joined }
 import ../entries
 import ../fixtures { card, correcting_run, cover_job, entering, refusal, with_one_job }
@@ -19,7 +21,7 @@ test "while anyone is entered, a run can be lengthened but not shortened" {
   set_time_limit(3m)
   play(() => {
     (operator, ann) = (with_one_job(2_000), joined("ann"))
-    ann.send(entering(card()))
+    ann.send(entering(card(), seen_run: 2_000))
     posted = cover_job(run_length: 2_000)
     retitled = cover_job("Salt Lanes", run_length: 1_999)
     expect refusal(operator, Server.press.correct(1, Edit.of(posted, retitled)))
@@ -36,7 +38,7 @@ test "while anyone is entered, a run can be lengthened but not shortened" {
 test "a run can be shortened again once everyone has withdrawn" {
   play(() => {
     (operator, ann) = (with_one_job(2_000), joined("ann"))
-    ann.send(entering(card()))
+    ann.send(entering(card(), seen_run: 2_000))
     ann.send(Server.entries.withdraw(1, Seen.of(card())))
     _ = operator.send(correcting_run(2_000, 500))
     expect ann.open_tab("/jobs/1").is_visible("500 sheets")
@@ -60,5 +62,51 @@ test "an entry that's overtaken by a shorter run is stopped once, but not by a l
     }
 
     expect becomes_true(10s, () => ann.send(Server.jobs.one(1)).my_piece == card())
+  })
+}
+
+// The server's claims take the page's word for what it showed.
+test "an entry is stopped once, exactly if its screen has shown a longer run than the job has" {
+  set_time_limit(3m)
+  first: RunLength = each(500, 2_000, 3_000)
+  second: RunLength = each(400, 1_999, 2_000, 2_500, 3_000)
+  play(() => {
+    (operator, ann) = (with_one_job(2_000), joined("ann"))
+    tab = ann.open_tab("/jobs/1")
+    fill_in_card(tab)
+    _ = operator.send(correcting_run(2_000, first))
+    expect becomes_true(10s, () => tab.is_visible("{first.with_commas()} sheets"))
+
+    is_overtaken = each(false, true)
+    if is_overtaken {
+      tab.set_network(:late_request(2s))
+      tab.click("Put it in the hat")
+    }
+
+    _ = operator.send(correcting_run(first, second))
+    wait(5s)
+    if not is_overtaken { tab.click("Put it in the hat") }
+
+    is_stopped = ann.send(Server.jobs.one(1)).my_piece is none
+    expect is_stopped == (second < max(2_000, first))
+    if is_stopped { tab.click("Put it in the hat") }
+    expect tab.is_visible("If it wins, you get {second.with_commas()} copies.")
+  })
+}
+
+test "of an entry and a shorter run that are sent at once, just one is saved" {
+  set_time_limit(3m)
+  play(() => {
+    (operator, ann) = (with_one_job(2_000), joined("ann"))
+    sent = [
+      ann.new_call(entering(card(), seen_run: 2_000)),
+      operator.new_call(correcting_run(2_000, 1)),
+    ]
+    simulate(only: [], () => {
+      worked = tasks.map_index(2, i => sent[i].send().status() == 200)
+      expect worked[0] != worked[1]
+      job = ann.send(Server.jobs.one(1))
+      expect job.posting.run_length == if job.my_piece is none { 1 } else { 2_000 }
+    })
   })
 }
