@@ -14,7 +14,7 @@ Entries:
 1. I have at most one piece in a draw, and nobody else can enter, change or withdraw it.
 2. My piece is accepted only if it fits the empty spare corner with its bleed, and needs no ink that the job doesn't use.
 3. Until the draw, nobody else can see my piece, and nobody else is told that I've entered. An operator is told only how many have.
-4. While anyone is entered, the job's paper, inks and measurements don't change.
+4. While anyone is entered, the job's paper, inks and measurements don't change, and its run can be lengthened but never shortened. Nobody wins fewer copies than the run that they were shown when they entered.
 5. Once a job is drawn or called off, nobody can enter, change or withdraw a piece.
 
 Draws:
@@ -38,7 +38,8 @@ Draws:
 - After a draw, every member sees all of its entries, including those that were skipped.
 - A job has from one to eight inks. Any name will do, and the common ones are drawn in their color.
 - A job can't be given a plate date that has passed. The server doesn't know the shop's time zone, so it goes by the last one on Earth.
-- A job's run length can be corrected until the draw.
+- With nobody entered, a job's run can be changed freely. A correction that breaks rule 4 is refused whole.
+- A new entry is stopped once if its screen has shown another sheet, or a longer run, than the job now has. That holds even if the screen has since refreshed itself. The typing stays, and can be sent again. A run that has grown stops nobody.
 - A half-filled job or piece comes back after a reload. It's kept on that device until it's sent or canceled, or its owner signs out.
 - If the count of entries has changed since the operator looked, her first try at calling the job off is stopped.
 - A job that's called off has no draw. Nobody's slips change, and its entries stay sealed for good.

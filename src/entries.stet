@@ -3,7 +3,7 @@ import calls { Edit, Seen }
 import server/backend { User }
 import server/private_rows { Private }
 import ../share/piece { Piece }
-import ../share/posting { RunLength }
+import ../share/posting { Posting, RunLength }
 import ../share/sheet { Sheet }
 import ./access
 import ./house_rules
@@ -36,12 +36,13 @@ export mutation enter(
   claim if succeeds { house_rules.was_entered(db.entries, job_id, user.id, piece) }
   claim leaves_the_rest(old db, db, (job_id, user.id))
 
-  sheet = access.open_job(db, job_id).posting.sheet
+  Posting { sheet, run_length, .. } = access.open_job(db, job_id).posting
   if db.entries.has((job_id, user.id)) {
     fail calls.invalid("You already have a piece in this draw. Change or withdraw that one.")
   }
 
   seen.check_unchanged(sheet)
+  if run_length < seen_run.value { seen_run.check_unchanged(run_length) }
   put(edit db, job_id, user.id, piece)
 }
 

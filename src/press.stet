@@ -52,6 +52,12 @@ export mutation correct(
 ) -> Posting {
   saved = access.open_job(db, id).posting
   posting = edited.over(saved)
+  if posting.run_length < saved.run_length and db.entries.count_under(id) > 0 {
+    fail calls.invalid(
+      "Someone has entered, so the run can't be shortened. Call the job off and post it again."
+    )
+  }
+
   if posting.sheet != saved.sheet and db.entries.count_under(id) > 0 {
     fail calls.invalid(
       "Someone has entered, so the paper, inks and measurements can't change. Call the job off and post it again."

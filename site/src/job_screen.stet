@@ -27,7 +27,7 @@ view JobScreen(id: Int, replay: Bool = false) at "/jobs/{id}" in Shell {
   match @job.stage {
     :open => {
       <JobTicket posting={@posting}/>
-      <MyEntry job={@job} slips={@my_slips}/>
+      <MyEntry key={@job.id} job={@job} slips={@my_slips}/>
     }
     :drawn(held) => {
       <DrawShow posting={@posting} held={held} plays_at_once={replay or @came_before_draw}/>

@@ -24,6 +24,21 @@ view NewEntry(job: ShownJob) {
   live decision = calls.deciding_on(job.posting.sheet)
   var draft = Draft<Piece>.blank()
 
+  // A refusal brings the new run to a query at once, but to `job` only when the view is redrawn.
+  live latest = Server.jobs.one(job.id)
+  live run = job.posting.run_length
+
+  // The member may not notice a cut, so until a press is stopped, they're taken to expect the
+  // longest run that was shown. `deciding_on` would stop them for a longer run too.
+  var expected_run = job.posting.run_length
+  var was_cut = false
+
+  task follow_longer_run {
+    restart on @run
+
+    @expected_run = max(@expected_run, @run)
+  }
+
   <div class="bench">
     <DraftPreview job={job} draft={@draft}/>
     <form
@@ -31,13 +46,28 @@ view NewEntry(job: ShownJob) {
       edits={edit @draft}
       key={job.id}
       on.submit={
-        await Server.entries.enter(job.id, @decision.seen, Seen.of(job.posting.run_length), form)
+        // allow(unchecked-edit): a refresh never lowers the run that's expected.
+        seen_run = Seen.of(@expected_run)
+        await Server.entries.enter(job.id, @decision.seen, seen_run, form) catch error {
+          if error.code == "changed_elsewhere" {
+            @expected_run = (@latest else job).posting.run_length
+            @was_cut = @expected_run < seen_run.value
+          }
+
+          fail error
+        }
+
         toasts.show("Your piece is in the hat.", kind: :success)
       }
     >
       <h2>"Enter a piece"</h2>
       <drafts.Autosave name="new piece"/>
       <PieceFields piece={edit @draft} sheet={job.posting.sheet}/>
+      if @was_cut {
+        <p class="alert warning" role="status">
+          "The run is now {@run.with_noun("sheet", "sheets")}."
+        </p>
+      }
       <button class="primary">"Put it in the hat"</button>
     </form>
   </div>

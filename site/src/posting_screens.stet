@@ -55,7 +55,7 @@ view CorrectJob(id: Int) at "/jobs/{id}/correct" in Shell {
   <h1>"Correct job {id}"</h1>
   if @saved.is_sheet_fixed {
     <p class="alert">
-      "Someone has entered, so the paper, inks and measurements are fixed. If they're wrong, call the job off and post it again."
+      "Someone has entered, so the paper, inks and measurements are fixed, and the run can be lengthened but not shortened. If they're wrong, call the job off and post it again."
     </p>
   }
   <form

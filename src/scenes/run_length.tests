@@ -110,3 +110,54 @@ test "of an entry and a shorter run that are sent at once, just one is saved" {
     })
   })
 }
+
+test "the form for a correction says that the run can't be shortened, once someone has entered" {
+  play(() => {
+    (operator, ann) = (with_one_job(), joined("ann"))
+    tab = operator.open_tab("/jobs/1/correct")
+    tab.type("Run length (sheets)", "1499")
+    expect not says(tab, "shortened")
+    ann.send(entering(card()))
+    expect becomes_true(10s, () => says(tab, "the run can be lengthened but not shortened"))
+    tab.click("Save")
+    expect tab.is_visible(cant_be_shortened)
+
+    tab.type("Run length (sheets)", "1501")
+    tab.click("Save")
+    expect tab.is_visible("1,501 sheets")
+  })
+}
+
+test "a screen that first hears of a cut from the refusal is stopped only once" {
+  play(() => {
+    (operator, ann) = (with_one_job(2_000), joined("ann"))
+    tab = ann.open_tab("/jobs/1")
+    fill_in_card(tab)
+    _ = operator.send(correcting_run(2_000, 500))
+    expect tab.is_visible("2,000 sheets")
+    tab.click("Put it in the hat")
+    expect says(tab, "The run is now 500 sheets.")
+    tab.click("Put it in the hat")
+    expect tab.is_visible("If it wins, you get 500 copies.")
+  })
+}
+
+test "a cut that comes with a new paper stops one press, and a later cut stops another" {
+  play(() => {
+    (operator, ann) = (with_one_job(), joined("ann"))
+    tab = ann.open_tab("/jobs/1")
+    fill_in_card(tab)
+    var posted = cover_job()
+    for run in [500, 100] {
+      var cut = cover_job(run_length: run)
+      cut.sheet.paper = "Kraft"
+      posted = operator.send(Server.press.correct(1, Edit.of(posted, cut)))
+      expect becomes_true(10s, () => tab.is_visible("{run} sheets"))
+      tab.click("Put it in the hat")
+      expect says(tab, "has changed since")
+    }
+
+    tab.click("Put it in the hat")
+    expect tab.is_visible("If it wins, you get 100 copies.")
+  })
+}
