@@ -7,6 +7,7 @@ import ../share/piece { Piece }
 import ../share/sheet { Sheet }
 import ./history
 import ./landing { Pull }
+import ./names
 import ./roles { Role }
 import ./state { Entry, Job, State }
 
@@ -19,6 +20,15 @@ fn is_by_operator(tx: Tx) -> Bool { tx.role >= Role.operator.rank() }
 
 pub fn may_set_names(before: State, after: State, tx: Tx) -> Bool {
   is_by_operator(tx) or after.names.all_changes(before.names, (id, _, _) => id == tx.user_id)
+}
+
+// A name that's only respelled keeps its key, so it isn't new.
+pub fn new_names_stand_out(before: State, after: State) -> Bool {
+  after.names.all_new_values(
+    before.names,
+    name => names.key_of(name),
+    key => not key.is_empty() and after.names.count_by(it => it.name_key, key) == 1,
+  )
 }
 
 // ## Jobs

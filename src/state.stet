@@ -10,11 +10,19 @@ import ../share/posting { Posting }
 import ./draw { Draw }
 import ./history
 import ./house_rules
+import ./names
 import ./roles { Role }
 
 // A form shows the message that follows each `where`.
 pub type UserName = Text
   where not it.is_blank() and it.char_count() <= 100, "Enter a name of up to 100 characters."
+
+// This isn't unique, since names that were saved by an earlier release may be shared.
+pub data NameIndexes { name_key: store.Index<Text> }
+
+pub NameIndexes is store.Indexes<Text, UserName> {
+  fn add_keys(edit self, _id: Text, name: UserName) { @name_key.add(names.key_of(name)) }
+}
 
 pub type Stage = open | drawn(Draw) | called_off
 pub data Job { posting: Posting, stage: Stage = :open }
@@ -32,7 +40,7 @@ pub JobIndexes is store.Indexes<Int, Job> {
 
 pub type State {
   // By user id. Others are shown these, and never email addresses.
-  pub names: store.Table<Text, UserName> = store.Table(),
+  pub names: store.Table<Text, UserName, store.InMemory, NameIndexes> = store.Table(),
 
   // By id, which counts up from 1.
   pub jobs: store.Table<Int, Job, store.InMemory, JobIndexes> = store.Table(),
@@ -70,6 +78,12 @@ pub State is saved_state.Stored {
       "only an operator can set someone else's name",
       house_rules.may_set_names(before, after, tx),
     )
+
+    kept_names = tx.keeps_rule(
+      "a new name can be seen, and is nobody else's",
+      house_rules.new_names_stand_out(before, after),
+    )
+    proved require kept_names
 
     kept_jobs = tx.keeps_rule(
       "only an operator can post or change a job",

@@ -27,6 +27,33 @@ test "only an operator can set someone else's name" {
   expect broken_rule(State {}, "bo", db => db.names.put("ann", "Ann")).contains("else's name")
 }
 
+// An earlier release could have saved these.
+fn with_shared_names() -> State {
+  var db = State {}
+  for id in ["ann", "bo"] { db.names.put(id, "ann") }
+  db.names.put("cy", "\u{3164}")
+  db.names.put("di", "Di")
+  db
+}
+
+test "a new name can be seen, and is nobody else's" {
+  before = with_shared_names()
+  for (id, name) in [("ann", "Ann Lee"), ("ann", "Ann"), ("cy", "Cy"), ("di", "DI"), ("ed", "Ed")] {
+    expect broken_rule(before, "olga", db => db.names.put(id, name)) == ""
+  }
+
+  for (id, name) in [("ann", "d i"), ("di", "Ann"), ("ed", "Di"), ("di", "\u{AD}")] {
+    expect broken_rule(before, "olga", db => db.names.put(id, name)).contains("nobody else's")
+  }
+
+  expect broken_rule(State {}, "ed", db => db.names.put("ed", "\u{3164}")).contains("can be seen")
+  twins = broken_rule(State {}, "olga", db => {
+    for id in ["ed", "flo"] { db.names.put(id, "Twin") }
+  })
+
+  expect twins.contains("nobody else's")
+}
+
 test "only an operator can post or change a job" {
   (id, job) = (each(1, 2), Job { posting: cover_job("Another") })
   expect broken_rule(with_job(), "olga", db => db.jobs.put(id, job)) == ""
