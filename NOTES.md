@@ -27,6 +27,11 @@ Draws:
 11. I have one slip, and one more for each draw that I've lost since I last won.
 12. Draws are numbered from 1 in the order that they're held, with no gap or repeat.
 
+Names:
+
+13. No change gives anyone a name that someone else already has, including a disabled, invited or sample member. Two names are the same if they differ only in capitals, spaces or invisible characters.
+14. Nobody is given a name with nothing but spaces and invisible characters.
+
 ## Other rules that a user would notice
 - Measurements are whole millimeters, up to 3,000, from the sheet's top left corner. A piece is at least 10 mm each way.
 - A piece's size is its trimmed size. The job sets the bleed, up to 10 mm, which is added on all four sides. Two bleeds may meet edge to edge.
@@ -43,7 +48,10 @@ Draws:
 - A half-filled job or piece comes back after a reload. It's kept on that device until it's sent or canceled, or its owner signs out.
 - If the count of entries has changed since the operator looked, her first try at calling the job off is stopped.
 - A job that's called off has no draw. Nobody's slips change, and its entries stay sealed for good.
-- Anyone can change their own name, and past draws then show the new one.
+- Anyone can change or respell their own name, and past draws then show the new one. The old one is free at once, as is that of a withdrawn invitation.
+- Renaming, inviting or loading the samples is refused whole if a name is taken, so nothing is saved or mailed. Someone can be invited again under their own name.
+- An admin from the server's settings takes the first free of "Admin", "Admin 2", "Admin 3" and so on.
+- Members whose saved names are already shared or invisible keep them. They can respell a shared one, but can't come back to it while anyone else has it.
 - The Slips screen lists everyone, including those who are disabled or haven't yet accepted their invitation.
 - The samples can be loaded only before any job is posted. They stay for good. Sample members have no accounts.
 

@@ -12,6 +12,8 @@ Open http://127.0.0.1:8081 and sign in with those. Post a job, or press **Load t
 
 Members join by invitation, from the People screen. With no mail settings, the server prints each invitation's link. Operators invite and disable members. Admins also give out roles, and can demote or disable each other.
 
+Nobody can take a name that differs from another's only in capitals, spaces or invisible characters. Other look-alikes aren't caught, such as a Cyrillic а for a Latin a, rn for m, or letters that a direction mark shows backward. Capitals follow Unicode's default rules, so the Turkish ı and İ count as letters of their own.
+
 `stet prove --thorough` and `stet test --thorough --scripts` check it. The tests need Node 22.15 or later, and Chromium.
 
 ## What's proved

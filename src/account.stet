@@ -4,6 +4,7 @@ import server/backend { Password, Session, User }
 import ../share/joining { anyone_may_join }
 import ./access
 import ./account_mail
+import ./names
 import ./roles { Role }
 import ./state { database, State }
 
@@ -17,7 +18,7 @@ export query my_name(user: User, db: State) -> UserName { name_of(db, user.id) }
 
 export mutation rename(user: User, edit db: State, edited: Edit<UserName>) -> UserName {
   name = edited.over(name_of(db, user.id))
-  db.names.put(user.id, name)
+  names.give(edit db.names, user.id, name)
   name
 }
 
@@ -40,7 +41,7 @@ export mutation join(
   if not anyone_may_join { fail calls.forbidden("You need an invitation to join.") }
   account_mail.check_can_send()
   backend.sign_up_with_code(edit session, email, password, code, database, (draft, user) => {
-    draft.state.names.insert(user.id, name)
+    names.give(edit draft.state.names, user.id, name)
   })
 }
 

@@ -24,11 +24,25 @@ pub fn may_set_names(before: State, after: State, tx: Tx) -> Bool {
 
 // A name that's only respelled keeps its key, so it isn't new.
 pub fn new_names_stand_out(before: State, after: State) -> Bool {
-  after.names.all_new_values(
-    before.names,
-    name => names.key_of(name),
-    key => not key.is_empty() and after.names.count_by(it => it.name_key, key) == 1,
-  )
+  after.names.all_changes(before.names, (id, old_name, new_name) => {
+    key = names.key_of(new_name else return true)
+    if old_name is some(was) and names.key_of(was) == key { return true }
+    holders = after.names.all_with_key(it => it.name_key, key).keys()
+    not key.is_empty() and holders.all(holder => holder == id)
+  })
+}
+
+// This is the same rule, in a form that a loop's invariant can use.
+pub spec fn all_new_names_stand_out(before: State, after: State) -> Bool {
+  every id: Text {
+    if after.names.row(id) is some(name) {
+      key = names.key_of(name)
+      (before.names.row(id) is some(was) and names.key_of(was) == key)
+        or (not key.is_empty() and every other: Text {
+          if after.names.row(other) is some(theirs) and names.key_of(theirs) == key { other == id }
+        })
+    }
+  }
 }
 
 // ## Jobs

@@ -10,6 +10,7 @@ import ./entries
 import ./history
 import ./house_rules { sample_prefix }
 import ./lottery
+import ./names
 import ./press
 import ./sample_data { Design, Member }
 import ./state { State }
@@ -22,7 +23,11 @@ export mutation load(_: Staff, edit db: State, edit tx: Tx) {
     fail calls.invalid("The samples can only be loaded before any job has been posted.")
   }
 
-  for member in Member.all { db.names.put(id_of(member), member.full_name) }
+  for member in Member.all {
+    invariant house_rules.all_new_names_stand_out(old db, db)
+
+    names.give(edit db.names, id_of(member), member.full_name)
+  }
 
   // The seed is fixed, so that everyone who tries the app sees the same book.
   var rng = random.new(3)

@@ -2,9 +2,9 @@
 import calls { Edit, ExportCall }
 import tasks
 import test_tabs
-import server/scenarios { TestClient, anonymous, checkpoint, start, wait }
+import server/scenarios { TestClient, anonymous, checkpoint, kill, start, wait, write_file }
 import ../account { UserName, joined, mailed_code, signed_in }
-import ../fixtures { refusal }
+import ../fixtures { card, draw_seen_by, drawing, entering, refusal, with_one_job }
 import ../jobs
 import ../main { play }
 import ../people { invited }
@@ -140,5 +140,57 @@ test "an admin from the settings takes the first free name" {
     rename(signed_in("admin"), "Olga")
     start(["ADMIN_EMAIL=fourth@example.com"])
     expect signed_in("fourth").send(Server.account.my_name()) == "Admin"
+  })
+}
+
+// ## Names that were saved before they had to differ
+
+// The app saved this at commit 6d3ccf0, and the log's padding has been cut off. Ann and Bo are both
+// called "ann", and so is Di, who has only been invited. Cy's name is U+3164.
+const earlier_data = embed "shared_names/"
+
+fn play_on_earlier_data(scene: fn()) {
+  play(() => {
+    kill()
+    for (file, bytes) in earlier_data { write_file("earlier/{file}", bytes) }
+    start(["DATA=earlier"])
+    scene()
+  })
+}
+
+// A test can't match a password that a real server hashed.
+fn with_new_password(name: Str) -> TestClient {
+  since = checkpoint()
+  anonymous().send(Server.reset.send_link("{name}@example.com"))
+  anonymous().send(Server.reset.set_password(mailed_code(name, since), "a-password"))
+  signed_in(name)
+}
+
+test "members who already have a shared or invisible name keep it, and can enter and be drawn" {
+  play_on_earlier_data(() => {
+    members = ["admin", "ann", "bo", "cy"].map(name => with_new_password(name))
+    operator = with_one_job()
+    for member in members[1..] {
+      rename(member, member.send(Server.account.my_name()))
+      member.send(entering(card()))
+    }
+
+    operator.send(drawing())
+    expect draw_seen_by(operator).pulls.map(pull => pull.member).sorted()
+      == ["ann", "ann", "\u{3164}"]
+    rename(members[each(1..=3)], "Ann Lee")
+  })
+}
+
+test "a name that's already shared can be respelled, but nobody can join it or come back to it" {
+  play_on_earlier_data(() => {
+    (operator, bo) = (with_new_password("admin"), with_new_password("bo"))
+    since = checkpoint()
+    operator.send(inviting("ann", "di"))
+    expect not mailed_code("di", since).is_empty()
+
+    rename(bo, "ANN")
+    rename(bo, "Ann Lee")
+    for member in [bo, operator] { expect refusal(member, renaming(member, "Ann")) == taken }
   })
 }

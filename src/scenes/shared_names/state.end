@@ -1,0 +1,2 @@
+
+681034540 11353 22 2 4923
