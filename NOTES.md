@@ -36,7 +36,7 @@ Names:
 - Measurements are whole millimeters, up to 3,000, from the sheet's top left corner. A piece is at least 10 mm each way.
 - A piece's size is its trimmed size. The job sets the bleed, up to 10 mm, which is added on all four sides. Two bleeds may meet edge to edge.
 - The cover's rectangle includes its own bleed and marks. The spare corner has to be at least 1 mm clear of it, with room for the smallest piece.
-- The grain runs along a piece's height.
+- The grain runs along a piece's height. "For the plate" calls a piece "Upright" if its height runs down the sheet, and otherwise "On its side".
 - A winner takes the highest free place, and then the leftmost. It's never moved to make room for a later one.
 - A draw needs at least one entry. A job with none can wait, or be called off.
 - Slips are counted when the draw starts, and not when the piece is entered.

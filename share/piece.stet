@@ -14,11 +14,15 @@ pub data Piece { title: PieceTitle, width: Side, height: Side, inks: Inks, may_t
 // Where a winner is printed. `box` includes its bleed.
 pub data Spot { box: Rect, is_turned: Bool }
 
+// Whether a piece's height runs down the sheet.
+pub fn lies_upright(layout: Layout, is_turned: Bool) -> Bool {
+  (layout.grain is :down) != is_turned
+}
+
 // Returns the width and the height that a piece takes up on the sheet, with its bleed.
 pub fn Piece.footprint(self, layout: Layout, is_turned: Bool) -> (Int, Int) {
   (width, height) = (@width + 2 * layout.bleed, @height + 2 * layout.bleed)
-  is_upright = (layout.grain is :down) != is_turned
-  if is_upright { (width, height) } else { (height, width) }
+  if lies_upright(layout, is_turned) { (width, height) } else { (height, width) }
 }
 
 // Whether it fits the spare corner while that's empty.

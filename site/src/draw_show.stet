@@ -58,7 +58,7 @@ pub view DrawShow(posting: Posting, held: ShownDraw, plays_at_once: Bool) {
   </div>
   <JobTicket posting={posting}/>
   if not @is_playing {
-    <PlateTable pulls={held.pulls} bleed={posting.sheet.layout.bleed}/>
+    <PlateTable pulls={held.pulls} layout={posting.sheet.layout}/>
   }
 }
 

@@ -1,6 +1,8 @@
 // The figures that the operator needs to put the winners on the plate.
 import fields
 import extra/data_table
+import ../../share/piece { lies_upright }
+import ../../share/sheet { Layout }
 import ../../src/jobs { ShownPull }
 
 data Position {
@@ -11,16 +13,18 @@ data Position {
   top: Int,
   across: Int,
   down: Int,
+  lies: Text,
   inks: Text,
 }
 
 Position is fields.Fields
 
-pub view PlateTable(pulls: [ShownPull], bleed: Int) {
+pub view PlateTable(pulls: [ShownPull], layout: Layout) {
   live columns = [
     data_table.column("piece", "Piece", cell_class: "wrap"),
     data_table.column("member", "Member", cell_class: "wrap"),
     data_table.column("inks", "Inks", cell_class: "wrap"),
+    data_table.column("lies", "Lies"),
     data_table.column("number", "No.", numeric: true),
     data_table.column("left", "From left", numeric: true),
     data_table.column("top", "From top", numeric: true),
@@ -28,21 +32,25 @@ pub view PlateTable(pulls: [ShownPull], bleed: Int) {
     data_table.column("down", "Down", numeric: true),
   ]
   live table =
-    data_table.table(positions(pulls, bleed), row => "{row.number}", @columns, is_paged: false)
+    data_table.table(positions(pulls, layout), row => "{row.number}", @columns, is_paged: false)
 
   <section>
     <hgroup>
       <h2>"For the plate"</h2>
-      <p>"Each winner's trimmed edges, in millimeters. Its bleed runs {bleed} mm past them."</p>
+      <p>
+        "Each winner's trimmed edges, in millimeters. Its bleed runs {layout.bleed} mm past them."
+      </p>
     </hgroup>
     <data_table.Table table={@table} label="Positions on the plate"/>
   </section>
 }
 
-fn positions(pulls: [ShownPull], bleed: Int) -> List<Position> {
+fn positions(pulls: [ShownPull], layout: Layout) -> List<Position> {
+  bleed = layout.bleed
   var rows = List<Position>()
   for turn, pull in pulls {
-    box = pull.spot?.box else continue
+    spot = pull.spot else continue
+    box = spot.box
     rows.push(Position {
       number: turn + 1,
       piece: pull.piece.title,
@@ -51,6 +59,7 @@ fn positions(pulls: [ShownPull], bleed: Int) -> List<Position> {
       top: box.top + bleed,
       across: box.width - 2 * bleed,
       down: box.height - 2 * bleed,
+      lies: if lies_upright(layout, spot.is_turned) { "Upright" } else { "On its side" },
       inks: pull.piece.inks.join(", "),
     })
   }

@@ -1,10 +1,14 @@
 import calls { Seen }
 import test_tabs { css }
 import server/scenarios { becomes_true, wait }
+import ../../share/geometry { Rect }
 import ../../share/piece { Piece }
+import ../../share/sheet { Grain, Layout }
 import ../account { joined, signed_in }
 import ../entries
-import ../fixtures { card, cover_job, draw_seen_by, drawing, entering, poster, with_one_job }
+import ../fixtures {
+  card, cover_job, draw_seen_by, drawing, entering, plain_layout, poster, with_one_job,
+}
 import ../main { play }
 import ../press
 import ./helpers { drawn, says }
@@ -76,7 +80,29 @@ test "the plate's table gives a turned winner's trimmed edges" {
     tab = operator.open_tab("/jobs/1")
     expect tab.is_visible("Won, turned") and tab.is_visible("Job 1 · Drawn by Admin on Mar 1, 2027")
     expect tab.texts(css("tbody td, tbody th"))
-      == ["Wide", "ann", "Black", "1", "503", "23", "105", "148"]
+      == ["Wide", "ann", "Black", "On its side", "1", "503", "23", "105", "148"]
+  })
+}
+
+test "the plate's table says which way a winner lies, even a square one" {
+  set_time_limit(3m)
+  (square, bookmark) = (card("Coaster", 95, 95), Piece { ..card("Heron", 50, 180), may_turn: true })
+  wide = Rect { left: 10, top: 320, width: 200, height: 100 }
+  tall = plain_layout.spare
+  (piece, grain, spare, expected) = each(
+    (square, Grain.down, tall, "Upright, 95 by 95"),
+    (square, Grain.across, tall, "On its side, 95 by 95"),
+    (bookmark, Grain.down, wide, "On its side, 180 by 50"),
+    (bookmark, Grain.across, tall, "Upright, 50 by 180"),
+  )
+  play(() => {
+    (operator, job) =
+      (signed_in("admin"), cover_job(layout: Layout { ..plain_layout, grain, spare }))
+    _ = operator.send(Server.press.post(job))
+    operator.send(Server.entries.enter(1, Seen.of(job.sheet), Seen.of(job.run_length), piece))
+    operator.send(Server.press.start_draw(1, Seen.of(job)))
+    cells = operator.open_tab("/jobs/1").texts(css("tbody td, tbody th"))
+    expect "{cells[3]}, {cells[7]} by {cells[8]}" == expected
   })
 }
 
