@@ -26,7 +26,12 @@ pub view PieceFields(edit piece: Draft<Piece>, sheet: Sheet) {
     @piece.inks.retain(ink => sheet.inks.any(it => it == ink.text()))
   }
 
-  <Field label="Name" value={edit @piece.title} placeholder="Heron bookmark" required/>
+  <Field
+    label="Title of the piece"
+    value={edit @piece.title}
+    placeholder="Heron bookmark"
+    required
+  />
   <div class="row tight" role="group" aria-label="Usual sizes">
     for size in UsualSize.all {
       <button

@@ -47,7 +47,7 @@ test "a member enters a piece, changes it and withdraws it" {
     tab.click("Withdraw")
     tab.click("Withdraw it")
     expect tab.is_visible("Enter a piece") and ann.send(Server.jobs.one(1)).my_piece is none
-    expect tab.value("Name") == "" and not says(tab, "saved")
+    expect tab.value("Title of the piece") == "" and not says(tab, "saved")
   })
 }
 
@@ -55,7 +55,7 @@ test "the form says whether a piece fits as it's typed, and explains a refusal" 
   play(() => {
     (_, tab) = (with_one_job(), joined("ann").open_tab("/jobs/1"))
     expect says(tab, "up to 114 × 194 mm")
-    tab.type("Name", "Greetings")
+    tab.type("Title of the piece", "Greetings")
     tab.click("Postcard")
     expect tab.has_text(css(".advice"), "It fits only against the grain")
       and tab.count(css(".piece")) == 0
@@ -64,7 +64,8 @@ test "the form says whether a piece fits as it's typed, and explains a refusal" 
     expect says(tab, "Choose from one to eight different inks.")
     tab.click("Black")
     tab.click("Put it in the hat")
-    expect tab.has_text(css(".form-error"), "Let it be turned") and tab.value("Name") == "Greetings"
+    expect tab.has_text(css(".form-error"), "Let it be turned")
+      and tab.value("Title of the piece") == "Greetings"
 
     tab.click("It may be turned against the grain")
     expect tab.is_visible("It fits, but only turned against the grain.")
@@ -133,11 +134,11 @@ test "a half-entered piece comes back without an ink that has since been taken o
 test "signing out leaves no half-entered piece on the shop's computer" {
   play(() => {
     (_, tab) = (with_one_job(), joined("ann").open_tab("/jobs/1"))
-    tab.type("Name", "Surprise")
+    tab.type("Title of the piece", "Surprise")
     wait(5s)
     tab.click("Sign out")
     sign_in_by_form(tab, "ann", "a-password")
     tab.visit("/jobs/1")
-    expect tab.value("Name") == "" and not says(tab, "Surprise")
+    expect tab.value("Title of the piece") == "" and not says(tab, "Surprise")
   })
 }

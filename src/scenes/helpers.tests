@@ -10,7 +10,7 @@ pub fn drawn(tab: BrowserTab, selector: Str) -> Text {
 pub fn says(tab: BrowserTab, text: Str) -> Bool { tab.has_text(css("body"), text) }
 
 pub fn fill_in_card(tab: BrowserTab) {
-  tab.type("Name", "Card")
+  tab.type("Title of the piece", "Card")
   tab.type("Width (mm)", "54")
   tab.type("Height (mm)", "84")
   tab.click("Black")
