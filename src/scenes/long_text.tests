@@ -1,10 +1,10 @@
 import calls { Edit, Seen }
 import test_tabs { css }
 import server/scenarios { TestClient }
-import ../../share/piece { Piece }
+import ../../share/piece { Piece, PieceTitle }
 import ../account { signed_in }
 import ../entries
-import ../fixtures { card, cover_job }
+import ../fixtures { card, cover_job, drawing, entering, with_one_job }
 import ../main { play }
 import ../press
 
@@ -42,5 +42,27 @@ test "no table or screen cuts off the longest text, on a phone, a tablet or a la
       me = tab.bounding_box(css(".me"))
       expect not tab.bounding_boxes(css(".shell > header nav a")).any(link => link.overlaps(me))
     }
+  })
+}
+
+const long_title: PieceTitle = "Spring open studio invitation, with a map of the bindery"
+
+// Returns the admin, who has just won with a piece of this title.
+fn winner_with(title: PieceTitle) -> TestClient {
+  admin = with_one_job()
+  admin.send(entering(card(title)))
+  admin.send(drawing())
+  admin
+}
+
+test "on a phone, the sample book splits neither word of a name beside a long title" {
+  set_time_limit(3m)
+  play(() => {
+    winner = winner_with(long_title)
+    _ = winner.send(Server.account.rename(Edit.of("Admin", "Greta Lindqvist")))
+    tab = winner.open_tab("/book")
+    one_line = tab.bounding_box(css(".recto .stock")).height
+    tab.resize(390, 800)
+    expect (tab.bounding_box(css(".book li i")).height / one_line).round() <= 2.0
   })
 }
