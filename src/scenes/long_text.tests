@@ -66,3 +66,29 @@ test "on a phone, the sample book splits neither word of a name beside a long ti
     expect (tab.bounding_box(css(".book li i")).height / one_line).round() <= 2.0
   })
 }
+
+// These are the places that give a name a column of its own.
+test "a name of one ordinary word takes no more lines than one of a single letter" {
+  set_time_limit(5m)
+  short_title: PieceTitle = "Card"
+  (address, selector, title) = each(
+    ("/book", ".book li i", long_title),
+    ("/jobs/1", "tbody tr", short_title),
+    ("/slips", "tbody tr", short_title),
+  )
+  play(() => {
+    winner = winner_with(title)
+    tab = winner.open_tab(address)
+    var heights = List<List<F64>>()
+    for name in ["I", "Lindqvist", "Papadopoulos", "Featherstonehaugh"] {
+      _ = winner.send(Server.account.rename(Edit.of(winner.send(Server.account.my_name()), name)))
+      tab.reload()
+      heights.push([320, 390, 820, 900, 1280].map(width => {
+        tab.resize(width, 800)
+        tab.bounding_box(css(selector)).height
+      }))
+
+      expect heights.last() == heights.first()
+    }
+  })
+}
