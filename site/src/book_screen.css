@@ -41,7 +41,9 @@
 .stock { font-style: italic }
 .recto ol { width: 100%; margin: 0.8rem 0; padding: 0; text-align: start }
 .recto li { display: flex; align-items: baseline; gap: 0.4rem; margin-block: 0.45rem }
-.recto i { text-align: end }
+
+/* A title can't squeeze a name below its longest word, unless that would take most of the line. */
+.recto i { max-width: 70%; overflow-wrap: break-word; text-align: end }
 .leader { flex: 1; min-width: 1rem; border-bottom: 1px dotted #8a7756 }
 .skipped { color: #655539; font-size: 0.95rem }
 .folio { display: flex; justify-content: space-between; width: 100%; margin-top: auto; padding-top: 1rem }

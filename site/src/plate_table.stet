@@ -22,14 +22,14 @@ Position is fields.Fields
 pub view PlateTable(pulls: [ShownPull], layout: Layout) {
   live columns = [
     data_table.column("piece", "Piece", cell_class: "wrap"),
-    data_table.column("member", "Member", cell_class: "wrap"),
+    data_table.column("member", "Member", width: 170, cell_class: "wrap"),
     data_table.column("inks", "Inks", cell_class: "wrap"),
-    data_table.column("lies", "Lies"),
-    data_table.column("number", "No.", numeric: true),
-    data_table.column("left", "From left", numeric: true),
-    data_table.column("top", "From top", numeric: true),
-    data_table.column("across", "Across", numeric: true),
-    data_table.column("down", "Down", numeric: true),
+    data_table.column("lies", "Lies", width: 110),
+    data_table.column("number", "No.", width: 70, numeric: true),
+    data_table.column("left", "From left", width: 105, numeric: true),
+    data_table.column("top", "From top", width: 105, numeric: true),
+    data_table.column("across", "Across", width: 90, numeric: true),
+    data_table.column("down", "Down", width: 90, numeric: true),
   ]
   live table =
     data_table.table(positions(pulls, layout), row => "{row.number}", @columns, is_paged: false)
