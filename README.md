@@ -2,7 +2,7 @@
 
 A printing cooperative's lottery for the unused space on its press sheets. The operator posts a cover job, and each member enters one small piece, sealed. When she starts the draw, the winners land one by one on a drawing of the sheet, on every screen that has the job open. Losing earns an extra slip, and past sheets are kept in a sample book.
 
-SPEC.md is the brief. NOTES.md has the open questions and the rules.
+SPEC.md is the brief. NOTES.md has the rules, and what the owner has settled.
 
 ## Starting it
 
@@ -22,12 +22,13 @@ The numbers are those of the rules in NOTES.md.
 For every change that the server can save, including the samples. The store also checks each of these before it saves.
 - Only an operator posts, changes or draws a job. A job that's been drawn or called off never changes again, and nor do its entries (5, 6).
 - Only you can enter, change or withdraw your piece (1). The one exception is the sample members' pieces, which an operator loads into an empty app.
-- A saved piece fits the empty spare corner with its bleed, and adds no ink (2). The sheet doesn't change while anyone is entered (4).
+- A saved piece fits the empty spare corner with its bleed, and adds no ink (2). While anyone is entered, the sheet doesn't change and the run isn't shortened (4).
 - A draw has each of its job's entries once, as it was entered, and no others (7).
 - Winners never overlap, bleed included. They stay in the spare corner and never touch the cover (8).
 - A winner has the size that was entered. It's turned only if that was allowed, and there was no room with the grain (9). It takes the highest free place, and then the leftmost.
 - A piece is skipped only if there's no place for it, to the millimeter, beside the earlier winners (10).
 - Each draw takes the next number (12). In it you have one slip, and one more for each saved draw that you've lost since you last won (11).
+- Nobody is given a name that someone else has, or an invisible one (13, 14). Which names count as the same, or as invisible, is only tested.
 
 "Overlap", "stay in" and "touch" are proved to mean just what they do on paper, square millimeter by square millimeter.
 
@@ -38,18 +39,21 @@ That entries stay secret (3):
 - Until its draw, your entry makes no difference to what another member is told about the jobs, the book or the slips. Nor does it affect what happens when they enter, change or withdraw a piece, or change their name. That covers refusals too.
 - The same goes for an operator, who may learn how many entries there are, but not whose, and for her posting, correcting or calling off a job. Once there's a job, loading the samples is always refused.
 
+That a winner gets the run that they entered for (4):
+- An entry is saved only if the job's run is at least the one that its request says was shown. That the page sends the longest run that it showed is only tested.
+
 That no entry is lost by accident:
 - Entering, changing or withdrawing a piece leaves every other entry as it was, including your own in other jobs.
 - A job is called off only if the request has its current details, and its current count of entries.
 
 That the server doesn't just refuse:
-- If you have no piece in an open job, and have seen its current sheet, any piece that fits and adds no ink is accepted, and saved as you gave it.
+- If you have no piece in an open job, and have seen its current sheet and no longer a run than it has, any piece that fits and adds no ink is accepted, and saved as you gave it.
 - The lottery holds an operator's draw for any open job that has an entry.
 
 ## Where the proofs stop
 - They cover calls that return, so they don't rule out a panic. They trust Stet's store, and that sign-in finds the right user. They don't cover the page.
 - They take time to be unlimited, and a request gets 10 seconds. A draw's speed is only tested. With 1,000 small pieces on a large sheet, it takes under 2 seconds.
-- They're about the changes that this release makes. Of the rows that it starts with, only the draws' numbers are checked.
+- They're about the changes that this release makes. Of the rows that it starts with, only the draws' numbers are checked. So a name that was already shared, or a run that was already cut, stays that way.
 - The proofs of secrecy cover the exports that src/privacy.stet lists. Those leave out starting a draw, signing in, passwords, the People screen and the live refresh. They say nothing of how long a reply takes.
 
 ## What's checked or only tested
@@ -57,14 +61,14 @@ That the server doesn't just refuse:
 - Entries are sealed, and the compiler checks that only the owner's lookup, the draw and the store's rules can open one. It also checks that only starting a draw and loading the samples can hold a draw.
 - The routes, including any new one, are also tested for leaks, by comparing servers that differ only in an entry. That leaves out an operator's loading the samples, and her starting a draw while the entry's own job is open.
 - The live refresh is tested: when someone enters, changes or withdraws a piece, another member's open screen is sent the same bytes as before, and no sooner or later, to a tenth of a second. That's on a simulated clock. A real server's next reply is slower after anyone saves anything: with 250 draws, about 15 ms in place of 1. The owner accepts that.
-- That the hat's odds follow the slips is tested. So are the slips that the screens show, and that a valid change, withdrawal or press of **Start the draw** gets through.
-- So are the screens, the accounts, races, lost replies, crashes and restarts.
+- That the hat's odds follow the slips is tested. So are the slips that the screens show, and that a valid change, withdrawal, correction, renaming, invitation or press of **Start the draw** gets through.
+- So are the screens, the accounts, races, lost replies, crashes and restarts, that an admin from the settings gets a free name, and that data with shared names still opens.
 
 Whoever runs the server can read its data, and an operator could invite a made-up member. Both are trusted not to.
 
 ## Finding your way
 - share/ has what the page and the server both use: rectangles, sheets, and whether a piece fits.
-- src/ is the server. state.stet has the data and lists its rules, and access.stet says who sees what. A draw is lottery.stet, which uses history.stet, hat.stet, landing.stet and packing.stet. privacy.stet has the proofs of secrecy. src/scenes/ tests the screens.
+- src/ is the server. state.stet has the data and lists its rules, and access.stet says who sees what. A draw is lottery.stet, which uses history.stet, hat.stet, landing.stet and packing.stet. names.stet gives out names, and privacy.stet has the proofs of secrecy. src/scenes/ tests the screens.
 - site/src/ is the page, which starts in app.stet.
 
 The page uses Stet's look, data_table, zoomable, combobox, dialog, toasts, tooltips, avatar and icons. It leaves out menus and shortcuts, since no screen has more than a few commands, and tabs, since each screen has its own address. The order of a draw is a plain list, since it mustn't be sorted. There are no uploads: a draw needs only sizes and inks, and winners hand their artwork to the operator.
@@ -76,5 +80,5 @@ For a hosting service, run `stet release --verify --target x86_64-linux-gnu` and
 - HOST=0.0.0.0 serves other machines, and PORT is 8080 by default. HOSTS lists the names that people call it by, separated by commas, such as notes.example.com or a router's nas.lan or nas.fritz.box. The server refuses any other, apart from an address or a local name such as localhost.
 - STET_BEHIND_PROXY=https says that a proxy in front of it handles TLS. With no proxy, as on a local network, set it to `none`. Passwords and cookies then travel unencrypted.
 - DATA is the folder that it saves in, which has to be on a disk that lasts. After the first start, set DATA_THERE=1, so that it won't start empty if that disk is missing. Back it up with `out/backup --from FOLDER --to NEW_FOLDER`, and never with cp.
-- ADMIN_EMAIL and ADMIN_PASSWORD add an admin. Use an address that's yours, since its mail can reset the password. If no admin can sign in, a new address adds another.
+- ADMIN_EMAIL and ADMIN_PASSWORD add an admin. Use an address that's yours, since its mail can reset the password. If no admin can sign in, a new address adds another. Each is called the first free of "Admin", "Admin 2" and so on.
 - SMTP is the mail relay's HOST:PORT, and SMTP_LOGIN is user:password@HOST if it needs a login. MAIL_FROM is the sender's address, and SITE_URL is where a mail's links lead.
