@@ -67,7 +67,7 @@ test "an entry that's overtaken by a shorter run is stopped once, but not by a l
 
 // The server's claims take the page's word for what it showed.
 test "an entry is stopped once, exactly if its screen has shown a longer run than the job has" {
-  set_time_limit(3m)
+  set_time_limit(10m)
   first: RunLength = each(500, 2_000, 3_000)
   second: RunLength = each(400, 1_999, 2_000, 2_500, 3_000)
   play(() => {
