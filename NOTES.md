@@ -22,8 +22,8 @@ Draws:
 6. Each draw happens once. Nobody can rerun it, change it or remove it, not even the operator.
 7. Every entry comes out of the hat exactly once, as it was entered.
 8. Winners never overlap, bleed included. They stay in the spare corner, and never touch the cover.
-9. My piece is printed at the size I gave, and is turned only if I allowed it and it won't fit with the grain.
-10. My piece is skipped only if there's no room for it beside the winners that came before it.
+9. My piece is printed at the size I gave, and is turned only if I allowed it and it has no place with the grain. A *place* is a gap where it and the earlier winners can be parted (15).
+10. My piece is skipped only if there's no place for it beside the winners that came before it. It's marked "No clean cut" if it had a gap, lying in a way that I allowed, and otherwise "No room".
 11. I have one slip, and one more for each draw that I've lost since I last won.
 12. Draws are numbered from 1 in the order that they're held, with no gap or repeat.
 
@@ -32,12 +32,23 @@ Names:
 13. No change gives anyone a name that someone else already has, including a disabled, invited or sample member. Two names are the same if they differ only in capitals, spaces or invisible characters.
 14. Nobody is given a name with nothing but spaces and invisible characters.
 
+Cutting:
+
+15. The winners of every new draw can be *parted*: a straight cut from edge to edge, and then such cuts on each part, can leave each alone, crossing no winner or bleed. A cut may run where two bleeds meet.
+16. Following a cutting list gives every winner at exactly its trimmed size, and never cuts the cover.
+
 ## Other rules that a user would notice
 - Measurements are whole millimeters, up to 3,000, from the sheet's top left corner. A piece is at least 10 mm each way.
 - A piece's size is its trimmed size. The job sets the bleed, up to 10 mm, which is added on all four sides. Two bleeds may meet edge to edge.
 - The cover's rectangle includes its own bleed and marks. The spare corner has to be at least 1 mm clear of it, with room for the smallest piece.
 - The grain runs along a piece's height. "For the plate" calls a piece "Upright" if its height runs down the sheet, and otherwise "On its side".
-- A winner takes the highest free place, and then the leftmost. It's never moved to make room for a later one.
+- A winner takes the highest place, and then the leftmost. It's never moved to make room for a later one, but no cut is fixed before the draw ends.
+- "No clean cut" is a loss like any other, and earns a slip.
+- "For the guillotine" appears whenever "For the plate" does, and can't be sorted. Neither scrolls sideways on a phone or a tablet. Picking a row shows its part and its cut on a drawing that stays in view.
+- Each listed cut runs along a trimmed edge of a winner on the part being cut. It may cross bleed, but never a finished piece.
+- Cut 1 parts the cover from all the winners, along their trimmed edge nearest to it, and is a down cut if one will do. That goes by where the winners lie, and not by the spare corner.
+- Every later part gets its leftmost possible down cut, or else its highest across cut. The left or upper part is finished first. A part with no winner, or that's exactly one finished piece, is left alone.
+- A draw from before cuts were checked keeps its places, results and slips. It gets a list if those rules can finish it, even if its bleeds can't be parted. Otherwise it has no rows, and says why.
 - A draw needs at least one entry. A job with none can wait, or be called off.
 - Slips are counted when the draw starts, and not when the piece is entered.
 - After a draw, every member sees all of its entries, including those that were skipped.
