@@ -1,5 +1,5 @@
 // What a guillotine can do, which is to cut straight across a whole pile.
-import ./geometry { Rect }
+import ./geometry { Length, Offset, Rect }
 
 // A down cut is parallel to the sheet's left edge, and an across cut to its top.
 pub type Direction = down | across
@@ -27,6 +27,22 @@ pub fn Line.leaves(self, box: Rect, half: Half) -> Bool {
 // A line that runs along an edge doesn't cross the box.
 pub fn Line.crosses(self, box: Rect) -> Bool {
   start(box, @direction) < @at < end(box, @direction)
+}
+
+// Returns as much of the box as is on this side of the line, or none if there isn't any.
+pub fn Line.half_of(self, box: Rect, half: Half) -> Rect? {
+  claim every inner: Rect {
+    (result is some(rest) and rest.contains(inner)) == (box.contains(inner) and @leaves(inner, half))
+  }
+
+  var first = start(box, @direction), last = end(box, @direction)
+  if half is :before { last = min(last, @at) } else { first = max(first, @at) }
+  if last <= first { return none }
+  (offset, length) = (try Offset.of(first), Length(last - first))
+  match @direction {
+    :down => Rect { ..box, left: offset, width: length }
+    :across => Rect { ..box, top: offset, height: length }
+  }
 }
 
 pub spec fn Line.is_clear_of(self, boxes: [Rect]) -> Bool {

@@ -62,7 +62,7 @@ fn cut_around(box: Rect, group: [Rect], direction: Direction) -> List<Rect> {
   group.filter(winner => first.leaves(winner, :after) and last.leaves(winner, :before))
 }
 
-fn snag_of(group: [Rect]) -> Snag {
+pub fn snag_of(group: [Rect]) -> Snag {
   (right, left) = outer_cuts(group, :down)
   (bottom, top) = outer_cuts(group, :across)
   Snag { left, right, top, bottom }
