@@ -25,14 +25,13 @@ pub fn Line.leaves(self, box: Rect, half: Half) -> Bool {
 }
 
 // A line that runs along an edge doesn't cross the box.
-pub fn Line.crosses(self, box: Rect) -> Bool {
-  start(box, @direction) < @at < end(box, @direction)
-}
+pub fn Line.crosses(self, box: Rect) -> Bool { start(box, @direction) < @at < end(box, @direction) }
 
 // Returns as much of the box as is on this side of the line, or none if there isn't any.
 pub fn Line.half_of(self, box: Rect, half: Half) -> Rect? {
   claim every inner: Rect {
-    (result is some(rest) and rest.contains(inner)) == (box.contains(inner) and @leaves(inner, half))
+    (result is some(rest) and rest.contains(inner))
+      == (box.contains(inner) and @leaves(inner, half))
   }
 
   var first = start(box, @direction), last = end(box, @direction)

@@ -2,7 +2,7 @@
 import calls { Edit, ExportCall, Seen }
 import time
 import server/scenarios { TestClient }
-import ../share/geometry { Rect }
+import ../share/geometry { Length, Rect }
 import ../share/piece { Piece, PieceTitle, Side }
 import ../share/posting { Posting, RunLength, Title }
 import ../share/sheet { Layout, Sheet }
@@ -22,6 +22,25 @@ pub const plain_layout = Layout {
   cover: Rect { left: 10, top: 10, width: 480, height: 300 },
   spare: Rect { left: 500, top: 20, width: 120, height: 200 },
 }
+
+// The sheet that the cases about cutting use, with a spare corner of this size.
+pub fn usual_sheet(width: Length = 200, height: Length = 420) -> Layout {
+  Layout {
+    ..plain_layout,
+    cover: Rect { left: 15, top: 15, width: 400, height: 420 },
+    spare: Rect { left: 425, top: 15, width, height },
+  }
+}
+
+pub fn cards(sizes: [(Side, Side)]) -> List<Piece> {
+  sizes.map(((width, height)) => card(width: width, height: height))
+}
+
+// These leave a gap at (534, 310) that's wide enough for a card of 85 × 55, but has no clean cut.
+pub const four_pieces: List<Piece> = cards([(105, 148), (70, 100), (100, 210), (50, 180)])
+
+// These would fill a spare corner of 180 × 180, but for its middle, and no cut would part them.
+pub const pinwheel_pieces: List<Piece> = cards([(114, 54), (54, 114), (54, 114), (114, 54)])
 
 const usual_run = 1_500
 

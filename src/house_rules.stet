@@ -134,7 +134,7 @@ pub fn draws_are_printable(before: State, after: State) -> Bool {
 pub fn draws_skip_fairly(before: State, after: State) -> Bool {
   after.jobs.all_changes(before.jobs, (_, _, new_job) => {
     some(Job { posting, stage: :drawn(held) }) = new_job else return true
-    landing.skips_only_for_lack_of_room(held.pulls, posting.sheet.layout)
+    landing.skips_only_for_lack_of_a_place(held.pulls, posting.sheet.layout)
   })
 }
 

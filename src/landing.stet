@@ -1,9 +1,10 @@
-// Lands the entries on the sheet in the order that they were pulled, and skips those with no room.
+// Lands the entries on the sheet in the order that they were pulled, and skips those with no place.
 import ../share/geometry { Length, Rect }
 import ../share/piece { Piece, Spot }
 import ../share/sheet { Layout }
 import ./hat { Entrant }
-import ./packing
+import ./parting { can_join }
+import ./room { Room }
 
 // One entry's turn in a draw. It has a spot if it won.
 pub data Pull { entrant: Entrant, spot: Spot? }
@@ -14,9 +15,10 @@ pub fn land_all(order: [Entrant], layout: Layout) -> List<Pull> {
   claim skips_are_fair(result, layout)
   claim have_best_places(result, layout)
 
-  var pulls = List<Pull>()
+  var pulls = List<Pull>(), room = Room(layout.spare)
   for entrant in order {
-    spot = find_place(entrant.piece, layout, pulls)
+    spot = find_place(entrant.piece, layout, edit room)
+    if spot is some(won) { room.add(won.box) }
     pulls.push(Pull { entrant, spot })
   }
 
@@ -24,31 +26,25 @@ pub fn land_all(order: [Entrant], layout: Layout) -> List<Pull> {
 }
 
 // A piece is turned only as a last resort.
-fn find_place(piece: Piece, layout: Layout, earlier: [Pull]) -> Spot? {
-  claim if result is some(spot) { could_land(piece, spot, layout, earlier) }
+fn find_place(piece: Piece, layout: Layout, edit room: Room) -> Spot? {
+  proved require room.space == layout.spare
+  claim room.space == old room.space and room.winners == old room.winners
+  claim if result is some(spot) { could_land(piece, spot, layout, room.winners) }
   claim every spot: Spot {
-    if could_land(piece, spot, layout, earlier) {
+    if could_land(piece, spot, layout, room.winners) {
       result is some(found) and is_no_worse(found, spot)
     }
   }
 
-  with_grain = find_place_facing(piece, layout, earlier, is_turned: false)
+  with_grain = find_place_facing(piece, layout, edit room, is_turned: false)
   if with_grain is not none or not piece.may_turn { return with_grain }
-  find_place_facing(piece, layout, earlier, is_turned: true)
+  find_place_facing(piece, layout, edit room, is_turned: true)
 }
 
-fn find_place_facing(piece: Piece, layout: Layout, earlier: [Pull], is_turned: Bool) -> Spot? {
+fn find_place_facing(piece: Piece, layout: Layout, edit room: Room, is_turned: Bool) -> Spot? {
   (width, height) = piece.footprint(layout, is_turned)
-  box = try packing.find_spot(
-    layout.spare,
-    boxes(earlier),
-    try Length.of(width),
-    try Length.of(height),
-  )
-  Spot { box, is_turned }
+  Spot { box: try room.find_place(try Length.of(width), try Length.of(height)), is_turned }
 }
-
-fn boxes(pulls: [Pull]) -> List<Rect> { pulls.filter_map(pull => pull.spot?.box) }
 
 // ## What a draw promises
 
@@ -60,15 +56,16 @@ fn suits(spot: Spot, piece: Piece, layout: Layout) -> Bool {
     and (piece.may_turn or not spot.is_turned)
 }
 
-fn could_land(piece: Piece, spot: Spot, layout: Layout, earlier: [Pull]) -> Bool {
-  suits(spot, piece, layout)
-    and not earlier.any(pull => pull.spot is some(other) and spot.box.overlaps(other.box))
+spec fn boxes(pulls: [Pull]) -> [Rect] { pulls.filter_map(pull => pull.spot?.box) }
+
+spec fn could_land(piece: Piece, spot: Spot, layout: Layout, winners: [Rect]) -> Bool {
+  suits(spot, piece, layout) and can_join(spot.box, winners)
 }
 
 spec fn are_well_placed(pulls: [Pull], layout: Layout) -> Bool {
   every turn in 0..pulls.size {
     if pulls[turn].spot is some(spot) {
-      could_land(pulls[turn].entrant.piece, spot, layout, pulls[..turn])
+      could_land(pulls[turn].entrant.piece, spot, layout, boxes(pulls[..turn]))
     }
   }
 }
@@ -77,7 +74,7 @@ spec fn skips_are_fair(pulls: [Pull], layout: Layout) -> Bool {
   every turn in 0..pulls.size {
     every spot: Spot {
       if pulls[turn].spot is none {
-        not could_land(pulls[turn].entrant.piece, spot, layout, pulls[..turn])
+        not could_land(pulls[turn].entrant.piece, spot, layout, boxes(pulls[..turn]))
       }
     }
   }
@@ -93,7 +90,7 @@ spec fn have_best_places(pulls: [Pull], layout: Layout) -> Bool {
   every turn in 0..pulls.size {
     every other: Spot {
       if pulls[turn].spot is some(spot)
-          and could_land(pulls[turn].entrant.piece, other, layout, pulls[..turn]) {
+          and could_land(pulls[turn].entrant.piece, other, layout, boxes(pulls[..turn])) {
         is_no_worse(spot, other)
       }
     }
@@ -111,20 +108,25 @@ pub spec fn land_fairly(pulls: [Pull], layout: Layout) -> Bool {
 pub fn is_printable(pulls: [Pull], layout: Layout) -> Bool {
   claim result == are_well_placed(pulls, layout)
 
-  for turn, pull in pulls {
-    if pull.spot is some(spot) and not could_land(pull.entrant.piece, spot, layout, pulls[..turn]) {
-      return false
-    }
+  var winners = List<Rect>()
+  for pull in pulls {
+    spot = pull.spot else continue
+    if not suits(spot, pull.entrant.piece, layout) { return false }
+    if parting.find_snag(spot.box, winners) is not none { return false }
+    winners.push(spot.box)
   }
 
   true
 }
 
-pub fn skips_only_for_lack_of_room(pulls: [Pull], layout: Layout) -> Bool {
+pub fn skips_only_for_lack_of_a_place(pulls: [Pull], layout: Layout) -> Bool {
   claim result == skips_are_fair(pulls, layout)
 
-  for turn, pull in pulls {
-    if pull.spot is none and find_place(pull.entrant.piece, layout, pulls[..turn]) is not none {
+  var room = Room(layout.spare)
+  for pull in pulls {
+    if pull.spot is some(spot) {
+      room.add(spot.box)
+    } else if find_place(pull.entrant.piece, layout, edit room) is not none {
       return false
     }
   }
@@ -135,10 +137,12 @@ pub fn skips_only_for_lack_of_room(pulls: [Pull], layout: Layout) -> Bool {
 pub fn gives_best_places(pulls: [Pull], layout: Layout) -> Bool {
   claim result == have_best_places(pulls, layout)
 
-  for turn, pull in pulls {
+  var room = Room(layout.spare)
+  for pull in pulls {
     spot = pull.spot else continue
-    best = find_place(pull.entrant.piece, layout, pulls[..turn]) else continue
-    if not is_no_worse(spot, best) { return false }
+    best = find_place(pull.entrant.piece, layout, edit room)
+    if best is some(other) and not is_no_worse(spot, other) { return false }
+    room.add(spot.box)
   }
 
   true
@@ -159,6 +163,12 @@ pub proof fn no_run_is_spoiled(pulls: [Pull], layout: Layout, first: Int, second
   }
 }
 
+// Nor does the guillotine have to slice anybody's piece to free another.
+pub proof fn no_piece_is_sliced(pulls: [Pull], layout: Layout) {
+  require are_well_placed(pulls, layout)
+  claim parting.can_be_parted(boxes(pulls))
+}
+
 // The width and the height that are left of a box once it's trimmed, with the grain along the
 // height. This doesn't rest on `footprint`, which the code uses too.
 spec fn trimmed(box: Rect, layout: Layout) -> (Int, Int) {
@@ -176,14 +186,11 @@ pub proof fn no_piece_is_spoiled(pulls: [Pull], layout: Layout, turn: Int) {
   }
 }
 
-// Nobody can point at a gap that their piece would have filled, and say that it was skipped or
-// turned for nothing.
+// Nobody can point at a gap that their piece would have filled and been cut out of, and say that it
+// was skipped or turned for nothing.
 pub proof fn no_gap_is_passed_over(pulls: [Pull], layout: Layout, turn: Int, gap: Rect) {
   require land_fairly(pulls, layout) and 0 <= turn < pulls.size
-  require layout.spare.contains(gap)
-  require every earlier in pulls[..turn] {
-    if earlier.spot is some(taken) { not gap.overlaps(taken.box) }
-  }
+  require layout.spare.contains(gap) and parting.can_be_parted(boxes(pulls[..turn]) + [gap])
 
   spec piece = pulls[turn].entrant.piece
   claim if trimmed(gap, layout) == (piece.width, piece.height) {
@@ -195,10 +202,10 @@ pub proof fn no_gap_is_passed_over(pulls: [Pull], layout: Layout, turn: Int, gap
   }
 
   prove if trimmed(gap, layout) == (piece.width, piece.height) {
-    could_land(piece, Spot { box: gap, is_turned: false }, layout, pulls[..turn])
+    could_land(piece, Spot { box: gap, is_turned: false }, layout, boxes(pulls[..turn]))
   }
 
   prove if piece.may_turn and trimmed(gap, layout) == (piece.height, piece.width) {
-    could_land(piece, Spot { box: gap, is_turned: true }, layout, pulls[..turn])
+    could_land(piece, Spot { box: gap, is_turned: true }, layout, boxes(pulls[..turn]))
   }
 }

@@ -1,6 +1,7 @@
 import tasks
 import ../share/sheet { Bleed, Grain }
-import ./fixtures { card, plain_layout }
+import ./fixtures { card, cards, four_pieces, pinwheel_pieces, plain_layout, usual_sheet }
+import ./parting { slowly_parted }
 
 fn land(pieces: [Piece], layout: Layout = plain_layout) -> List<Pull> {
   land_all(pieces.map(piece => Entrant { member_id: "ann", piece, slips: 1 }), layout)
@@ -39,6 +40,38 @@ test "where the grain runs across, a piece lies on its side without being turned
   expect places(pulls) == ["90×60 at 500,20"] and pulls[0].spot?.is_turned == false
 }
 
+// Gives each winner's trimmed left and top.
+fn corners(pulls: [Pull]) -> List<Text> {
+  pulls.map(pull => match pull.spot {
+    some(Spot { box, .. }) => "{box.left + 3},{box.top + 3}"
+    none => "skipped"
+  })
+}
+
+test "pieces that can be parted take the highest free places" {
+  expect corners(land(cards([(105, 148), (70, 100), (50, 180)]), usual_sheet()))
+    == ["428,18", "539,18", "539,124"]
+}
+
+test "a card whose only upright gap has no clean cut is turned, or else skipped" {
+  stubborn = card(width: 85, height: 55)
+  pulls = land(four_pieces + [Piece { ..stubborn, may_turn: true }], usual_sheet())
+  expect corners(pulls) == ["428,18", "539,18", "428,172", "539,124", "539,310"]
+  expect places(pulls)[4] == "61×91 at 536,307" and pulls[4].spot?.is_turned == true
+  expect corners(land(four_pieces + [stubborn], usual_sheet()))[4] == "skipped"
+}
+
+test "a pinwheel's last blade is skipped, and a later piece lands in its middle" {
+  expect corners(land(pinwheel_pieces + cards([(114, 114), (54, 54)]), usual_sheet(180, 180)))
+    == ["428,18", "548,18", "428,78", "skipped", "skipped", "488,78"]
+}
+
+test "a piece passes over a gap with no clean cut, and stays upright in a lower place" {
+  var pieces = copy pinwheel_pieces
+  pieces[3].may_turn = each(false, true)
+  expect places(land(pieces, usual_sheet(180, 240)))[3] == "120×60 at 425,195"
+}
+
 type Small = Int where 10 <= it <= 30
 
 // This inks the paper one square millimeter at a time, and shares no geometry with the code.
@@ -56,6 +89,12 @@ test "no paper is printed twice" (sizes: List<(Small, Small, Bool)>, bleed: Blee
       }
     }
   }
+}
+
+test "the winners can be parted" (sizes: List<(Small, Small, Bool)>, bleed: Bleed, grain: Grain) {
+  pieces = sizes.map(size => Piece { ..card(width: size.0, height: size.1), may_turn: size.2 })
+  pulls = land(pieces, Layout { ..usual_sheet(80, 90), bleed, grain })
+  expect slowly_parted(pulls.filter_map(pull => pull.spot?.box))
 }
 
 test "three hundred pieces of odd sizes all land on a large sheet" {

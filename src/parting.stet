@@ -12,6 +12,17 @@ spec fn parts(line: Line, boxes: [Rect]) -> Bool {
     and any box in boxes { line.leaves(box, :after) }
 }
 
+// One cut from edge to edge, and then such cuts on each part, can leave each box alone.
+pub spec fn can_be_parted(boxes: [Rect]) -> Bool {
+  decreases boxes.size
+
+  boxes.size <= 1 or any line: Line {
+    parts(line, boxes)
+      and can_be_parted(boxes.filter(box => line.leaves(box, :before)))
+      and can_be_parted(boxes.filter(box => line.leaves(box, :after)))
+  }
+}
+
 spec fn is_among(group: [Rect], winners: [Rect]) -> Bool {
   every member in group { winners.has(member) }
 }
@@ -45,9 +56,9 @@ pub fn find_snag(box: Rect, winners: [Rect]) -> Snag? {
     if result is some(snag) and snag.catches(other) { not can_join(other, winners) }
   }
 
-  var group: List<Rect> = winners
+  var group = cut_around(box, winners, :down)
   while not group.is_empty() {
-    left_over = cut_around(box, cut_around(box, group, :down), :across)
+    left_over = cut_around(box, cut_around(box, group, :across), :down)
     if left_over.size == group.size { return snag_of(group) }
     group = left_over
   }

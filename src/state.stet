@@ -134,7 +134,7 @@ pub State is saved_state.Stored {
     proved require kept_final
 
     kept_apart = tx.keeps_rule(
-      "winners lie apart in the spare corner, as they were entered",
+      "winners lie apart in the spare corner, as they were entered, and can be parted",
       house_rules.draws_are_printable(before, after),
     )
     proved require kept_apart
@@ -146,13 +146,13 @@ pub State is saved_state.Stored {
     proved require kept_entrants
 
     kept_skips = tx.keeps_rule(
-      "a piece is skipped only if there's no room for it",
+      "a piece is skipped only if there's no place for it",
       house_rules.draws_skip_fairly(before, after),
     )
     proved require kept_skips
 
     kept_places = tx.keeps_rule(
-      "a winner keeps to the grain if it can, and takes the highest free place",
+      "a winner keeps to the grain if it can, and takes the highest place",
       house_rules.draws_give_best_places(before, after),
     )
     proved require kept_places

@@ -174,16 +174,16 @@ const turnable_card = Piece { ..card(), may_turn: true }
 // This leaves a strip 60 mm high, where a card fits only if it's turned.
 const large_winner = placed("ann", card(width: 114, height: 134), top: 20)
 
-test "a piece is skipped only if there's no room for it" {
+test "a piece is skipped only if there's no place for it" {
   expect rule_broken_by_landing([large_winner, skipped("bo")]) == ""
-  expect rule_broken_by_landing([large_winner, skipped("bo", turnable_card)]).contains("no room")
-  expect rule_broken_by_landing([skipped("ann"), skipped("bo")]).contains("no room")
+  expect rule_broken_by_landing([large_winner, skipped("bo", turnable_card)]).contains("no place")
+  expect rule_broken_by_landing([skipped("ann"), skipped("bo")]).contains("no place")
 
   // A winner that comes later is no excuse.
-  expect rule_broken_by_landing([skipped("bo"), large_winner]).contains("no room")
+  expect rule_broken_by_landing([skipped("bo"), large_winner]).contains("no place")
 }
 
-test "a winner keeps to the grain if it can, and takes the highest free place" {
+test "a winner keeps to the grain if it can, and takes the highest place" {
   expect rule_broken_by_landing([
     large_winner,
     placed("bo", turnable_card, top: 160, is_turned: true),
@@ -193,6 +193,27 @@ test "a winner keeps to the grain if it can, and takes the highest free place" {
     .contains("the grain")
   expect rule_broken_by_landing([each(placed("bo", card(), top: 21), landed("bo", 501))])
     .contains("highest")
+}
+
+fn placed_at(member_id: Str, box: Rect) -> Pull {
+  piece = card(width: box.width - 6, height: box.height - 6)
+  Pull { ..skipped(member_id, piece), spot: Spot { box, is_turned: false } }
+}
+
+// Three blades of a pinwheel. There's a gap for the fourth at (540, 100).
+const pinwheel: List<Pull> = [
+  placed_at("ann", Rect { left: 500, top: 20, width: 80, height: 40 }),
+  placed_at("bo", Rect { left: 580, top: 20, width: 40, height: 80 }),
+  placed_at("cy", Rect { left: 500, top: 60, width: 40, height: 80 }),
+]
+
+test "winners can be parted, and a gap where they couldn't be is no place" {
+  in_the_gap = Rect { left: 540, top: 100, width: 80, height: 40 }
+  expect rule_broken_by_landing(pinwheel + [placed_at("di", in_the_gap)]).contains("be parted")
+  below = Rect { ..in_the_gap, left: 500, top: 140 }
+  expect rule_broken_by_landing(pinwheel + [placed_at("di", below)]) == ""
+  expect rule_broken_by_landing(pinwheel + [skipped("di", card(width: 74, height: 34))])
+    .contains("no place")
 }
 
 test "a draw is final, and no job is removed or reopened" {

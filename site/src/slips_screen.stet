@@ -26,7 +26,7 @@ view SlipsScreen() at "/slips" in Shell {
         <li>"You enter one piece. It stays sealed until the draw."</li>
         <li>"Your slips go in the hat, and each is as likely to be pulled as any other."</li>
         <li>
-          "When yours is pulled, your piece lands in the highest free place. If there's no room left for it, it's skipped."
+          "When yours is pulled, your piece lands in the highest free place that the guillotine could cut it out of. If there's no such place, it's skipped."
         </li>
         <li>"Being skipped earns you an extra slip. You keep your extras until you win."</li>
       </ol>
