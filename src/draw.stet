@@ -20,6 +20,10 @@ pub fn Draw.outcome(self, member_id: Str) -> Outcome {
   if theirs.spot is none { :lost } else { :won }
 }
 
+pub fn Draw.had_no_clean_cut(self, member_id: Str) -> Bool {
+  @pulls.any(pull => pull.entrant.member_id == member_id and pull.no_clean_cut)
+}
+
 // Slips aren't saved, so nobody can hand them out. They're counted from the draws, oldest first.
 pub fn slips_held(history: [Draw], member_id: Str) -> Slips {
   claim result == slips_owed(history, member_id)

@@ -145,7 +145,14 @@ pub fn draws_give_best_places(before: State, after: State) -> Bool {
   })
 }
 
-// These are the same three rules, in a form that a loop's invariant can use.
+pub fn draws_give_true_reasons(before: State, after: State) -> Bool {
+  after.jobs.all_changes(before.jobs, (_, _, new_job) => {
+    some(Job { posting, stage: :drawn(held) }) = new_job else return true
+    landing.gives_true_reasons(held.pulls, posting.sheet.layout)
+  })
+}
+
+// These are the same four rules, in a form that a loop's invariant can use.
 pub spec fn all_draws_land_fairly(db: State) -> Bool {
   every id: Int {
     if db.jobs.row(id) is some(Job { posting, stage: :drawn(held) }) {

@@ -7,7 +7,7 @@ import ./account
 import ./draw { Draw }
 import ./state { Job, State }
 
-pub data ShownPull { member: Text, is_mine: Bool, piece: Piece, slips: Int, spot: Spot? }
+pub data ShownPull { member: Text, is_mine: Bool, piece: Piece, slips: Int, spot: Spot?, no_clean_cut: Bool }
 pub data ShownDraw { number: Int, held_at: Moment, operator: Text, pulls: List<ShownPull> }
 pub type ShownStage = open | drawn(ShownDraw) | called_off
 
@@ -40,6 +40,7 @@ pub fn shown_draw(db: State, user: User, held: Draw) -> ShownDraw {
     piece: pull.entrant.piece,
     slips: pull.entrant.slips,
     spot: pull.spot,
+    no_clean_cut: pull.no_clean_cut,
   })
 
   ShownDraw {

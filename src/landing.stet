@@ -3,23 +3,27 @@ import ../share/geometry { Length, Rect }
 import ../share/piece { Piece, Spot }
 import ../share/sheet { Layout }
 import ./hat { Entrant }
+import ./packing
 import ./parting { can_join }
 import ./room { Room }
 
-// One entry's turn in a draw. It has a spot if it won.
-pub data Pull { entrant: Entrant, spot: Spot? }
+// One entry's turn in a draw. It has a spot if it won. `no_clean_cut` says that it was skipped
+// though it had a gap, which never happened before cuts were checked.
+pub data Pull { entrant: Entrant, spot: Spot?, no_clean_cut: Bool = false }
 
 pub fn land_all(order: [Entrant], layout: Layout) -> List<Pull> {
   claim result.map(pull => pull.entrant) == order
   claim are_well_placed(result, layout)
   claim skips_are_fair(result, layout)
   claim have_best_places(result, layout)
+  claim have_true_reasons(result, layout)
 
   var pulls = List<Pull>(), room = Room(layout.spare)
   for entrant in order {
     spot = find_place(entrant.piece, layout, edit room)
+    no_clean_cut = spot is none and has_gap(entrant.piece, layout, room.winners)
     if spot is some(won) { room.add(won.box) }
-    pulls.push(Pull { entrant, spot })
+    pulls.push(Pull { entrant, spot, no_clean_cut })
   }
 
   pulls
@@ -46,6 +50,19 @@ fn find_place_facing(piece: Piece, layout: Layout, edit room: Room, is_turned: B
   Spot { box: try room.find_place(try Length.of(width), try Length.of(height)), is_turned }
 }
 
+fn has_gap(piece: Piece, layout: Layout, winners: [Rect]) -> Bool {
+  claim result == any spot: Spot { is_gap(piece, spot, layout, winners) }
+
+  find_gap(piece, layout, winners, is_turned: false) is not none
+    or (piece.may_turn and find_gap(piece, layout, winners, is_turned: true) is not none)
+}
+
+fn find_gap(piece: Piece, layout: Layout, winners: [Rect], is_turned: Bool) -> Spot? {
+  (width, height) = piece.footprint(layout, is_turned)
+  box = try packing.find_spot(layout.spare, winners, try Length.of(width), try Length.of(height))
+  Spot { box, is_turned }
+}
+
 // ## What a draw promises
 
 // The spot is in the spare corner, is the piece's size with its bleed, and is turned only by leave.
@@ -57,6 +74,10 @@ fn suits(spot: Spot, piece: Piece, layout: Layout) -> Bool {
 }
 
 spec fn boxes(pulls: [Pull]) -> [Rect] { pulls.filter_map(pull => pull.spot?.box) }
+
+spec fn is_gap(piece: Piece, spot: Spot, layout: Layout, winners: [Rect]) -> Bool {
+  suits(spot, piece, layout) and every winner in winners { not spot.box.overlaps(winner) }
+}
 
 spec fn could_land(piece: Piece, spot: Spot, layout: Layout, winners: [Rect]) -> Bool {
   suits(spot, piece, layout) and can_join(spot.box, winners)
@@ -97,10 +118,20 @@ spec fn have_best_places(pulls: [Pull], layout: Layout) -> Bool {
   }
 }
 
+spec fn have_true_reasons(pulls: [Pull], layout: Layout) -> Bool {
+  every turn in 0..pulls.size {
+    pulls[turn].no_clean_cut
+      == (pulls[turn].spot is none and any spot: Spot {
+        is_gap(pulls[turn].entrant.piece, spot, layout, boxes(pulls[..turn]))
+      })
+  }
+}
+
 pub spec fn land_fairly(pulls: [Pull], layout: Layout) -> Bool {
   are_well_placed(pulls, layout)
     and skips_are_fair(pulls, layout)
     and have_best_places(pulls, layout)
+    and have_true_reasons(pulls, layout)
 }
 
 // ## What the store runs on every draw before it's saved
@@ -143,6 +174,18 @@ pub fn gives_best_places(pulls: [Pull], layout: Layout) -> Bool {
     best = find_place(pull.entrant.piece, layout, edit room)
     if best is some(other) and not is_no_worse(spot, other) { return false }
     room.add(spot.box)
+  }
+
+  true
+}
+
+pub fn gives_true_reasons(pulls: [Pull], layout: Layout) -> Bool {
+  claim result == have_true_reasons(pulls, layout)
+
+  var winners = List<Rect>()
+  for Pull { entrant, spot, no_clean_cut } in pulls {
+    if no_clean_cut != (spot is none and has_gap(entrant.piece, layout, winners)) { return false }
+    if spot is some(won) { winners.push(won.box) }
   }
 
   true

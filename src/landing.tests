@@ -44,7 +44,7 @@ test "where the grain runs across, a piece lies on its side without being turned
 fn corners(pulls: [Pull]) -> List<Text> {
   pulls.map(pull => match pull.spot {
     some(Spot { box, .. }) => "{box.left + 3},{box.top + 3}"
-    none => "skipped"
+    none => if pull.no_clean_cut { "no clean cut" } else { "no room" }
   })
 }
 
@@ -58,18 +58,26 @@ test "a card whose only upright gap has no clean cut is turned, or else skipped"
   pulls = land(four_pieces + [Piece { ..stubborn, may_turn: true }], usual_sheet())
   expect corners(pulls) == ["428,18", "539,18", "428,172", "539,124", "539,310"]
   expect places(pulls)[4] == "61×91 at 536,307" and pulls[4].spot?.is_turned == true
-  expect corners(land(four_pieces + [stubborn], usual_sheet()))[4] == "skipped"
+  expect corners(land(four_pieces + [stubborn], usual_sheet()))[4] == "no clean cut"
 }
 
 test "a pinwheel's last blade is skipped, and a later piece lands in its middle" {
   expect corners(land(pinwheel_pieces + cards([(114, 114), (54, 54)]), usual_sheet(180, 180)))
-    == ["428,18", "548,18", "428,78", "skipped", "skipped", "488,78"]
+    == ["428,18", "548,18", "428,78", "no clean cut", "no room", "488,78"]
 }
 
 test "a piece passes over a gap with no clean cut, and stays upright in a lower place" {
   var pieces = copy pinwheel_pieces
   pieces[3].may_turn = each(false, true)
   expect places(land(pieces, usual_sheet(180, 240)))[3] == "120×60 at 425,195"
+}
+
+test "a gap counts only if the piece may lie that way" {
+  upright = card(width: 54, height: 115)
+  blades = cards([(115, 54), (54, 114), (54, 114)])
+  expect corners(land(blades + [upright], usual_sheet(181, 180)))[3] == "no room"
+  expect corners(land(blades + [Piece { ..upright, may_turn: true }], usual_sheet(181, 180)))[3]
+    == "no clean cut"
 }
 
 type Small = Int where 10 <= it <= 30

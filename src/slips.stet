@@ -11,7 +11,7 @@ pub data Standing { place: Int, member: Text, won: Int, lost: Int, slips: Int }
 
 pub Standing is fields.Fields
 
-pub type Fate = won | lost | called_off
+pub type Fate = won | no_room | no_clean_cut | called_off
 pub data PastEntry { key job_id: Int, job_title: Text, piece_title: Text, fate: Fate }
 
 const past_entries_shown = 5
@@ -48,7 +48,8 @@ fn fates_of(pieces: [(Int, Piece?)], member_id: Str, jobs: Jobs) -> List<PastEnt
     job = jobs.get(job_id) else panic("these are the jobs' own ids")
     fate: Fate = match job.stage {
       :open => continue
-      :drawn(held) => if held.outcome(member_id) is :won { :won } else { :lost }
+      :drawn(held) if held.outcome(member_id) is :won => :won
+      :drawn(held) => if held.had_no_clean_cut(member_id) { :no_clean_cut } else { :no_room }
       :called_off => :called_off
     }
 

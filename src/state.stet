@@ -157,6 +157,12 @@ pub State is saved_state.Stored {
     )
     proved require kept_places
 
+    kept_reasons = tx.keeps_rule(
+      "a piece is marked as having no clean cut just if it's skipped though it had a gap",
+      house_rules.draws_give_true_reasons(before, after),
+    )
+    proved require kept_reasons
+
     kept_slips = house_rules.slips_are_earned(before, after)
     tx.guard_rule("a draw has the slips that the earlier ones left", kept_slips)
 

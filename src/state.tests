@@ -216,6 +216,18 @@ test "winners can be parted, and a gap where they couldn't be is no place" {
     .contains("no place")
 }
 
+test "a piece is marked as having no clean cut just if it's skipped though it had a gap" {
+  (fitting, too_large) = (skipped("di", card(width: 74, height: 104)), skipped("di", poster()))
+  expect rule_broken_by_landing(pinwheel + [Pull { ..fitting, no_clean_cut: true }]) == ""
+  expect rule_broken_by_landing(pinwheel + [too_large]) == ""
+  for pull in [fitting, Pull { ..too_large, no_clean_cut: true }] {
+    expect rule_broken_by_landing(pinwheel + [pull]).contains("no clean cut")
+  }
+
+  expect rule_broken_by_landing([Pull { ..pinwheel[0], no_clean_cut: true }])
+    .contains("no clean cut")
+}
+
 test "a draw is final, and no job is removed or reopened" {
   before = after_a_draw()
   rerun: List<Pull> = [landed("bo", 500), landed("ann", 560)]

@@ -83,7 +83,11 @@ pub view DrawnSheet(posting: Posting, pulls: [ShownPull]) {
 
 fn announcement(so_far: [ShownPull]) -> Text {
   pull = so_far.last() else return "The hat is being shaken…"
-  fate = if pull.spot is none { "no longer fits" } else { "lands on the sheet" }
+  fate = match pull.spot {
+    some(_) => "lands on the sheet"
+    none => if pull.no_clean_cut { "can't be cut out" } else { "no longer fits" }
+  }
+
   "{pull.piece.title}, by {pull.member}, {fate}."
 }
 
@@ -105,7 +109,7 @@ view PulledSlip(pull: ShownPull, number: Int) {
       some(spot) => <span class="badge success">
         if spot.is_turned { "Won, turned" } else { "Won" }
       </span>
-      none => <span class="badge">"No room"</span>
+      none => <span class="badge">if pull.no_clean_cut { "No clean cut" } else { "No room" }</span>
     }
   </li>
 }
@@ -118,7 +122,11 @@ view Hat(slips: Int) {
 }
 
 view MyResult(pull: ShownPull, copies: Int) {
-  if pull.spot is none {
+  if pull.no_clean_cut {
+    <p class="alert">
+      "There was a gap for yours, but the guillotine couldn't have cut it out. That earned you an extra slip."
+    </p>
+  } else if pull.spot is none {
     <p class="alert">"There was no room for yours, which earned you an extra slip."</p>
   } else {
     <p class="alert success">

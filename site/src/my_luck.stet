@@ -30,7 +30,8 @@ pub view PastEntries(past: [PastEntry]) {
           </div>
           match entry.fate {
             :won => <span class="badge success">"Won"</span>
-            :lost => <span class="badge">"No room"</span>
+            :no_room => <span class="badge">"No room"</span>
+            :no_clean_cut => <span class="badge">"No clean cut"</span>
             :called_off => <span class="badge warning">"Called off"</span>
           }
         </li>

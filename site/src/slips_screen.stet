@@ -28,7 +28,10 @@ view SlipsScreen() at "/slips" in Shell {
         <li>
           "When yours is pulled, your piece lands in the highest free place that the guillotine could cut it out of. If there's no such place, it's skipped."
         </li>
-        <li>"Being skipped earns you an extra slip. You keep your extras until you win."</li>
+        <li>
+          "The guillotine only cuts straight across a whole pile, so some gaps can't be used without slicing somebody's piece. If yours had only such gaps, it's marked “No clean cut”, and if it had none, “No room”."
+        </li>
+        <li>"Being skipped earns you an extra slip, whatever the reason. You keep your extras until you win."</li>
       </ol>
     </aside>
   </div>
