@@ -1,7 +1,7 @@
 // A member's small piece, and whether it can ride on a sheet. The page asks this as they type, and
 // the server asks it again.
 import ./geometry { Rect }
-import ./sheet { Ink, Inks, Layout, Sheet, shortest_side }
+import ./sheet { Bleed, Ink, Inks, Layout, Sheet, shortest_side }
 
 pub type PieceTitle = Text
   where not it.is_blank() and it.char_count() <= 60, "Name your piece, in up to 60 characters."
@@ -13,6 +13,16 @@ pub data Piece { title: PieceTitle, width: Side, height: Side, inks: Inks, may_t
 
 // Where a winner is printed. `box` includes its bleed.
 pub data Spot { box: Rect, is_turned: Bool }
+
+// Returns what's left of a winner once its bleed is cut off.
+pub fn Spot.trimmed(self, bleed: Bleed) -> Rect {
+  Rect {
+    left: @box.left + bleed,
+    top: @box.top + bleed,
+    width: @box.width - 2 * bleed,
+    height: @box.height - 2 * bleed,
+  }
+}
 
 // Whether a piece's height runs down the sheet.
 pub fn lies_upright(layout: Layout, is_turned: Bool) -> Bool {

@@ -1,4 +1,6 @@
+import random
 import tasks
+import ../share/cutting { gives_every_piece, list_cuts }
 import ../share/sheet { Bleed, Grain }
 import ./fixtures { card, cards, four_pieces, pinwheel_pieces, plain_layout, usual_sheet }
 import ./parting { slowly_parted }
@@ -99,10 +101,51 @@ test "no paper is printed twice" (sizes: List<(Small, Small, Bool)>, bleed: Blee
   }
 }
 
-test "the winners can be parted" (sizes: List<(Small, Small, Bool)>, bleed: Bleed, grain: Grain) {
+fn expect_cut_out(pulls: [Pull], layout: Layout) {
+  pieces = pulls.filter_map(pull => pull.spot).map(spot => spot.trimmed(layout.bleed))
+  cuts = list_cuts(layout, pieces) else panic("a new draw has a list")
+  expect gives_every_piece(cuts, layout, pieces) and cuts.size <= 4 * pieces.size
+  expect cuts.flat_map(cut => cut.halves()).count(half => pieces.has(half)) == pieces.size
+}
+
+test "the winners can be parted, and their list cuts them out" (
+  sizes: List<(Small, Small, Bool)>,
+  bleed: Bleed,
+  grain: Grain,
+) {
   pieces = sizes.map(size => Piece { ..card(width: size.0, height: size.1), may_turn: size.2 })
-  pulls = land(pieces, Layout { ..usual_sheet(80, 90), bleed, grain })
+  layout = Layout { ..usual_sheet(80, 90), bleed, grain }
+  pulls = land(pieces, layout)
   expect slowly_parted(pulls.filter_map(pull => pull.spot?.box))
+  expect_cut_out(pulls, layout)
+}
+
+// The store lands the pieces again as it checks the draw, so that's timed too.
+test "three hundred mixed pieces are drawn in under two seconds, and can all be cut out" {
+  set_time_limit(2m)
+  layout = Layout {
+    ..plain_layout,
+    width: 3_000,
+    height: 3_000,
+    cover: Rect { left: 0, top: 0, width: 1, height: 1 },
+    spare: Rect { left: 2, top: 0, width: 2_998, height: 3_000 },
+  }
+
+  var rng = random.new(each(1, 2, 3))
+  pieces = List.filled_by(300, _ => Piece {
+    ..card(width: 10 + rng.below(191), height: 10 + rng.below(191)),
+    may_turn: true,
+  })
+
+  pulls = tasks.isolated(limits: tasks.Limits { cpu: :total(2s) }, () => {
+    landed = land(pieces, layout)
+    expect is_printable(landed, layout) and skips_only_for_lack_of_a_place(landed, layout)
+    expect gives_best_places(landed, layout) and gives_true_reasons(landed, layout)
+    landed
+  })
+
+  expect pulls.all(pull => pull.spot is not none)
+  expect_cut_out(pulls, layout)
 }
 
 test "three hundred pieces of odd sizes all land on a large sheet" {
@@ -117,6 +160,8 @@ test "a thousand narrow pieces land in half of the time that a request has" {
   set_time_limit(2m)
   layout = Layout {
     ..plain_layout,
+    width: 3_000,
+    height: 600,
     bleed: 0,
     spare: Rect { left: 500, top: 0, width: 2_500, height: 600 },
   }
@@ -128,4 +173,5 @@ test "a thousand narrow pieces land in half of the time that a request has" {
 
   pulls = tasks.isolated(limits: tasks.Limits { cpu: :total(5s) }, () => land(pieces, layout))
   expect pulls.count(pull => pull.spot is not none) > 500 and is_printable(pulls, layout)
+  expect_cut_out(pulls, layout)
 }

@@ -46,19 +46,18 @@ pub view PlateTable(pulls: [ShownPull], layout: Layout) {
 }
 
 fn positions(pulls: [ShownPull], layout: Layout) -> List<Position> {
-  bleed = layout.bleed
   var rows = List<Position>()
   for turn, pull in pulls {
     spot = pull.spot else continue
-    box = spot.box
+    trimmed = spot.trimmed(layout.bleed)
     rows.push(Position {
       number: turn + 1,
       piece: pull.piece.title,
       member: pull.member,
-      left: box.left + bleed,
-      top: box.top + bleed,
-      across: box.width - 2 * bleed,
-      down: box.height - 2 * bleed,
+      left: trimmed.left,
+      top: trimmed.top,
+      across: trimmed.width,
+      down: trimmed.height,
       lies: if lies_upright(layout, spot.is_turned) { "Upright" } else { "On its side" },
       inks: pull.piece.inks.join(", "),
     })
