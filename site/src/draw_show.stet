@@ -4,6 +4,7 @@ import icons { Icon }
 import extra/zoomable { Zoomable }
 import ../../share/posting { Posting }
 import ../../src/jobs { ShownDraw, ShownPull }
+import ./cutting_list { CuttingList }
 import ./job_ticket { JobTicket }
 import ./my_luck { SlipFan }
 import ./plate_table { PlateTable }
@@ -59,6 +60,7 @@ pub view DrawShow(posting: Posting, held: ShownDraw, plays_at_once: Bool) {
   <JobTicket posting={posting}/>
   if not @is_playing {
     <PlateTable pulls={held.pulls} layout={posting.sheet.layout}/>
+    <CuttingList posting={posting} pulls={held.pulls}/>
   }
 }
 

@@ -23,7 +23,7 @@ pub view SheetDrawing(sheet: Sheet, title: Str, children: view()) {
   </svg>
 }
 
-view Area(box: Rect, inset: Int = 0, ...rect) {
+pub view Area(box: Rect, inset: Int = 0, ...rect) {
   <rect
     x={box.left + inset}
     y={box.top + inset}

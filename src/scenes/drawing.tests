@@ -79,7 +79,7 @@ test "the plate's table gives a turned winner's trimmed edges" {
     operator.send(drawing())
     tab = operator.open_tab("/jobs/1")
     expect tab.is_visible("Won, turned") and tab.is_visible("Job 1 · Drawn by Admin on Mar 1, 2027")
-    expect tab.texts(css("tbody td, tbody th"))
+    expect tab.texts(css("[aria-label='Positions on the plate'] tbody :is(td, th)"))
       == ["Wide", "ann", "Black", "On its side", "1", "503", "23", "105", "148"]
   })
 }
@@ -101,7 +101,8 @@ test "the plate's table says which way a winner lies, even a square one" {
     _ = operator.send(Server.press.post(job))
     operator.send(Server.entries.enter(1, Seen.of(job.sheet), Seen.of(job.run_length), piece))
     operator.send(Server.press.start_draw(1, Seen.of(job)))
-    cells = operator.open_tab("/jobs/1").texts(css("tbody td, tbody th"))
+    cells = operator.open_tab("/jobs/1")
+      .texts(css("[aria-label='Positions on the plate'] tbody :is(td, th)"))
     expect "{cells[3]}, {cells[7]} by {cells[8]}" == expected
   })
 }

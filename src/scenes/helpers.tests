@@ -19,6 +19,11 @@ pub fn drawn(tab: BrowserTab, selector: Str) -> Text {
   "{parts[0]}×{parts[1]} at {parts[2]},{parts[3]}"
 }
 
+// Gives each row of the cutting list, as in "1 | The sheet | 640 × 450 | Down | 428 | 212 | ".
+pub fn listed_cuts(tab: BrowserTab) -> List<Text> {
+  tab.texts(css(".cuts tbody tr[aria-rowindex] > *")).chunks(7).map(cells => cells.join(" | "))
+}
+
 pub fn says(tab: BrowserTab, text: Str) -> Bool { tab.has_text(css("body"), text) }
 
 pub fn fill_in_card(tab: BrowserTab) {

@@ -73,7 +73,7 @@ test "a name of one ordinary word takes no more lines than one of a single lette
   short_title: PieceTitle = "Card"
   (address, selector, title) = each(
     ("/book", ".book li i", long_title),
-    ("/jobs/1", "tbody tr", short_title),
+    ("/jobs/1", "[aria-label='Positions on the plate'] tbody tr", short_title),
     ("/slips", "tbody tr", short_title),
   )
   play(() => {
