@@ -28,6 +28,11 @@ h2 { font-family: var(--font-heading); font-size: 1.4rem }
   .shell > header nav svg { display: none }
 }
 
+/* On the smallest phones, the bar would make the whole screen scroll sideways. */
+@media (width < 22rem) {
+  .brand { font-size: 1rem }
+}
+
 /* A sheet with one red corner. */
 .mark {
   width: 1.6rem;

@@ -49,7 +49,7 @@ view Cuts(posting: Posting, cuts: [Cut], numbers: Numbers) {
   var picked: Int? = none
   live columns = [
     data_table.column("number", "Cut", sortable: false, width: 60),
-    data_table.column("source", "Take", sortable: false, width: 175, cell_class: "wrap"),
+    data_table.column("source", "Take", sortable: false, width: 160, cell_class: "wrap"),
     data_table.column("size", "Size", sortable: false, width: 110),
     data_table.column("direction", "Direction", sortable: false, width: 80),
     data_table.column("from_start", "From left or top", sortable: false, width: 80),

@@ -41,7 +41,7 @@ pub view PlateTable(pulls: [ShownPull], layout: Layout) {
         "Each winner's trimmed edges, in millimeters. Its bleed runs {layout.bleed} mm past them."
       </p>
     </hgroup>
-    <data_table.Table table={@table} label="Positions on the plate"/>
+    <data_table.Table table={@table} label="Positions on the plate" class="positions in-pane"/>
   </section>
 }
 

@@ -45,6 +45,22 @@ test "no table or screen cuts off the longest text, on a phone, a tablet or a la
   })
 }
 
+test "neither the plate's table nor the cutting list scrolls sideways, or cuts off a heading" {
+  set_time_limit(5m)
+  play(() => {
+    operator = signed_in("admin")
+    fill_with_long_text(operator)
+    tab = operator.open_tab("/jobs/1")
+    for width in [320, 390, 600, 768, 769, 820, 912, 1023, 1024, 1080, 1152, 1180, 1366] {
+      tab.resize(width, 800)
+      expect not tab.overflows_horizontally(css("html, .positions, .cuts, tbody td"))
+      if width >= 1024 {
+        expect not tab.overflows_horizontally(css(".cuts thead th, thead th *"))
+      }
+    }
+  })
+}
+
 const long_title: PieceTitle = "Spring open studio invitation, with a map of the bindery"
 
 // Returns the admin, who has just won with a piece of this title.
@@ -83,7 +99,7 @@ test "a name of one ordinary word takes no more lines than one of a single lette
     for name in ["I", "Lindqvist", "Papadopoulos", "Featherstonehaugh"] {
       _ = winner.send(Server.account.rename(Edit.of(winner.send(Server.account.my_name()), name)))
       tab.reload()
-      heights.push([320, 390, 820, 900, 1280].map(width => {
+      heights.push([320, 390, 820, 900, 1024, 1280].map(width => {
         tab.resize(width, 800)
         tab.bounding_box(css(selector)).height
       }))
