@@ -1,4 +1,5 @@
 import server/scenarios
+import ../share/cutting { list_cuts }
 import ./account { joined, signed_in }
 import ./fixtures { draw_seen_by, refusal, with_one_job }
 import ./jobs
@@ -16,6 +17,9 @@ test "the samples have two open jobs, and three draws with winners and losers" {
       pulls = draw_seen_by(ann, id).pulls
       expect 0 < pulls.count(pull => pull.spot is none) < pulls.size
       expect pulls.all(pull => not pull.member.is_empty())
+      layout = ann.send(Server.jobs.one(id)).posting.sheet.layout
+      winners = pulls.filter_map(pull => pull.spot).map(spot => spot.trimmed(layout.bleed))
+      expect list_cuts(layout, winners) is not none
     }
   })
 }

@@ -1,24 +1,16 @@
 import test_tabs { BoundingBox, BrowserTab, css }
-import server/scenarios { TestClient, wait }
+import server/scenarios { wait }
 import ../../share/geometry { Rect }
 import ../../share/piece { Piece }
 import ../../share/sheet { Layout }
 import ../account { signed_in }
 import ../fixtures { cards, pinwheel_pieces, usual_sheet }
-import ../hat { Slips }
 import ../main { play }
-import ./helpers { draw_in_order, drawn, enter_each, listed_cuts, says }
+import ./helpers { after_a_draw, drawn, listed_cuts, says }
 
 with scenarios, test_tabs
 
 const three_pieces: List<Piece> = cards([(105, 148), (70, 100), (50, 180)])
-
-// Draws the pieces in this order, and returns the first one's owner.
-fn after_a_draw(pieces: [Piece], layout: Layout = usual_sheet()) -> TestClient {
-  members = enter_each(pieces, layout)
-  draw_in_order(signed_in("admin"), 1, List.filled(pieces.size, Slips(1)))
-  copy members[0]
-}
 
 // Describes the picked part, and the line across it.
 fn marked(tab: BrowserTab) -> Text {
@@ -29,7 +21,7 @@ fn marked(tab: BrowserTab) -> Text {
 test "once the draw has played, a member and the operator see the same cuts" {
   set_time_limit(3m)
   play(() => {
-    for person in [after_a_draw(three_pieces), signed_in("admin")] {
+    for person in [after_a_draw(three_pieces)[0], signed_in("admin")] {
       tab = person.open_tab("/jobs/1?replay=true")
       wait(5s)
       expect not says(tab, "For the guillotine") and not says(tab, "For the plate")
@@ -73,7 +65,7 @@ fn is_in_view(tab: BrowserTab, box: BoundingBox, window_height: Int) -> Bool {
 test "picking a row, by pointer or keyboard, shows its part and its cut without scrolling" {
   set_time_limit(5m)
   play(() => {
-    tab = after_a_draw(three_pieces).open_tab("/jobs/1")
+    tab = after_a_draw(three_pieces)[0].open_tab("/jobs/1")
     for (width, height) in [(390, 700), (844, 390), (820, 1100), (1280, 600)] {
       tab.resize(width, height)
       tab.reload()
@@ -110,7 +102,7 @@ test "a winner is finished under the number of its turn, though others were skip
   set_time_limit(3m)
   play(() => {
     pieces = pinwheel_pieces + cards([(114, 114), (54, 54)])
-    tab = after_a_draw(pieces, usual_sheet(180, 180)).open_tab("/jobs/1")
+    tab = after_a_draw(pieces, usual_sheet(180, 180))[0].open_tab("/jobs/1")
     finished = tab.texts(css(".cuts tbody tr > :nth-child(7)"))
     expect finished.size == 14
     expect finished.filter(cell => not cell.is_empty()).sorted() == ["1", "2", "3", "6"]
@@ -130,10 +122,11 @@ test "with no bleed, and the cover on the right, one cut finishes two winners" {
   }
 
   play(() => {
-    expect listed_cuts(after_a_draw(cards([(50, 100), (50, 100)]), layout).open_tab("/jobs/1")) == [
-      "1 | The sheet | 300 × 100 | Down | 100 | 200 | ",
-      "2 | Left of cut 1 | 100 × 100 | Down | 50 | 50 | 1, 2",
-    ]
+    expect listed_cuts(after_a_draw(cards([(50, 100), (50, 100)]), layout)[0].open_tab("/jobs/1"))
+      == [
+        "1 | The sheet | 300 × 100 | Down | 100 | 200 | ",
+        "2 | Left of cut 1 | 100 × 100 | Down | 50 | 50 | 1, 2",
+      ]
   })
 }
 
@@ -149,7 +142,7 @@ test "the first cut is across only if no down cut would free the cover" {
   }
 
   play(() => {
-    expect listed_cuts(after_a_draw(cards([(85, 55)]), strip_below).open_tab("/jobs/1")) == [
+    expect listed_cuts(after_a_draw(cards([(85, 55)]), strip_below)[0].open_tab("/jobs/1")) == [
       "1 | The sheet | 520 × 400 | Across | 263 | 137 | ",
       "2 | Below cut 1 | 520 × 137 | Down | 18 | 502 | ",
       "3 | Right of cut 2 | 502 × 137 | Down | 55 | 447 | ",
@@ -164,7 +157,7 @@ test "the first cut is across only if no down cut would free the cover" {
   }
 
   play(() => {
-    expect listed_cuts(after_a_draw(cards([(85, 55)]), diagonal).open_tab("/jobs/1"))[0]
+    expect listed_cuts(after_a_draw(cards([(85, 55)]), diagonal)[0].open_tab("/jobs/1"))[0]
       == "1 | The sheet | 640 × 450 | Down | 428 | 212 | "
   })
 }

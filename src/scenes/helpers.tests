@@ -2,16 +2,18 @@
 import calls { Seen }
 import random
 import test_tabs { BrowserTab, css }
-import server/scenarios { TestClient }
+import server/scenarios { TestClient, anonymous, checkpoint, kill, start, write_file }
 import ../../share/piece { Piece }
 import ../../share/sheet { Layout }
-import ../account { signed_in }
+import ../account { joined, mailed_code, signed_in }
 import ../entries
-import ../fixtures { card, cover_job }
+import ../fixtures { card, cover_job, usual_sheet }
 import ../hat { Entrant }
 import ../jobs
-import ../people { invited }
+import ../main { play }
+import ../people
 import ../press
+import ../reset
 
 // Describes a rectangle in a drawing, as in "60×90 at 500,20".
 pub fn drawn(tab: BrowserTab, selector: Str) -> Text {
@@ -33,26 +35,33 @@ pub fn fill_in_card(tab: BrowserTab) {
   tab.click("Black")
 }
 
-// Posts job 1, and has a new member enter each piece. Returns them in the order of their ids.
-pub fn enter_each(pieces: [Piece], layout: Layout) -> List<TestClient> {
-  job = cover_job(layout: layout)
-  expect signed_in("admin").send(Server.press.post(job)) == 1
-  members = List.filled_by(pieces.size, i => invited("m{i + 1}")).sorted_by(member => member.1)
-  for i, (member, _) in members {
+// Posts job 1, has a new member enter each piece, and draws them in that order. Returns the members.
+pub fn after_a_draw(pieces: [Piece], layout: Layout = usual_sheet()) -> List<TestClient> {
+  (operator, job) = (signed_in("admin"), cover_job(layout: layout))
+  expect operator.send(Server.press.post(job)) == 1
+  names: List<Text> = List.filled_by(pieces.size, i => "m{i + 1}")
+  members = names.map(name => joined(name))
+  for i, member in members {
     member.send(Server.entries.enter(1, Seen.of(job.sheet), Seen.of(job.run_length), pieces[i]))
   }
 
-  members.map(member => member.0)
+  draw_in_order(operator, 1, names)
+  members
 }
 
-// Draws a job with a seed that pulls its entrants in the order of their ids, given their slips.
-pub fn draw_in_order(operator: TestClient, job_id: Int, slips: [hat.Slips]) {
-  entrants =
-    List.filled_by(slips.size, i => Entrant { member_id: "{i}", piece: card(), slips: slips[i] })
+// Draws a job with a seed that pulls its entrants in this order, if they have one slip each.
+pub fn draw_in_order(operator: TestClient, job_id: Int, names: [Text]) {
+  everyone = operator.send(Server.people.list())
+  wanted = names.map(name => Entrant {
+    member_id: (everyone.first_where(person => person.name == name) else panic("not listed")).id,
+    piece: card(),
+    slips: 1,
+  })
+
   var seed: u64 = 0
   loop {
     var rng = random.new(seed)
-    if hat.pull_all(entrants, edit rng) == entrants { break }
+    if hat.pull_all(wanted.sorted_by(entrant => entrant.member_id), edit rng) == wanted { break }
     seed += 1
   }
 
@@ -62,4 +71,22 @@ pub fn draw_in_order(operator: TestClient, job_id: Int, slips: [hat.Slips]) {
   Random.bytes.answer_next(List.filled(16, u8(0)))  // The store takes a seed of its own first.
   Random.bytes.answer_next(bytes)
   operator.send(Server.press.start_draw(job_id, Seen.of(posting)))
+}
+
+// Runs a scene on the files that an earlier release saved.
+pub fn play_on_saved(files: [(Str, [u8])], scene: fn()) {
+  play(() => {
+    kill()
+    for (file, bytes) in files { write_file("earlier/{file}", bytes) }
+    start(["DATA=earlier"])
+    scene()
+  })
+}
+
+// A test can't match a password that a real server hashed.
+pub fn with_new_password(name: Str) -> TestClient {
+  since = checkpoint()
+  anonymous().send(Server.reset.send_link("{name}@example.com"))
+  anonymous().send(Server.reset.set_password(mailed_code(name, since), "a-password"))
+  signed_in(name)
 }

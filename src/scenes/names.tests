@@ -2,7 +2,7 @@
 import calls { Edit, ExportCall }
 import tasks
 import test_tabs
-import server/scenarios { TestClient, anonymous, checkpoint, kill, start, wait, write_file }
+import server/scenarios { TestClient, anonymous, checkpoint, start, wait }
 import ../account { UserName, joined, mailed_code, signed_in }
 import ../fixtures { card, draw_seen_by, drawing, entering, refusal, with_one_job }
 import ../jobs
@@ -11,6 +11,7 @@ import ../people { invited }
 import ../reset
 import ../samples
 import ../slips
+import ./helpers { play_on_saved, with_new_password }
 
 with scenarios
 
@@ -149,25 +150,8 @@ test "an admin from the settings takes the first free name" {
 // called "ann", and so is Di, who has only been invited. Cy's name is U+3164.
 const earlier_data = embed "shared_names/"
 
-fn play_on_earlier_data(scene: fn()) {
-  play(() => {
-    kill()
-    for (file, bytes) in earlier_data { write_file("earlier/{file}", bytes) }
-    start(["DATA=earlier"])
-    scene()
-  })
-}
-
-// A test can't match a password that a real server hashed.
-fn with_new_password(name: Str) -> TestClient {
-  since = checkpoint()
-  anonymous().send(Server.reset.send_link("{name}@example.com"))
-  anonymous().send(Server.reset.set_password(mailed_code(name, since), "a-password"))
-  signed_in(name)
-}
-
 test "members who already have a shared or invisible name keep it, and can enter and be drawn" {
-  play_on_earlier_data(() => {
+  play_on_saved(earlier_data, () => {
     members = ["admin", "ann", "bo", "cy"].map(name => with_new_password(name))
     operator = with_one_job()
     for member in members[1..] {
@@ -183,7 +167,7 @@ test "members who already have a shared or invisible name keep it, and can enter
 }
 
 test "a name that's already shared can be respelled, but nobody can join it or come back to it" {
-  play_on_earlier_data(() => {
+  play_on_saved(earlier_data, () => {
     (operator, bo) = (with_new_password("admin"), with_new_password("bo"))
     since = checkpoint()
     operator.send(inviting("ann", "di"))

@@ -1,9 +1,8 @@
 import test_tabs { css }
 import server/scenarios { wait }
-import ../account { signed_in }
 import ../fixtures { cards, pinwheel_pieces, usual_sheet }
 import ../main { play }
-import ./helpers { draw_in_order, enter_each, says }
+import ./helpers { after_a_draw, says }
 
 with scenarios, test_tabs
 
@@ -13,8 +12,7 @@ const had_no_room = "There was no room for yours, which earned you an extra slip
 test "each loser is told their own reason, and earns a slip for either" {
   set_time_limit(3m)
   play(() => {
-    members = enter_each(pinwheel_pieces + cards([(114, 114), (54, 54)]), usual_sheet(180, 180))
-    draw_in_order(signed_in("admin"), 1, [1; 6])
+    members = after_a_draw(pinwheel_pieces + cards([(114, 114), (54, 54)]), usual_sheet(180, 180))
     for (turn, told, badge) in [(3, had_a_gap, "No clean cut"), (4, had_no_room, "No room")] {
       tab = members[turn].open_tab("/jobs/1")
       expect tab.texts(css(".pulls .badge"))

@@ -1,0 +1,3 @@
+
+444360188 18716 6 4 17479
+
