@@ -12,7 +12,7 @@
   .cuts { flex: 0 0 45rem }
   .press-bed { --under-bar: 4.5rem; flex: 1 }
   .press-bed :global(.sheet) { max-height: 60vh }
-  .row-link { scroll-margin-block: 2rem }
+  .row-link { scroll-margin-block: 5rem 2rem }
 }
 
 .outline :global(rect) { fill: #fffaf0; stroke: #2b2724; stroke-width: 0.7; vector-effect: non-scaling-stroke }

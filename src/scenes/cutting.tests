@@ -66,7 +66,7 @@ test "picking a row, by pointer or keyboard, shows its part and its cut without 
   set_time_limit(5m)
   play(() => {
     tab = after_a_draw(three_pieces)[0].open_tab("/jobs/1")
-    for (width, height) in [(390, 700), (844, 390), (820, 1100), (1280, 600)] {
+    for (width, height) in [(390, 700), (844, 390), (820, 1100), (1280, 400)] {
       tab.resize(width, height)
       tab.reload()
       expect tab.count(css(".part, .knife")) == 0
