@@ -60,7 +60,9 @@ pub fn next_clear(from: Line, boxes: [Rect]) -> Line {
   var line = from
   loop {
     was_at = line.at
-    for box in boxes {
+    for passed, box in boxes {
+      invariant line.at >= was_at and if line.at == was_at { line.is_clear_of(boxes[..passed]) }
+
       if line.crosses(box) { line.at = end(box, line.direction) }
     }
 
@@ -85,5 +87,93 @@ pub fn previous_clear(from: Line, boxes: [Rect]) -> Line {
     }
 
     if line.at == was_at { return line }
+  }
+}
+
+// ## What it means that boxes can be parted
+
+// The line crosses none of the boxes, and has some on each side.
+pub spec fn Line.parts(self, boxes: [Rect]) -> Bool {
+  @is_clear_of(boxes)
+    and any box in boxes { @leaves(box, :before) }
+    and any box in boxes { @leaves(box, :after) }
+}
+
+pub spec fn Line.side(self, boxes: [Rect], half: Half) -> [Rect] {
+  boxes.filter(box => @leaves(box, half))
+}
+
+// One cut from edge to edge, and then such cuts on each part, can leave each box alone.
+pub spec fn can_be_parted(boxes: [Rect]) -> Bool {
+  decreases boxes.size
+
+  boxes.size <= 1 or any line: Line {
+    line.parts(boxes)
+      and can_be_parted(line.side(boxes, :before))
+      and can_be_parted(line.side(boxes, :after))
+  }
+}
+
+// A cut never spoils a later one: whatever it leaves on one side can still be parted.
+pub proof fn any_cut_will_do(boxes: [Rect], cut: Line, half: Half) {
+  decreases boxes.size
+  claim if can_be_parted(boxes) { can_be_parted(cut.side(boxes, half)) }
+
+  spec rest = cut.side(boxes, half)
+  prove every line: Line {
+    if line.parts(boxes)
+        and can_be_parted(line.side(boxes, :before))
+        and can_be_parted(line.side(boxes, :after)) {
+      can_be_parted(rest)
+    }
+  } by {
+    any_cut_will_do(line.side(boxes, :before), cut, half)
+    any_cut_will_do(line.side(boxes, :after), cut, half)
+    cuts_commute(boxes, line, :before, cut, half)
+    cuts_commute(boxes, line, :after, cut, half)
+    prove can_be_parted(line.side(rest, :before)) and can_be_parted(line.side(rest, :after))
+    prove line.parts(rest) or line.side(rest, :before) == rest or line.side(rest, :after) == rest
+  }
+}
+
+proof fn cuts_commute(boxes: [Rect], a: Line, a_half: Half, b: Line, b_half: Half) {
+  claim a.side(b.side(boxes, b_half), a_half) == b.side(a.side(boxes, a_half), b_half)
+}
+
+// Each of `pieces` lies within the box in the same position.
+pub spec fn lie_within(pieces: [Rect], boxes: [Rect]) -> Bool {
+  pieces.size == boxes.size and every i in 0..boxes.size { boxes[i].contains(pieces[i]) }
+}
+
+// Cuts that part the winners with their bleed part them without it.
+pub proof fn trimming_keeps_them_apart(pieces: [Rect], boxes: [Rect]) {
+  require lie_within(pieces, boxes)
+  decreases boxes.size
+  claim if can_be_parted(boxes) { can_be_parted(pieces) }
+
+  prove every line: Line {
+    if line.parts(boxes)
+        and can_be_parted(line.side(boxes, :before))
+        and can_be_parted(line.side(boxes, :after)) {
+      can_be_parted(pieces)
+    }
+  } by {
+    sides_lie_within(pieces, boxes, line, :before)
+    sides_lie_within(pieces, boxes, line, :after)
+    trimming_keeps_them_apart(line.side(pieces, :before), line.side(boxes, :before))
+    trimming_keeps_them_apart(line.side(pieces, :after), line.side(boxes, :after))
+    prove line.parts(pieces)
+  }
+}
+
+proof fn sides_lie_within(pieces: [Rect], boxes: [Rect], line: Line, half: Half) {
+  require lie_within(pieces, boxes) and line.is_clear_of(boxes)
+  decreases boxes.size
+  claim lie_within(line.side(pieces, half), line.side(boxes, half))
+
+  if boxes.size > 0 {
+    spec last = boxes.size - 1
+    sides_lie_within(pieces[..last], boxes[..last], line, half)
+    prove line.leaves(pieces[last], half) == line.leaves(boxes[last], half)
   }
 }

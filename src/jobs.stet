@@ -7,7 +7,15 @@ import ./account
 import ./draw { Draw }
 import ./state { Job, State }
 
-pub data ShownPull { member: Text, is_mine: Bool, piece: Piece, slips: Int, spot: Spot?, no_clean_cut: Bool }
+pub data ShownPull {
+  member: Text,
+  is_mine: Bool,
+  piece: Piece,
+  slips: Int,
+  spot: Spot?,
+  no_clean_cut: Bool,
+}
+
 pub data ShownDraw { number: Int, held_at: Moment, operator: Text, pulls: List<ShownPull> }
 pub type ShownStage = open | drawn(ShownDraw) | called_off
 

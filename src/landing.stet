@@ -1,5 +1,6 @@
 // Lands the entries on the sheet in the order that they were pulled, and skips those with no place.
 import ../share/geometry { Length, Rect }
+import ../share/guillotine { can_be_parted }
 import ../share/piece { Piece, Spot }
 import ../share/sheet { Layout }
 import ./hat { Entrant }
@@ -20,6 +21,10 @@ pub fn land_all(order: [Entrant], layout: Layout) -> List<Pull> {
 
   var pulls = List<Pull>(), room = Room(layout.spare)
   for entrant in order {
+    invariant room.space == layout.spare and room.winners == boxes(pulls)
+    invariant are_well_placed(pulls, layout) and skips_are_fair(pulls, layout)
+    invariant have_best_places(pulls, layout) and have_true_reasons(pulls, layout)
+
     spot = find_place(entrant.piece, layout, edit room)
     no_clean_cut = spot is none and has_gap(entrant.piece, layout, room.winners)
     if spot is some(won) { room.add(won.box) }
@@ -140,7 +145,9 @@ pub fn is_printable(pulls: [Pull], layout: Layout) -> Bool {
   claim result == are_well_placed(pulls, layout)
 
   var winners = List<Rect>()
-  for pull in pulls {
+  for turn, pull in pulls {
+    invariant winners == boxes(pulls[..turn]) and are_well_placed(pulls[..turn], layout)
+
     spot = pull.spot else continue
     if not suits(spot, pull.entrant.piece, layout) { return false }
     if parting.find_snag(spot.box, winners) is not none { return false }
@@ -154,7 +161,10 @@ pub fn skips_only_for_lack_of_a_place(pulls: [Pull], layout: Layout) -> Bool {
   claim result == skips_are_fair(pulls, layout)
 
   var room = Room(layout.spare)
-  for pull in pulls {
+  for turn, pull in pulls {
+    invariant room.space == layout.spare and room.winners == boxes(pulls[..turn])
+    invariant skips_are_fair(pulls[..turn], layout)
+
     if pull.spot is some(spot) {
       room.add(spot.box)
     } else if find_place(pull.entrant.piece, layout, edit room) is not none {
@@ -169,7 +179,10 @@ pub fn gives_best_places(pulls: [Pull], layout: Layout) -> Bool {
   claim result == have_best_places(pulls, layout)
 
   var room = Room(layout.spare)
-  for pull in pulls {
+  for turn, pull in pulls {
+    invariant room.space == layout.spare and room.winners == boxes(pulls[..turn])
+    invariant have_best_places(pulls[..turn], layout)
+
     spot = pull.spot else continue
     best = find_place(pull.entrant.piece, layout, edit room)
     if best is some(other) and not is_no_worse(spot, other) { return false }
@@ -183,7 +196,9 @@ pub fn gives_true_reasons(pulls: [Pull], layout: Layout) -> Bool {
   claim result == have_true_reasons(pulls, layout)
 
   var winners = List<Rect>()
-  for Pull { entrant, spot, no_clean_cut } in pulls {
+  for turn, Pull { entrant, spot, no_clean_cut } in pulls {
+    invariant winners == boxes(pulls[..turn]) and have_true_reasons(pulls[..turn], layout)
+
     if no_clean_cut != (spot is none and has_gap(entrant.piece, layout, winners)) { return false }
     if spot is some(won) { winners.push(won.box) }
   }
@@ -204,12 +219,30 @@ pub proof fn no_run_is_spoiled(pulls: [Pull], layout: Layout, first: Int, second
   claim if first != second and pulls[first].spot is some(a) and pulls[second].spot is some(b) {
     not a.box.overlaps(b.box)
   }
+
+  spec (earlier, later) = (min(first, second), max(first, second))
+  if earlier < later and pulls[earlier].spot is some(a) and pulls[later].spot is some(b) {
+    prove pulls[..later][earlier].spot == a
+    parting.a_box_that_joins_overlaps_nothing(b.box, boxes(pulls[..later]), a.box)
+  }
 }
 
 // Nor does the guillotine have to slice anybody's piece to free another.
 pub proof fn no_piece_is_sliced(pulls: [Pull], layout: Layout) {
   require are_well_placed(pulls, layout)
-  claim parting.can_be_parted(boxes(pulls))
+  decreases pulls.size
+  claim can_be_parted(boxes(pulls))
+
+  if pulls.last() is some(last) {
+    spec earlier = pulls[..pulls.size - 1]
+    no_piece_is_sliced(earlier, layout)
+    if last.spot is some(spot) {
+      parting.what_joins_can_be_parted(spot.box, boxes(earlier))
+      prove boxes(pulls) == boxes(earlier) + [spot.box]
+    } else {
+      prove boxes(pulls) == boxes(earlier)
+    }
+  }
 }
 
 // The width and the height that are left of a box once it's trimmed, with the grain along the
@@ -233,7 +266,7 @@ pub proof fn no_piece_is_spoiled(pulls: [Pull], layout: Layout, turn: Int) {
 // was skipped or turned for nothing.
 pub proof fn no_gap_is_passed_over(pulls: [Pull], layout: Layout, turn: Int, gap: Rect) {
   require land_fairly(pulls, layout) and 0 <= turn < pulls.size
-  require layout.spare.contains(gap) and parting.can_be_parted(boxes(pulls[..turn]) + [gap])
+  require layout.spare.contains(gap) and can_be_parted(boxes(pulls[..turn]) + [gap])
 
   spec piece = pulls[turn].entrant.piece
   claim if trimmed(gap, layout) == (piece.width, piece.height) {
@@ -244,6 +277,7 @@ pub proof fn no_gap_is_passed_over(pulls: [Pull], layout: Layout, turn: Int, gap
     pulls[turn].spot is not none
   }
 
+  parting.what_can_be_parted_joins(gap, boxes(pulls[..turn]))
   prove if trimmed(gap, layout) == (piece.width, piece.height) {
     could_land(piece, Spot { box: gap, is_turned: false }, layout, boxes(pulls[..turn]))
   }

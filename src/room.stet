@@ -63,7 +63,21 @@ fn without(snag: Snag, openings: [Rect]) -> List<Rect> {
   }
 
   var kept = openings.filter(opening => not snag.catches(opening))
-  for opening in openings {
+  for passed, opening in openings {
+    invariant every box: Rect {
+      if lies_in(box, kept) { lies_in(box, openings) and not snag.catches(box) }
+    }
+
+    invariant every box: Rect {
+      every i, other in openings {
+        if other.contains(box)
+            and not snag.catches(box)
+            and (i < passed or not snag.catches(other)) {
+          lies_in(box, kept)
+        }
+      }
+    }
+
     if not snag.catches(opening) { continue }
     keep(edit kept, Line { direction: :down, at: snag.left }.half_of(opening, :before))
     keep(edit kept, Line { direction: :down, at: snag.right }.half_of(opening, :after))

@@ -32,7 +32,9 @@ pub view CuttingList(posting: Posting, pulls: [ShownPull]) {
     <hgroup>
       <h2>"For the guillotine"</h2>
       if @list is not none {
-        <p>"Make the cuts in this order. Each is measured from both edges of its part, in millimeters."</p>
+        <p>
+          "Make the cuts in this order. Each is measured from both edges of its part, in millimeters."
+        </p>
       }
     </hgroup>
     if @list is some(cuts) {
@@ -71,7 +73,11 @@ view Cuts(posting: Posting, cuts: [Cut], numbers: Numbers) {
         if @picked is some(number) { <Marks cut={cuts[number - 1]}/> }
       </SheetDrawing>
       <figcaption aria-live="polite">
-        if @picked is some(number) { {caption(@steps[number - 1])} } else { "Pick a row to see its cut." }
+        if @picked is some(number) {
+          {caption(@steps[number - 1])}
+        } else {
+          "Pick a row to see its cut."
+        }
       </figcaption>
     </figure>
     <data_table.Table table={@table} label="Cuts" class="cuts">
@@ -152,6 +158,4 @@ table side(direction: Direction, half: Half) -> Str {
   :across | :after  => "Below"
 }
 
-fn caption(row: Step) -> Text {
-  "Cut {row.number} · {row.source} · {row.direction}"
-}
+fn caption(row: Step) -> Text { "Cut {row.number} · {row.source} · {row.direction}" }

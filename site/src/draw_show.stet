@@ -111,7 +111,9 @@ view PulledSlip(pull: ShownPull, number: Int) {
       some(spot) => <span class="badge success">
         if spot.is_turned { "Won, turned" } else { "Won" }
       </span>
-      none => <span class="badge">if pull.no_clean_cut { "No clean cut" } else { "No room" }</span>
+      none => <span class="badge">
+        if pull.no_clean_cut { "No clean cut" } else { "No room" }
+      </span>
     }
   </li>
 }

@@ -31,7 +31,9 @@ view SlipsScreen() at "/slips" in Shell {
         <li>
           "The guillotine only cuts straight across a whole pile, so some gaps can't be used without slicing somebody's piece. If yours had only such gaps, it's marked “No clean cut”, and if it had none, “No room”."
         </li>
-        <li>"Being skipped earns you an extra slip, whatever the reason. You keep your extras until you win."</li>
+        <li>
+          "Being skipped earns you an extra slip, whatever the reason. You keep your extras until you win."
+        </li>
       </ol>
     </aside>
   </div>

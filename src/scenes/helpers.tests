@@ -35,7 +35,8 @@ pub fn fill_in_card(tab: BrowserTab) {
   tab.click("Black")
 }
 
-// Posts job 1, has a new member enter each piece, and draws them in that order. Returns the members.
+// Posts job 1, has a new member enter each piece, and draws them in that order. Returns the
+// members.
 pub fn after_a_draw(pieces: [Piece], layout: Layout = usual_sheet()) -> List<TestClient> {
   (operator, job) = (signed_in("admin"), cover_job(layout: layout))
   expect operator.send(Server.press.post(job)) == 1
