@@ -1,4 +1,5 @@
 // Lands the entries on the sheet in the order that they were pulled, and skips those with no place.
+import ../share/cutting
 import ../share/geometry { Length, Rect }
 import ../share/guillotine { can_be_parted }
 import ../share/piece { Piece, Spot }
@@ -243,6 +244,18 @@ pub proof fn no_piece_is_sliced(pulls: [Pull], layout: Layout) {
       prove boxes(pulls) == boxes(earlier)
     }
   }
+}
+
+// Nor is the operator left to work out the cuts for a new draw by hand.
+pub proof fn no_draw_lacks_a_list(pulls: [Pull], layout: Layout, pieces: [Rect]) {
+  require layout.flaw() is none and are_well_placed(pulls, layout)
+  require guillotine.lie_within(pieces, boxes(pulls)) and pieces.size <= Size.max_items()
+  claim if cutting.list_cuts(layout, pieces) returns list { list is not none }
+
+  no_piece_is_sliced(pulls, layout)
+  guillotine.trimming_keeps_them_apart(pieces, boxes(pulls))
+  prove every box in boxes(pulls) { layout.spare.contains(box) }
+  prove every piece in pieces { layout.spare.contains(piece) }
 }
 
 // The width and the height that are left of a box once it's trimmed, with the grain along the
