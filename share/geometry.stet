@@ -41,7 +41,7 @@ pub fn Rect.overlaps(self, other: Rect) -> Bool {
 // would skip a piece that had room, so each is tied to the paper in both directions.
 
 // Whether the square millimeter at (x, y) is part of this rectangle.
-spec fn Rect.covers(self, x: Int, y: Int) -> Bool {
+pub spec fn Rect.covers(self, x: Int, y: Int) -> Bool {
   @left <= x < @left + @width and @top <= y < @top + @height
 }
 

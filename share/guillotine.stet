@@ -92,6 +92,25 @@ pub fn previous_clear(from: Line, boxes: [Rect]) -> Line {
 
 // ## What it means that boxes can be parted
 
+// Whether some square millimeter of the box is on this side of the line.
+spec fn has_paper(box: Rect, line: Line, half: Half) -> Bool {
+  any x: Int {
+    any y: Int {
+      box.covers(x, y)
+        and ((if line.direction is :down { x } else { y }) < line.at) == (half is :before)
+    }
+  }
+}
+
+// The code and its claims share these two tests, so each is tied to the paper.
+pub proof fn to_cross_is_to_leave_paper_on_both_sides(line: Line, box: Rect) {
+  claim line.crosses(box) == (has_paper(box, line, :before) and has_paper(box, line, :after))
+  claim line.leaves(box, :before) != has_paper(box, line, :after)
+  claim line.leaves(box, :after) != has_paper(box, line, :before)
+
+  prove box.covers(box.left, box.top) and box.covers(box.right() - 1, box.bottom() - 1)
+}
+
 // The line crosses none of the boxes, and has some on each side.
 pub spec fn Line.parts(self, boxes: [Rect]) -> Bool {
   @is_clear_of(boxes)
