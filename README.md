@@ -1,6 +1,6 @@
 # The Spare Corner Draw
 
-A printing cooperative's lottery for the unused space on its press sheets. The operator posts a cover job, and each member enters one small piece, sealed. When she starts the draw, the winners land one by one on a drawing of the sheet, on every screen that has the job open. Losing earns an extra slip, and past sheets are kept in a sample book.
+A printing cooperative's lottery for the unused space on its press sheets. The operator posts a cover job, and each member enters one small piece, sealed. When she starts the draw, the winners land one by one on a drawing of the sheet, on every screen that has the job open. They land only where a guillotine can part them, and the result lists the cuts. Losing earns an extra slip, and past sheets are kept in a sample book.
 
 SPEC.md is the brief. NOTES.md has the rules, and what the owner has settled.
 
@@ -25,12 +25,18 @@ For every change that the server can save, including the samples. The store also
 - A saved piece fits the empty spare corner with its bleed, and adds no ink (2). While anyone is entered, the sheet doesn't change and the run isn't shortened (4).
 - A draw has each of its job's entries once, as it was entered, and no others (7).
 - Winners never overlap, bleed included. They stay in the spare corner and never touch the cover (8).
-- A winner has the size that was entered. It's turned only if that was allowed, and there was no room with the grain (9). It takes the highest free place, and then the leftmost.
-- A piece is skipped only if there's no place for it, to the millimeter, beside the earlier winners (10).
+- Straight cuts from edge to edge can part the winners, crossing no winner or bleed (15). A *place* is a gap where that would hold of a piece and the earlier winners.
+- A winner has the size that was entered. It's turned only if that was allowed, and it had no place with the grain (9). It takes the highest place, and then the leftmost.
+- A piece is skipped only if there's no place for it, to the millimeter. It's saved as having no clean cut just if it had a gap, lying in a way that it allows (10).
 - Each draw takes the next number (12). In it you have one slip, and one more for each saved draw that you've lost since you last won (11).
 - Nobody is given a name that someone else has, or an invisible one (13, 14). Which names count as the same, or as invisible, is only tested.
 
-"Overlap", "stay in" and "touch" are proved to mean just what they do on paper, square millimeter by square millimeter.
+"Overlap", "stay in", "touch" and "cross" are proved to mean just what they do on paper, square millimeter by square millimeter.
+
+For every cutting list, including an earlier draw's (16):
+- Each cut takes the sheet, or a part that an earlier cut left and that no other has taken. Every winner ends up as a part of exactly its own size, and no cut passes through a winner or the cover.
+- A new draw always has a list.
+- That's proved of the cuts that are worked out from the winners' trimmed edges. Taking off the bleed, the order of the cuts, and the words and distances in each row are only tested.
 
 That nobody picks the order:
 - A draw that an operator starts gets a new seed from the system. The hat is emptied once, with that seed and the saved slips, and the entries land in just the order that they came out.
@@ -51,9 +57,9 @@ That the server doesn't just refuse:
 - The lottery holds an operator's draw for any open job that has an entry.
 
 ## Where the proofs stop
-- They cover calls that return, so they don't rule out a panic. They trust Stet's store, and that sign-in finds the right user. They don't cover the page.
-- They take time to be unlimited, and a request gets 10 seconds. A draw's speed is only tested. With 1,000 small pieces on a large sheet, it takes under 2 seconds.
-- They're about the changes that this release makes. Of the rows that it starts with, only the draws' numbers are checked. So a name that was already shared, or a run that was already cut, stays that way.
+- They cover calls that return, so they don't rule out a panic. They trust Stet's store, and that sign-in finds the right user. They don't cover the page, apart from working out the cuts.
+- They take time to be unlimited, and a request gets 10 seconds. A draw's speed is only tested. On a large sheet, 300 mixed pieces take under a tenth of a second, and 1,000 small ones under 2 seconds. The result for 1,000 takes a few seconds to open.
+- They're about the changes that this release makes. Of the rows that it starts with, only the draws' numbers are checked. So a name that was already shared, a run that was already cut, or a draw that can't be parted stays that way.
 - The proofs of secrecy cover the exports that src/privacy.stet lists. Those leave out starting a draw, signing in, passwords, the People screen and the live refresh. They say nothing of how long a reply takes.
 
 ## What's checked or only tested
@@ -62,16 +68,16 @@ That the server doesn't just refuse:
 - The routes, including any new one, are also tested for leaks, by comparing servers that differ only in an entry. That leaves out an operator's loading the samples, and her starting a draw while the entry's own job is open.
 - The live refresh is tested: when someone enters, changes or withdraws a piece, another member's open screen is sent the same bytes as before, and no sooner or later, to a tenth of a second. That's on a simulated clock. A real server's next reply is slower after anyone saves anything: with 250 draws, about 15 ms in place of 1. The owner accepts that.
 - That the hat's odds follow the slips is tested. So are the slips that the screens show, and that a valid change, withdrawal, correction, renaming, invitation or press of **Start the draw** gets through.
-- So are the screens, the accounts, races, lost replies, crashes and restarts, that an admin from the settings gets a free name, and that data with shared names still opens.
+- So are the screens, the accounts, races, lost replies, crashes and restarts, that an admin from the settings gets a free name, and that data with shared names or unchecked cuts still opens.
 
 Whoever runs the server can read its data, and an operator could invite a made-up member. Both are trusted not to.
 
 ## Finding your way
-- share/ has what the page and the server both use: rectangles, sheets, and whether a piece fits.
-- src/ is the server. state.stet has the data and lists its rules, and access.stet says who sees what. A draw is lottery.stet, which uses history.stet, hat.stet, landing.stet and packing.stet. names.stet gives out names, and privacy.stet has the proofs of secrecy. src/scenes/ tests the screens.
+- share/ has what the page and the server both use: rectangles, sheets, whether a piece fits, what a guillotine can do, and the cutting list, which the page works out and nothing saves.
+- src/ is the server. state.stet has the data and lists its rules, and access.stet says who sees what. A draw is lottery.stet, which uses history.stet, hat.stet and landing.stet. That finds a place with room.stet and parting.stet, and asks packing.stet whether a skipped piece had a gap. names.stet gives out names, and privacy.stet has the proofs of secrecy. src/scenes/ tests the screens.
 - site/src/ is the page, which starts in app.stet.
 
-The page uses Stet's look, data_table, zoomable, combobox, dialog, toasts, tooltips, avatar and icons. It leaves out menus and shortcuts, since no screen has more than a few commands, and tabs, since each screen has its own address. The order of a draw is a plain list, since it mustn't be sorted. There are no uploads: a draw needs only sizes and inks, and winners hand their artwork to the operator.
+The page uses Stet's look, data_table, zoomable, combobox, dialog, toasts, tooltips, avatar and icons. It leaves out menus and shortcuts, since no screen has more than a few commands, and tabs, since each screen has its own address. The order of a draw is a plain list, since it mustn't be sorted. The cutting list's drawing doesn't zoom, since a picked cut could then be out of its frame. There are no uploads: a draw needs only sizes and inks, and winners hand their artwork to the operator.
 
 ## Putting it online
 Stet's pages are experimental, and `stet doc KNOWN.pages` lists their known bugs.
@@ -79,6 +85,6 @@ Stet's pages are experimental, and `stet doc KNOWN.pages` lists their known bugs
 For a hosting service, run `stet release --verify --target x86_64-linux-gnu` and then `stet deploy docker`, which adds a Dockerfile and out/backup. Ship everything in out/, and give it these settings. `stet doc DEPLOY BACKUPS` has the rest.
 - HOST=0.0.0.0 serves other machines, and PORT is 8080 by default. HOSTS lists the names that people call it by, separated by commas, such as notes.example.com or a router's nas.lan or nas.fritz.box. The server refuses any other, apart from an address or a local name such as localhost.
 - STET_BEHIND_PROXY=https says that a proxy in front of it handles TLS. With no proxy, as on a local network, set it to `none`. Passwords and cookies then travel unencrypted.
-- DATA is the folder that it saves in, which has to be on a disk that lasts. After the first start, set DATA_THERE=1, so that it won't start empty if that disk is missing. Back it up with `out/backup --from FOLDER --to NEW_FOLDER`, and never with cp.
+- DATA is the folder that it saves in, which has to be on a disk that lasts. After the first start, set DATA_THERE=1, so that it won't start empty if that disk is missing. Back it up with `out/backup --from FOLDER --to NEW_FOLDER`, and never with cp. Take a backup before upgrading from a release that didn't check cuts, since that one won't start once a piece has had no clean cut.
 - ADMIN_EMAIL and ADMIN_PASSWORD add an admin. Use an address that's yours, since its mail can reset the password. If no admin can sign in, a new address adds another. Each is called the first free of "Admin", "Admin 2" and so on.
 - SMTP is the mail relay's HOST:PORT, and SMTP_LOGIN is user:password@HOST if it needs a login. MAIL_FROM is the sender's address, and SITE_URL is where a mail's links lead.
