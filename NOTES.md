@@ -1,7 +1,8 @@
 # Notes
 
 ## Open questions for the owner
-None.
+- **Should a piece stay in the draw if a size limit that it's over is set later?** The ticket doesn't say. For now it stays, and can win. Refusing the limit would let the operator find a sealed piece's size by trying limits (3), and removing or skipping the piece would break rule 1, 7 or 10. To be rid of one, she can call the job off and post it again with the limit.
+- **May the owner of such a piece change only its title, inks or turning?** For now they can't, since no piece over the limit is accepted. They can keep it as it is, bring it within the limit, or withdraw it.
 
 ## Rules that always hold
 Who may do what:
@@ -37,9 +38,17 @@ Cutting:
 15. The winners of every new draw can be *parted*: a straight cut from edge to edge, and then such cuts on each part, can leave each alone, crossing no winner or bleed. A cut may run where two bleeds meet.
 16. Following a cutting list gives every winner at exactly its trimmed size, and never cuts the cover.
 
+Size limits:
+
+17. No new or changed piece is accepted that's over its job's size limit, and the limit never stops one that's within it. A piece is *within* it if its shorter trimmed side is no more than the limit's shorter side, and its longer no more than the limit's longer. Grain, bleed and turning make no difference.
+18. An operator can set, change or clear a limit for as long as the job is open. What has been entered makes no difference to that, and stays as it is.
+
 ## Other rules that a user would notice
 - Measurements are whole millimeters, up to 3,000, from the sheet's top left corner. A piece is at least 10 mm each way.
 - A piece's size is its trimmed size. The job sets the bleed, up to 10 mm, which is added on all four sides. Two bleeds may meet edge to edge.
+- A size limit is optional. It has two sides or none, each from 10 to 3,000 mm, and may be larger than the spare corner. It isn't one of the measurements that rule 4 fixes. A new job's form starts with none, and emptying both sides clears it.
+- A job's limit is shown beside its run and bleed, and in the entry form, shorter side first. A job with none says nothing of limits to members.
+- A piece's missing ink is named before the limit, and the limit before whether it fits. A change of limit never stops an entry that's within the new one, even at the first press.
 - The cover's rectangle includes its own bleed and marks. The spare corner has to be at least 1 mm clear of it, with room for the smallest piece.
 - The grain runs along a piece's height. "For the plate" calls a piece "Upright" if its height runs down the sheet, and otherwise "On its side".
 - A winner takes the highest place, and then the leftmost. It's never moved to make room for a later one, but no cut is fixed before the draw ends.
@@ -68,7 +77,7 @@ Cutting:
 
 The owner has settled these:
 - Extra slips add up, with no cap. They wait for you if you sit a draw out, and a win spends them all.
-- A piece of any size that fits may enter, even one that fills the corner.
+- Unless the job has a size limit, a piece of any size that fits may enter, even one that fills the corner.
 - A job's title, note and plate date can be corrected until the draw. Entrants aren't told.
 - A disabled member's piece is still drawn.
 - The samples count. A real member can enter a sample job, and earn or spend slips there.
