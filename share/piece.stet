@@ -11,6 +11,13 @@ pub type Side = Int where shortest_side <= it <= 3_000, "Enter whole millimeters
 // The size is after trimming. The grain is meant to run along the height.
 pub data Piece { title: PieceTitle, width: Side, height: Side, inks: Inks, may_turn: Bool }
 
+// The largest trimmed size that a job takes, either way round. Its sides may come in either order.
+pub data SizeLimit { one_side: Side, other_side: Side }
+
+pub fn SizeLimit.shorter(self) -> Side { min(@one_side, @other_side) }
+pub fn SizeLimit.longer(self) -> Side { max(@one_side, @other_side) }
+pub fn SizeLimit.label(self) -> Text { "{@shorter()} × {@longer()} mm" }
+
 // Where a winner is printed. `box` includes its bleed.
 pub data Spot { box: Rect, is_turned: Bool }
 

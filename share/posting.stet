@@ -1,5 +1,6 @@
 // What the operator says about a job.
 import time
+import ./piece { SizeLimit }
 import ./sheet { Sheet }
 
 pub type Title = Text
@@ -14,4 +15,5 @@ pub data Posting {
   run_length: RunLength,
   plates_on: time.Date,
   sheet: Sheet,
+  size_limit: SizeLimit? = none,  // Unlike the sheet, this can change after someone has entered.
 }

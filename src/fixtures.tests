@@ -3,7 +3,7 @@ import calls { Edit, ExportCall, Seen }
 import time
 import server/scenarios { TestClient }
 import ../share/geometry { Length, Rect }
-import ../share/piece { Piece, PieceTitle, Side }
+import ../share/piece { Piece, PieceTitle, Side, SizeLimit }
 import ../share/posting { Posting, RunLength, Title }
 import ../share/sheet { Layout, Sheet }
 import ./account { signed_in }
@@ -60,6 +60,13 @@ pub fn cover_job(
   }
 }
 
+pub fn limit(one_side: Side, other_side: Side) -> SizeLimit { SizeLimit { one_side, other_side } }
+
+// The most that fits on this job's sheet is 194 × 414.
+pub fn limited_job(size_limit: SizeLimit?) -> Posting {
+  Posting { ..cover_job(layout: usual_sheet()), size_limit }
+}
+
 pub fn card(title: PieceTitle = "Card", width: Side = 54, height: Side = 84) -> Piece {
   Piece { title, width, height, inks: ["Black"], may_turn: false }
 }
@@ -74,12 +81,23 @@ pub fn with_one_job(run_length: RunLength = usual_run) -> TestClient {
   operator
 }
 
+// Posts `limited_job` as job 1, and returns the operator who did.
+pub fn with_limited_job(size_limit: SizeLimit?) -> TestClient {
+  operator = signed_in("admin")
+  expect operator.send(Server.press.post(limited_job(size_limit))) == 1
+  operator
+}
+
 pub fn entering(piece: Piece, job_id: Int = 1, seen_run: RunLength = usual_run) -> ExportCall<()> {
   Server.entries.enter(job_id, Seen.of(cover_job().sheet), Seen.of(seen_run), piece)
 }
 
 pub fn correcting_run(was: RunLength, now: RunLength) -> ExportCall<Posting> {
   Server.press.correct(1, Edit.of(cover_job(run_length: was), cover_job(run_length: now)))
+}
+
+pub fn correcting_limit(was: SizeLimit?, now: SizeLimit?) -> ExportCall<Posting> {
+  Server.press.correct(1, Edit.of(limited_job(was), limited_job(now)))
 }
 
 pub fn drawing(job_id: Int = 1) -> ExportCall<()> {

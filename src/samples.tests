@@ -13,6 +13,7 @@ test "the samples have two open jobs, and three draws with winners and losers" {
     expect ann.send(Server.samples.load()) fails e and e.kind is :forbidden
     operator.send(Server.samples.load())
     expect ann.send(Server.jobs.board()).map(job => job.id) == [4, 5]
+    expect [1, 2, 3, 4, 5].all(id => ann.send(Server.jobs.one(id)).posting.size_limit is none)
     for id in 1..=3 {
       pulls = draw_seen_by(ann, id).pulls
       expect 0 < pulls.count(pull => pull.spot is none) < pulls.size

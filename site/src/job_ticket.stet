@@ -14,6 +14,9 @@ pub view JobTicket(posting: Posting) {
     </div>
     <div><dt>"Spare corner"</dt><dd>"{layout.spare.width} × {layout.spare.height} mm"</dd></div>
     <div><dt>"Bleed"</dt><dd>"{layout.bleed} mm"</dd></div>
+    if posting.size_limit is some(limit) {
+      <div><dt>"Size limit"</dt><dd>{limit.label()}</dd></div>
+    }
   </dl>
   if not posting.note.is_blank() { <p class="note">{posting.note}</p> }
 }
