@@ -54,27 +54,45 @@ pub fn largest_size(layout: Layout) -> (Int, Int) {
   if layout.grain is :down { (width, height) } else { (height, width) }
 }
 
-pub type Objection = needs_ink(Ink) | fits_only_turned | too_large
+pub fn Piece.is_within(self, limit: SizeLimit) -> Bool {
+  min(@width, @height) <= limit.shorter() and max(@width, @height) <= limit.longer()
+}
 
-// Returns why the piece can't be entered for this sheet, or none if it can.
-pub fn Piece.objection(self, sheet: Sheet) -> Objection? {
-  // A piece is accepted exactly when it keeps to the inks and the size that the page advertises.
+pub type Objection = needs_ink(Ink) | over_limit(SizeLimit) | fits_only_turned | too_large
+
+// Returns why the piece can't be entered for a job with this sheet and limit, or none if it can.
+pub fn Piece.objection(self, sheet: Sheet, size_limit: SizeLimit?) -> Objection? {
+  // A piece is accepted exactly when it keeps to the inks and the sizes that the page advertises.
   spec largest = largest_size(sheet.layout)
   spec fits_with_grain = @width <= largest.0 and @height <= largest.1
   spec fits_turned = @height <= largest.0 and @width <= largest.1
   spec has_inks = every ink in @inks { sheet.inks.has(ink) }
-  claim (result is none) == (has_inks and (fits_with_grain or (@may_turn and fits_turned)))
+  spec is_over = size_limit is some(limit) and not could_hide_under(self, limit)
+  claim (result is none)
+    == (has_inks and not is_over and (fits_with_grain or (@may_turn and fits_turned)))
+
+  // A missing ink is named before the limit, and the limit before whether it fits.
+  claim (result is some(:needs_ink(_))) == not has_inks
+  claim (result is some(:over_limit(named)) and size_limit == named) == (has_inks and is_over)
 
   if @inks.first_where(ink => not sheet.inks.has(ink)) is some(ink) { return :needs_ink(ink) }
+  if size_limit is some(limit) and not @is_within(limit) { return :over_limit(limit) }
   if @fits(sheet.layout, is_turned: false) { return none }
   if not @fits(sheet.layout, is_turned: true) { return :too_large }
   if @may_turn { none } else { :fits_only_turned }
+}
+
+// Whether a card of the limit's size could cover the trimmed piece, one way round or the other.
+spec fn could_hide_under(piece: Piece, limit: SizeLimit) -> Bool {
+  (piece.width <= limit.one_side and piece.height <= limit.other_side)
+    or (piece.width <= limit.other_side and piece.height <= limit.one_side)
 }
 
 pub fn Objection.message(self, layout: Layout) -> Text {
   (width, height) = largest_size(layout)
   match self {
     :needs_ink(ink) => "This job doesn't use {ink}, and no ink can be added."
+    :over_limit(limit) => "It's over this job's limit of {limit.label()}, either way round."
     :fits_only_turned =>
       "It fits only against the grain. Let it be turned, or keep it within {width} × {height} mm."
     :too_large => "It's too large. With its bleed, the most that fits is {width} × {height} mm."

@@ -8,12 +8,13 @@ fn objection_to(
   may_turn: Bool = false,
   grain: Grain = :down,
   inks: Inks = ["Black"],
+  limit: SizeLimit? = none,
 ) -> Objection? {
   cover = Rect { left: 0, top: 0, width: 400, height: 300 }
   spare = Rect { left: 500, top: 20, width: 120, height: 200 }
   layout = Layout { width: 640, height: 450, grain, bleed: 3, cover, spare }
   sheet = Sheet { paper: "Munken", shade: :cream, inks: ["Black", "Teal"], layout }
-  Piece { title: "Card", width, height, inks, may_turn }.objection(sheet)
+  Piece { title: "Card", width, height, inks, may_turn }.objection(sheet, limit)
 }
 
 test "a piece has to fit with its bleed, to the millimeter" {
@@ -35,4 +36,18 @@ test "where the grain runs across the sheet, so does a piece's height" {
 test "a piece may use any of the job's inks, and no other" {
   expect objection_to(50, 50, inks: ["Teal", "Black"]) is none
   expect objection_to(50, 50, inks: ["Black", "Gold"]) == :needs_ink("Gold")
+}
+
+test "a limit is on the trimmed size, either way round, whatever the grain or the turning" {
+  (one_side, other_side) = each((60, 90), (90, 60))
+  limit = SizeLimit { one_side, other_side }
+  (may_turn, grain) = (each(false, true), each(Grain.down, Grain.across))
+  for (width, height) in [(60, 90), (90, 60)] {
+    expect objection_to(width, height, may_turn: may_turn, grain: grain, limit: limit) is none
+  }
+
+  for (width, height) in [(61, 61), (10, 91), (91, 10)] {
+    expect objection_to(width, height, may_turn: may_turn, grain: grain, limit: limit)
+      == :over_limit(limit)
+  }
 }

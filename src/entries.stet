@@ -24,7 +24,7 @@ export mutation enter(
       and (old db).entries.row((job_id, user.id)) is none
       and seen.value == posting.sheet
       and seen_run.value <= posting.run_length
-      and piece.objection(posting.sheet) is none {
+      and piece.objection(posting.sheet, posting.size_limit) is none {
     succeeds
   }
 
@@ -78,8 +78,8 @@ spec fn leaves_the_rest(before: State, after: State, own: (Int, Text)) -> Bool {
 pub fn put(edit db: State, job_id: Int, member_id: Str, piece: Piece) {
   claim house_rules.new_pieces_suit(old db, db) and identical(db.jobs, old db.jobs)
 
-  sheet = access.open_job(db, job_id).posting.sheet
-  if piece.objection(sheet) is some(objection) {
+  Posting { sheet, size_limit, .. } = access.open_job(db, job_id).posting
+  if piece.objection(sheet, size_limit) is some(objection) {
     fail calls.invalid(objection.message(sheet.layout))
   }
 

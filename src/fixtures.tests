@@ -92,6 +92,10 @@ pub fn entering(piece: Piece, job_id: Int = 1, seen_run: RunLength = usual_run) 
   Server.entries.enter(job_id, Seen.of(cover_job().sheet), Seen.of(seen_run), piece)
 }
 
+pub fn entering_limited_job(piece: Piece, job_id: Int = 1) -> ExportCall<()> {
+  Server.entries.enter(job_id, Seen.of(limited_job(none).sheet), Seen.of(usual_run), piece)
+}
+
 pub fn correcting_run(was: RunLength, now: RunLength) -> ExportCall<Posting> {
   Server.press.correct(1, Edit.of(cover_job(run_length: was), cover_job(run_length: now)))
 }

@@ -4,7 +4,7 @@ import server/private_rows { Private }
 import server/saved_state { Tx }
 import server/store
 import ../share/piece { Piece }
-import ../share/sheet { Sheet }
+import ../share/posting { Posting }
 import ./history
 import ./landing { Pull }
 import ./names
@@ -83,10 +83,11 @@ pub fn may_change_entries(before: State, after: State, tx: Tx) -> Bool {
   })
 }
 
-pub fn pieces_suit_their_sheets(before: State, after: State) -> Bool {
+// Only a new or changed piece is judged, so one that came before its job's size limit may stay.
+pub fn pieces_suit_their_jobs(before: State, after: State) -> Bool {
   after.entries.all_changes(before.entries, ((job_id, _), _, new_entry) => {
     sealed = new_entry else return true
-    after.jobs.get(job_id) is some(job) and suits(sealed, job.posting.sheet)
+    after.jobs.get(job_id) is some(job) and suits(sealed, job.posting)
   })
 }
 
@@ -95,13 +96,14 @@ pub spec fn new_pieces_suit(before: State, after: State) -> Bool {
   every key: (Int, Text) {
     if after.entries.row(key) is some(sealed)
         and not identical(before.entries.row(key), after.entries.row(key)) {
-      after.jobs.row(key.0) is some(job) and suits(sealed, job.posting.sheet)
+      after.jobs.row(key.0) is some(job) and suits(sealed, job.posting)
     }
   }
 }
 
-fn suits(sealed: Private<Entry>, sheet: Sheet) -> Bool {
-  contents(sealed) is some(entry) and entry.piece.objection(sheet) is none
+fn suits(sealed: Private<Entry>, posting: Posting) -> Bool {
+  contents(sealed) is some(entry)
+    and entry.piece.objection(posting.sheet, posting.size_limit) is none
 }
 
 pub fn entries_are_in_time(before: State, after: State) -> Bool {

@@ -75,7 +75,7 @@ fn pieces_for(sheet: Sheet, edit rng: Rng) -> List<(Member, Piece)> {
       may_turn: design.may_turn,
     }
 
-    if piece.objection(sheet) is none { pieces.push((member, piece)) }
+    if piece.objection(sheet, size_limit: none) is none { pieces.push((member, piece)) }
   }
 
   pieces

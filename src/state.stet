@@ -116,8 +116,8 @@ pub State is saved_state.Stored {
     proved require kept_owners
 
     kept_pieces = tx.keeps_rule(
-      "a piece fits the spare corner, and adds no ink",
-      house_rules.pieces_suit_their_sheets(before, after),
+      "a new or changed piece is within the size limit, fits the spare corner, and adds no ink",
+      house_rules.pieces_suit_their_jobs(before, after),
     )
     proved require kept_pieces
 

@@ -3,7 +3,7 @@
 import ../share/geometry { Length, Offset, Rect }
 import ../share/piece { Spot }
 import ../share/sheet { Layout }
-import ./fixtures { card, cover_job, plain_layout, poster }
+import ./fixtures { card, cover_job, limit, plain_layout, poster }
 import ./hat { Entrant, Slips }
 import ./landing { Pull }
 
@@ -100,6 +100,18 @@ test "a piece fits the spare corner, and adds no ink" {
   expect broken_rule(with_job(), "ann", db => put_entry(edit db, "ann", piece))
     .contains("adds no ink")
   expect broken_rule(State {}, "ann", db => put_entry(edit db, "ann")).contains("adds no ink")
+}
+
+test "a new or changed piece is within the size limit, but an earlier one may be over it" {
+  limited = Job { posting: Posting { ..cover_job(), size_limit: limit(83, 54) } }
+  expect broken_rule(with_anns_entry(), "olga", db => db.jobs.put(1, limited)) == ""
+
+  var before = with_anns_entry()
+  before.jobs.put(1, limited)
+  member = each("ann", "bo")
+  expect broken_rule(before, member, db => put_entry(edit db, member, card(height: 83))) == ""
+  expect broken_rule(before, member, db => put_entry(edit db, member, card("New")))
+    .contains("size limit")
 }
 
 fn with_two_entries() -> State {

@@ -62,7 +62,11 @@ view NewEntry(job: ShownJob) {
     >
       <h2>"Enter a piece"</h2>
       <drafts.Autosave name="new piece"/>
-      <PieceFields piece={edit @draft} sheet={job.posting.sheet}/>
+      <PieceFields
+        piece={edit @draft}
+        sheet={job.posting.sheet}
+        size_limit={job.posting.size_limit}
+      />
       if @was_cut {
         <p class="alert warning" role="status">
           "The run is now {@run.with_noun("sheet", "sheets")}."
@@ -130,7 +134,11 @@ view ChangedEntry(job: ShownJob, piece: Piece, on.close) {
     >
       <h2>"Change your piece"</h2>
       <drafts.Autosave name="changed piece"/>
-      <PieceFields piece={edit @draft} sheet={job.posting.sheet}/>
+      <PieceFields
+        piece={edit @draft}
+        sheet={job.posting.sheet}
+        size_limit={job.posting.size_limit}
+      />
       <footer>
         <button class="primary">"Save"</button>
         <button

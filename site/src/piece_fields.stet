@@ -1,7 +1,7 @@
 // The fields that describe a piece, and a picture of it on the empty sheet.
 import editing { Draft }
 import ../../share/geometry { Length, Rect }
-import ../../share/piece { Piece, Side, Spot, largest_size }
+import ../../share/piece { Piece, Side, SizeLimit, Spot, largest_size }
 import ../../share/posting { Posting }
 import ../../share/sheet { Layout, Sheet }
 import ./inks { InkName }
@@ -15,7 +15,7 @@ table UsualSize | label: Str      | width: Side | height: Side {
   tag           | "Tag"           | 45          | 90
 }
 
-pub view PieceFields(edit piece: Draft<Piece>, sheet: Sheet) {
+pub view PieceFields(edit piece: Draft<Piece>, sheet: Sheet, size_limit: SizeLimit?) {
   live has_missing_ink = @piece.inks.any(ink => not sheet.inks.any(it => it == ink.text()))
 
   // If the operator takes an ink off the job, its box goes, and nobody could untick it. A draft
@@ -50,7 +50,7 @@ pub view PieceFields(edit piece: Draft<Piece>, sheet: Sheet) {
     <Field label="Width (mm)" inputmode="numeric" value={edit @piece.width} required/>
     <Field label="Height (mm)" inputmode="numeric" value={edit @piece.height} required/>
   </div>
-  <FitAdvice piece={sketch(@piece, sheet)} sheet={sheet}/>
+  <FitAdvice piece={sketch(@piece, sheet)} sheet={sheet} size_limit={size_limit}/>
   <label>
     <input type="checkbox" checked={edit @piece.may_turn}/>"It may be turned against the grain"
   </label>
@@ -77,18 +77,23 @@ pub fn sketch(draft: Draft<Piece>, sheet: Sheet) -> Piece? {
   }
 }
 
-view FitAdvice(piece: Piece?, sheet: Sheet) {
+view FitAdvice(piece: Piece?, sheet: Sheet, size_limit: SizeLimit?) {
   (width, height) = largest_size(sheet.layout)
 
   <p class="advice" aria-live="polite">
     if piece is some(typed) {
-      if typed.objection(sheet) is some(objection) {
+      if typed.objection(sheet, size_limit) is some(objection) {
         <span class="danger">{objection.message(sheet.layout)}</span>
       } else if typed.fits(sheet.layout, is_turned: false) {
         <span class="success">"It fits, with the grain running along its height."</span>
       } else {
         <span class="warning">"It fits, but only turned against the grain."</span>
       }
+    } else if size_limit is some(limit) {
+      <span class="muted">
+        "Give its trimmed size, within this job's limit of {limit.label()}, either way round. "
+        "It also has to fit in {width} × {height} mm. The grain runs along its height."
+      </span>
     } else {
       <span class="muted">
         "Give its trimmed size, up to {width} × {height} mm. The grain runs along its height."

@@ -1,11 +1,11 @@
 // An operator sets, changes and clears a job's size limit.
 import calls { Seen }
-import json
 import test_tabs { css }
 import server/scenarios { becomes_true }
 import ../account { joined, signed_in }
-import ../entries
-import ../fixtures { card, correcting_limit, limit, limited_job, refusal, with_limited_job }
+import ../fixtures {
+  card, correcting_limit, entering_limited_job, limit, limited_job, refusal, with_limited_job,
+}
 import ../jobs
 import ../main { play }
 import ../press { Stakes }
@@ -32,7 +32,7 @@ test "a member can't set a limit, and nobody can once the job is drawn or called
     (job, setting) = (limited_job(none), correcting_limit(none, limit(105, 180)))
     expect ann.send(setting) fails e and e.kind is :forbidden
 
-    ann.send(Server.entries.enter(1, Seen.of(job.sheet), Seen.of(job.run_length), card()))
+    ann.send(entering_limited_job(card()))
     if each(false, true) {
       operator.send(Server.press.start_draw(1, Seen.of(job)))
       expect refusal(operator, setting).contains("it's final")

@@ -1,0 +1,130 @@
+// A member's piece has to be within its job's size limit.
+import calls { Edit, Seen }
+import test_tabs { BrowserTab, css }
+import server/scenarios { becomes_true, wait }
+import ../../share/piece { Piece }
+import ../account { joined }
+import ../entries
+import ../fixtures {
+  card, cards, correcting_limit, draw_seen_by, entering_limited_job, limit, limited_job, refusal,
+  with_limited_job,
+}
+import ../jobs
+import ../main { play }
+import ../press
+import ./helpers { fill_in_card, says }
+
+with scenarios, test_tabs
+
+fn over(limit: Str) -> Text {
+  "It's over this job's limit of {limit} mm, either way round."
+}
+
+fn type_size(tab: BrowserTab, width: Int, height: Int) {
+  tab.type("Width (mm)", "{width}")
+  tab.type("Height (mm)", "{height}")
+}
+
+test "a piece is accepted just if it's within the limit, though it's sent without the form" {
+  play(() => {
+    (_, ann) = (with_limited_job(limit(180, 105)), joined("ann"))
+    for piece in cards([(105, 180), (180, 105), (148, 105), (50, 180)]) {
+      ann.send(entering_limited_job(piece))
+      ann.send(Server.entries.withdraw(1, Seen.of(piece)))
+    }
+
+    for piece in cards([(106, 106), (50, 181), (181, 50)]) {
+      for may_turn in [false, true] {
+        expect refusal(ann, entering_limited_job(Piece { ..piece, may_turn })) == over("105 × 180")
+      }
+    }
+
+    expect ann.send(Server.jobs.one(1)).my_piece is none
+  })
+}
+
+test "a missing ink is named before the limit, and the limit before whether it fits" {
+  play(() => {
+    (operator, ann) = (with_limited_job(limit(180, 105)), joined("ann"))
+    huge = card(width: 300, height: 500)
+    expect refusal(ann, entering_limited_job(huge)) == over("105 × 180")
+    expect refusal(ann, entering_limited_job(Piece { ..huge, inks: ["Gold"] }))
+      == "This job doesn't use Gold, and no ink can be added."
+
+    _ = operator.send(correcting_limit(limit(180, 105), limit(300, 500)))
+    expect refusal(ann, entering_limited_job(card(width: 200, height: 450)))
+      == "It's too large. With its bleed, the most that fits is 194 × 414 mm."
+    wide = card(width: 200, height: 100)
+    expect refusal(ann, entering_limited_job(wide)).starts_with("It fits only against the grain.")
+    ann.send(entering_limited_job(Piece { ..wide, may_turn: true }))
+  })
+}
+
+test "the form gives the limit before a size is typed, and says as it's typed if it's over" {
+  play(() => {
+    (_, tab) = (with_limited_job(limit(180, 105)), joined("ann").open_tab("/jobs/1"))
+    expect tab.has_text(css(".advice"), "limit of 105 × 180 mm, either way round.")
+    expect tab.has_text(css(".advice"), "fit in 194 × 414 mm")
+    type_size(tab, 106, 106)
+    expect tab.texts(css(".advice")) == [over("105 × 180")]
+    type_size(tab, 106, 105)
+    expect tab.texts(css(".advice")) == ["It fits, with the grain running along its height."]
+  })
+}
+
+test "a change is judged by the limit that the job has now" {
+  play(() => {
+    (operator, ann) = (with_limited_job(limit(180, 105)), joined("ann"))
+    ann.send(entering_limited_job(card(width: 85, height: 55)))
+    tab = ann.open_tab("/jobs/1")
+    tab.click("Change")
+    type_size(tab, 190, 400)
+    expect tab.texts(css(".advice")) == [over("105 × 180")]
+    tab.click("Save")
+    expect tab.texts(css(".form-error")) == [over("105 × 180")] and tab.value("Width (mm)") == "190"
+    expect ann.send(Server.jobs.one(1)).my_piece == card(width: 85, height: 55)
+
+    _ = operator.send(correcting_limit(limit(180, 105), limit(150, 210)))
+    type_size(tab, 148, 210)
+    tab.click("Save")
+    expect ann.send(Server.jobs.one(1)).my_piece == card(width: 148, height: 210)
+    tab.click("Change")
+    type_size(tab, 190, 400)
+    tab.click("Save")
+    expect tab.texts(css(".form-error")) == [over("150 × 210")]
+
+    _ = operator.send(correcting_limit(limit(150, 210), none))
+    tab.click("Save")
+    expect tab.is_visible("190 × 400 mm, with the grain only") and not says(tab, "limit")
+  })
+}
+
+test "a limit that's set while forms are open stops only the piece that's over it" {
+  set_time_limit(3m)
+  play(() => {
+    (operator, ann, bo, cy) = (with_limited_job(none), joined("ann"), joined("bo"), joined("cy"))
+    ann.send(entering_limited_job(card(width: 85, height: 55)))
+    (bos, cys) = (bo.open_tab("/jobs/1", browser: "bo"), cy.open_tab("/jobs/1", browser: "cy"))
+    fill_in_card(bos)
+    type_size(bos, 148, 105)
+    fill_in_card(cys)
+    type_size(cys, 45, 90)
+    limited = operator.send(correcting_limit(none, limit(60, 90)))
+
+    // Their screens may have heard of it by now, or not.
+    wait(each(0s, 5s))
+    cys.click("Put it in the hat")
+    expect cy.send(Server.jobs.one(1)).my_piece == card(width: 45, height: 90)
+    bos.click("Put it in the hat")
+    expect bos.texts(css(".form-error")) == [over("60 × 90")]
+    expect ["Title of the piece", "Width (mm)", "Height (mm)"].map(field => bos.value(field))
+      == ["Card", "148", "105"]
+
+    operator.send(Server.press.start_draw(1, Seen.of(limited)))
+    expect draw_seen_by(bo).pulls
+        .filter(pull => pull.spot is not none)
+        .map(pull => pull.member)
+        .sorted()
+      == ["ann", "cy"]
+  })
+}
