@@ -59,6 +59,9 @@ h3:has(+ .fields) { margin-bottom: -0.6rem }
 .advice { font-size: 0.85rem }
 .note { font-family: var(--font-heading); font-size: 1.1rem; font-style: italic; white-space: pre-line }
 
+/* A side that's refused takes the focus, and would otherwise be left under the top bar. */
+html:has(.size-limit) { scroll-padding-top: 6rem }
+
 /* The table that a sheet lies on. */
 .press-bed { display: grid; align-content: center; gap: 0.9rem; margin: 0; padding: clamp(0.9rem, 2.5vw, 1.6rem); border-radius: var(--radius); background: var(--bed); overflow: hidden }
 .press-bed figcaption { color: var(--foreground); font-size: 0.8rem; text-align: center; opacity: 0.75 }

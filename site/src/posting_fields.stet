@@ -2,6 +2,7 @@
 import editing { Draft }
 import text_search
 import widgets/combobox { MultiSelect, Option }
+import ../../share/piece { SizeLimit }
 import ../../share/posting { Posting }
 import ../../share/sheet { Ink, Shade, Sheet }
 import ./inks { Can, InkName, can_of }
@@ -24,6 +25,7 @@ pub view PostingFields(edit posting: Draft<Posting>, is_sheet_fixed: Bool, child
         <Field label="Plate date" type="date" value={edit @posting.plates_on} required/>
       </div>
       <div><label>"Note to members" <textarea value={edit @posting.note}></textarea></label></div>
+      <SizeLimitFields limit={edit @posting.size_limit}/>
       <fieldset class="stack" disabled={is_sheet_fixed}>
         <PaperFields sheet={edit @posting.sheet}/>
         <MeasurementFields layout={edit @posting.sheet.layout}/>
@@ -32,6 +34,34 @@ pub view PostingFields(edit posting: Draft<Posting>, is_sheet_fixed: Bool, child
     </div>
     <Preview posting={@posting}/>
   </div>
+}
+
+view SizeLimitFields(edit limit: Draft<SizeLimit?>) {
+  // A limit with both sides emptied is no limit. With one, the form asks for the other.
+  fn follow_sides() {
+    @limit.switch(not (@limit.one_side.text().is_blank() and @limit.other_side.text().is_blank()))
+  }
+
+  <fieldset class="size-limit stack tight">
+    <legend>"Size limit"</legend>
+    <div class="fields">
+      <Field
+        label="One side (mm)"
+        inputmode="numeric"
+        value={edit @limit.one_side}
+        on.input={follow_sides()}
+      />
+      <Field
+        label="Other side (mm)"
+        inputmode="numeric"
+        value={edit @limit.other_side}
+        on.input={follow_sides()}
+      />
+    </div>
+    <p class="advice muted">
+      "The largest trimmed size, either way round. Give both sides, or neither for no limit. A piece that's already entered stays in the draw, even if it's over."
+    </p>
+  </fieldset>
 }
 
 view PaperFields(edit sheet: Draft<Sheet>) {

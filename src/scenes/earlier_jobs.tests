@@ -54,6 +54,9 @@ test "an earlier job can be given a limit, which it still has after a restart" {
     kill()
     start(["DATA=earlier"])
     expect operator.send(Server.jobs.one(6)).posting == limited
-    expect operator.open_tab("/jobs/6").is_visible("105 × 148 mm")
+    tab = operator.open_tab("/jobs/6")
+    expect tab.is_visible("105 × 148 mm")
+    tab.visit("/post")
+    expect tab.value("One side (mm)") == "" and tab.value("Other side (mm)") == ""
   })
 }

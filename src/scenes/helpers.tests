@@ -35,6 +35,32 @@ pub fn fill_in_card(tab: BrowserTab) {
   tab.click("Black")
 }
 
+pub fn fill_in_cover_job(tab: BrowserTab) {
+  for (field, text) in [
+    ("Book title", "Salt Roads"),
+    ("Run length (sheets)", "1500"),
+    ("Plate date", "2027-03-05"),
+    ("Paper", "Munken 300 gsm"),
+    ("Sheet width", "640"),
+    ("Sheet height", "450"),
+    ("Cover from left", "10"),
+    ("Cover from top", "10"),
+    ("Cover width", "480"),
+    ("Cover height", "300"),
+    ("Spare from left", "500"),
+    ("Spare from top", "20"),
+    ("Spare width", "120"),
+    ("Spare height", "200"),
+  ] {
+    tab.type(field, text)
+  }
+}
+
+pub fn add_ink(tab: BrowserTab, name: Str) {
+  tab.type("Inks", name)
+  tab.press("enter")
+}
+
 // Posts job 1, has a new member enter each piece, and draws them in that order. Returns the
 // members.
 pub fn after_a_draw(pieces: [Piece], layout: Layout = usual_sheet()) -> List<TestClient> {

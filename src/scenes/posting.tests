@@ -1,38 +1,12 @@
-import test_tabs { BrowserTab, css }
+import test_tabs { css }
 import server/scenarios { becomes_true, wait }
 import ../account { joined, signed_in }
 import ../fixtures { card, cover_job, entering, with_one_job }
 import ../jobs
 import ../main { play }
-import ./helpers { drawn, says }
+import ./helpers { add_ink, drawn, fill_in_cover_job, says }
 
 with scenarios, test_tabs
-
-fn fill_in_cover_job(tab: BrowserTab) {
-  for (field, text) in [
-    ("Book title", "Salt Roads"),
-    ("Run length (sheets)", "1500"),
-    ("Plate date", "2027-03-05"),
-    ("Paper", "Munken 300 gsm"),
-    ("Sheet width", "640"),
-    ("Sheet height", "450"),
-    ("Cover from left", "10"),
-    ("Cover from top", "10"),
-    ("Cover width", "480"),
-    ("Cover height", "300"),
-    ("Spare from left", "500"),
-    ("Spare from top", "20"),
-    ("Spare width", "120"),
-    ("Spare height", "200"),
-  ] {
-    tab.type(field, text)
-  }
-}
-
-fn add_ink(tab: BrowserTab, name: Str) {
-  tab.type("Inks", name)
-  tab.press("enter")
-}
 
 test "an operator posts a job, and the next form begins from its measurements" {
   play(() => {
