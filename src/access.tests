@@ -3,8 +3,9 @@ import server/access_test { Customer }
 import server/scenarios { TestClient, anonymous }
 import server/two_worlds
 import ../share/piece { Piece }
+import ../share/posting { Posting }
 import ./account { joined, signed_in }
-import ./fixtures { calling_off, card, cover_job, drawing, entering, with_one_job }
+import ./fixtures { calling_off, card, cover_job, drawing, entering, limit, with_one_job }
 import ./main { play }
 import ./people { invited }
 import ./entries
@@ -71,6 +72,27 @@ test "until the draw, not even an operator can tell what a member has entered" w
         () => ann.post_call(entering(card("Small", 20, 20))),
       )
       try_everything(operator)
+    },
+    except: ["POST /_calls/press/start_draw"],
+  )
+}
+
+test "an operator can't tell a piece's size by setting a limit" with scenarios {
+  set_time_limit(5m)
+  two_worlds.run(
+    play,
+    worlds => {
+      (operator, ann) = (with_one_job(), joined("ann"))
+      _ = worlds.secretly_either(
+        owner: ann,
+        outsiders: [operator],
+        () => ann.post_call(entering(card("Card", 114, 194))),
+        () => ann.post_call(entering(card("Card", 20, 20))),
+      )
+      try_everything(operator)
+      limited = Posting { ..cover_job(), size_limit: limit(60, 90) }
+      expect operator.post_call(Server.press.correct(1, Edit.of(cover_job(), limited))).status()
+        == 200
     },
     except: ["POST /_calls/press/start_draw"],
   )

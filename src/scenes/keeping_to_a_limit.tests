@@ -1,5 +1,6 @@
 // A member's piece has to be within its job's size limit.
 import calls { Edit, Seen }
+import tasks
 import test_tabs { BrowserTab, css }
 import server/scenarios { becomes_true, wait }
 import ../../share/piece { Piece }
@@ -126,5 +127,60 @@ test "a limit that's set while forms are open stops only the piece that's over i
         .map(pull => pull.member)
         .sorted()
       == ["ann", "cy"]
+  })
+}
+
+const large: Piece = card("Poster", 190, 400)
+
+test "a piece that came before a limit that it's over stays in the hat, and can win" {
+  set_time_limit(3m)
+  play(() => {
+    (operator, ann) = (with_limited_job(none), joined("ann"))
+    ann.send(entering_limited_job(large))
+    limited = operator.send(correcting_limit(none, limit(105, 180)))
+    tab = ann.open_tab("/jobs/1")
+    expect tab.is_visible("In the hat") and tab.is_visible("190 × 400 mm, with the grain only")
+
+    operator.send(Server.press.start_draw(1, Seen.of(limited)))
+    expect becomes_true(1m, () => tab.is_visible("You won 1,500 copies of Poster."))
+  })
+}
+
+test "such a piece can be brought within the limit or withdrawn, but isn't accepted again" {
+  play(() => {
+    (operator, ann) = (with_limited_job(none), joined("ann"))
+    ann.send(entering_limited_job(large))
+    _ = operator.send(correcting_limit(none, limit(105, 180)))
+    for changed in [card("Retitled", 190, 400), card("Poster", 106, 180)] {
+      expect refusal(ann, Server.entries.change(1, Edit.of(large, changed))) == over("105 × 180")
+    }
+
+    expect ann.send(Server.jobs.one(1)).my_piece == large
+    if each(false, true) {
+      expect ann.send(Server.entries.change(1, Edit.of(large, card()))) == card()
+    } else {
+      ann.send(Server.entries.withdraw(1, Seen.of(large)))
+      expect refusal(ann, entering_limited_job(large)) == over("105 × 180")
+    }
+  })
+}
+
+test "if a limit and two entries are sent at once, only the piece that's over it can be refused" {
+  set_time_limit(3m)
+  play(() => {
+    (operator, ann, bo) = (with_limited_job(none), joined("ann"), joined("bo"))
+    sent = [
+      ann.new_call(entering_limited_job(large)),
+      operator.new_call(correcting_limit(none, limit(105, 180))),
+      bo.new_call(entering_limited_job(card())),
+    ]
+    simulate(only: [], () => {
+      replies = tasks.map_index(3, i => sent[i].send())
+      expect replies[1].status() == 200 and replies[2].status() == 200
+      job = ann.send(Server.jobs.one(1))
+      expect job.posting == limited_job(limit(105, 180))
+      expect (job.my_piece == large) == (replies[0].status() == 200)
+      expect (job.my_piece is none) == replies[0].contains("over this job's limit")
+    })
   })
 }
