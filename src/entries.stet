@@ -47,6 +47,16 @@ export mutation enter(
 }
 
 export mutation change(user: User, edit db: State, job_id: Int, edited: Edit<Piece>) -> Piece {
+  // A change is judged as a new piece would be, whatever the size of the one that it replaces.
+  claim every wanted: Piece {
+    if (old db).jobs.row(job_id) is some(Job { posting, stage: :open })
+        and access.own_piece(old db, user, job_id) is some(was)
+        and identical(edited, Edit.of(was, wanted)) {
+      succeeds == (wanted.objection(posting.sheet, posting.size_limit) is none)
+        and if succeeds { result == wanted }
+    }
+  }
+
   claim if succeeds { house_rules.was_entered(db.entries, job_id, user.id, result) }
   claim leaves_the_rest(old db, db, (job_id, user.id))
 

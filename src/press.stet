@@ -3,6 +3,7 @@ import calls { Edit, Seen }
 import random
 import time
 import server/backend { After, Staff, Tx }
+import ../share/piece { SizeLimit }
 import ../share/posting { Posting }
 import ../share/sheet { Layout }
 import ./access
@@ -50,6 +51,18 @@ export mutation correct(
   id: Int,
   edited: Edit<Posting>,
 ) -> Posting {
+  // Any limit can be set or cleared on an open job, whatever has been entered.
+  claim every size_limit: SizeLimit? {
+    if (old db).jobs.row(id) is some(Job { posting: was, stage: :open })
+        and was.sheet.layout.flaw() is none
+        and identical(edited, Edit.of(was, Posting { ..was, size_limit })) {
+      succeeds and db.jobs.row(id) == Job { posting: Posting { ..was, size_limit } }
+    }
+  }
+
+  // Nobody loses their place in the draw to a correction.
+  claim identical(db.entries, old db.entries)
+
   saved = access.open_job(db, id).posting
   posting = edited.over(saved)
   if posting.run_length < saved.run_length and db.entries.count_under(id) > 0 {
