@@ -1,6 +1,6 @@
 # The Spare Corner Draw
 
-A printing cooperative's lottery for the unused space on its press sheets. The operator posts a cover job, and each member enters one small piece, sealed. When she starts the draw, the winners land one by one on a drawing of the sheet, on every screen that has the job open. They land only where a guillotine can part them, and the result lists the cuts. Losing earns an extra slip, and past sheets are kept in a sample book.
+A printing cooperative's lottery for the unused space on its press sheets. The operator posts a cover job, with a size limit if she likes, and each member enters one small piece, sealed. When she starts the draw, the winners land one by one on a drawing of the sheet, on every screen that has the job open. They land only where a guillotine can part them, and the result lists the cuts. Losing earns an extra slip, and past sheets are kept in a sample book.
 
 SPEC.md is the brief. NOTES.md has the rules, and what the owner has settled.
 
@@ -23,6 +23,7 @@ For every change that the server can save, including the samples. The store also
 - Only an operator posts, changes or draws a job. A job that's been drawn or called off never changes again, and nor do its entries (5, 6).
 - Only you can enter, change or withdraw your piece (1). The one exception is the sample members' pieces, which an operator loads into an empty app.
 - A saved piece fits the empty spare corner with its bleed, and adds no ink (2). While anyone is entered, the sheet doesn't change and the run isn't shortened (4).
+- A new or changed piece is within the size limit that its job has at that moment (17). A piece that was entered earlier may be over it.
 - A draw has each of its job's entries once, as it was entered, and no others (7).
 - Winners never overlap, bleed included. They stay in the spare corner and never touch the cover (8).
 - Straight cuts from edge to edge can part the winners, crossing no winner or bleed (15). A *place* is a gap where that would hold of a piece and the earlier winners.
@@ -31,7 +32,7 @@ For every change that the server can save, including the samples. The store also
 - Each draw takes the next number (12). In it you have one slip, and one more for each saved draw that you've lost since you last won (11).
 - Nobody is given a name that someone else has, or an invisible one (13, 14). Which names count as the same, or as invisible, is only tested.
 
-"Overlap", "stay in", "touch" and "cross" are proved to mean just what they do on paper, square millimeter by square millimeter.
+"Overlap", "stay in", "touch" and "cross" are proved to mean just what they do on paper, square millimeter by square millimeter. "Within" is proved to mean that a card of the limit's size could cover the trimmed piece, one way round or the other. A missing ink is proved to be the objection before the limit, and the limit before the fit. Their wording is only tested.
 
 For every cutting list, including an earlier draw's (16):
 - Each cut takes the sheet, or a part that an earlier cut left and that no other has taken. Every winner ends up as a part of exactly its own size, and no cut passes through a winner or the cover.
@@ -43,17 +44,19 @@ That nobody picks the order:
 
 That entries stay secret (3):
 - Until its draw, your entry makes no difference to what another member is told about the jobs, the book or the slips. Nor does it affect what happens when they enter, change or withdraw a piece, or change their name. That covers refusals too.
-- The same goes for an operator, who may learn how many entries there are, but not whose, and for her posting, correcting or calling off a job. Once there's a job, loading the samples is always refused.
+- The same goes for an operator, who may learn how many entries there are, but not whose, and for her posting, correcting or calling off a job. So trying size limits tells her nothing of a piece. Once there's a job, loading the samples is always refused.
 
 That a winner gets the run that they entered for (4):
 - An entry is saved only if the job's run is at least the one that its request says was shown. That the page sends the longest run that it showed is only tested.
 
 That no entry is lost by accident:
 - Entering, changing or withdrawing a piece leaves every other entry as it was, including your own in other jobs.
+- Correcting a job, or its size limit, leaves every entry as it was (18).
 - A job is called off only if the request has its current details, and its current count of entries.
 
 That the server doesn't just refuse:
-- If you have no piece in an open job, and have seen its current sheet and no longer a run than it has, any piece that fits and adds no ink is accepted, and saved as you gave it.
+- If you have no piece in an open job, and have seen its current sheet and no longer a run than it has, any piece that fits, adds no ink and is within any size limit is accepted, and saved as you gave it. So is a change to such a piece, if you've seen your current one and the job is open.
+- If an operator has seen an open job's current details, her correction of just its size limit is saved, whatever has been entered (18). That takes the job's saved layout to be one that could be posted.
 - The lottery holds an operator's draw for any open job that has an entry.
 
 ## Where the proofs stop
@@ -67,13 +70,13 @@ That the server doesn't just refuse:
 - Entries are sealed, and the compiler checks that only the owner's lookup, the draw and the store's rules can open one. It also checks that only starting a draw and loading the samples can hold a draw.
 - The routes, including any new one, are also tested for leaks, by comparing servers that differ only in an entry. That leaves out an operator's loading the samples, and her starting a draw while the entry's own job is open.
 - The live refresh is tested: when someone enters, changes or withdraws a piece, another member's open screen is sent the same bytes as before, and no sooner or later, to a tenth of a second. That's on a simulated clock. A real server's next reply is slower after anyone saves anything: with 250 draws, about 15 ms in place of 1. The owner accepts that.
-- That the hat's odds follow the slips is tested. So are the slips that the screens show, and that a valid change, withdrawal, correction, renaming, invitation or press of **Start the draw** gets through.
-- So are the screens, the accounts, races, lost replies, crashes and restarts, that an admin from the settings gets a free name, and that data with shared names or unchecked cuts still opens.
+- That the hat's odds follow the slips is tested. So are the slips that the screens show, and that a valid withdrawal, other correction, renaming, invitation or press of **Start the draw** gets through.
+- So are the screens, the accounts, races, lost replies, crashes and restarts, that an admin from the settings gets a free name, and that data with shared names, with unchecked cuts or from before size limits still opens.
 
 Whoever runs the server can read its data, and an operator could invite a made-up member. Both are trusted not to.
 
 ## Finding your way
-- share/ has what the page and the server both use: rectangles, sheets, whether a piece fits, what a guillotine can do, and the cutting list, which the page works out and nothing saves.
+- share/ has what the page and the server both use: rectangles, sheets, size limits, whether a piece fits, what a guillotine can do, and the cutting list, which the page works out and nothing saves.
 - src/ is the server. state.stet has the data and lists its rules, and access.stet says who sees what. A draw is lottery.stet, which uses history.stet, hat.stet and landing.stet. That finds a place with room.stet and parting.stet, and asks packing.stet whether a skipped piece had a gap. names.stet gives out names, and privacy.stet has the proofs of secrecy. src/scenes/ tests the screens.
 - site/src/ is the page, which starts in app.stet.
 
@@ -85,6 +88,6 @@ Stet's pages are experimental, and `stet doc KNOWN.pages` lists their known bugs
 For a hosting service, run `stet release --verify --target x86_64-linux-gnu` and then `stet deploy docker`, which adds a Dockerfile and out/backup. Ship everything in out/, and give it these settings. `stet doc DEPLOY BACKUPS` has the rest.
 - HOST=0.0.0.0 serves other machines, and PORT is 8080 by default. HOSTS lists the names that people call it by, separated by commas, such as notes.example.com or a router's nas.lan or nas.fritz.box. The server refuses any other, apart from an address or a local name such as localhost.
 - STET_BEHIND_PROXY=https says that a proxy in front of it handles TLS. With no proxy, as on a local network, set it to `none`. Passwords and cookies then travel unencrypted.
-- DATA is the folder that it saves in, which has to be on a disk that lasts. After the first start, set DATA_THERE=1, so that it won't start empty if that disk is missing. Back it up with `out/backup --from FOLDER --to NEW_FOLDER`, and never with cp. Take a backup before upgrading from a release that didn't check cuts, since that one won't start once a piece has had no clean cut.
+- DATA is the folder that it saves in, which has to be on a disk that lasts. After the first start, set DATA_THERE=1, so that it won't start empty if that disk is missing. Back it up with `out/backup --from FOLDER --to NEW_FOLDER`, and never with cp. Take a backup before upgrading from a release that didn't check cuts, since that one won't start once a piece has had no clean cut. Likewise, a release from before size limits won't start once a job has had one.
 - ADMIN_EMAIL and ADMIN_PASSWORD add an admin. Use an address that's yours, since its mail can reset the password. If no admin can sign in, a new address adds another. Each is called the first free of "Admin", "Admin 2" and so on.
 - SMTP is the mail relay's HOST:PORT, and SMTP_LOGIN is user:password@HOST if it needs a login. MAIL_FROM is the sender's address, and SITE_URL is where a mail's links lead.
