@@ -55,7 +55,7 @@ That no entry is lost by accident:
 - A job is called off only if the request has its current details, and its current count of entries.
 
 That the server doesn't just refuse:
-- If you have no piece in an open job, and have seen its current sheet and no longer a run than it has, any piece that fits, adds no ink and is within any size limit is accepted, and saved as you gave it. So is a change to such a piece, if you've seen your current one and the job is open.
+- If you have no piece in an open job, and have seen its current sheet and no longer a run than it has, any piece that fits, adds no ink and is within any size limit is accepted, and saved as you gave it. While the job is open, you can also change the piece that you've seen into any such piece.
 - If an operator has seen an open job's current details, her correction of just its size limit is saved, whatever has been entered (18). That takes the job's saved layout to be one that could be posted.
 - The lottery holds an operator's draw for any open job that has an entry.
 
