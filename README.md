@@ -19,7 +19,7 @@ Nobody can take a name that differs from another's only in capitals, spaces or i
 ## What's proved
 The numbers are those of the rules in NOTES.md.
 
-For every change that the server can save, including the samples. The store also checks each of these before it saves.
+These hold for every change that the server can save, including the samples. The store also checks each of them before it saves.
 - Only an operator posts, changes or draws a job. A job that's been drawn or called off never changes again, and nor do its entries (5, 6).
 - Only you can enter, change or withdraw your piece (1). The one exception is the sample members' pieces, which an operator loads into an empty app.
 - A saved piece fits the empty spare corner with its bleed, and adds no ink (2). While anyone is entered, the sheet doesn't change and the run isn't shortened (4).
@@ -28,40 +28,43 @@ For every change that the server can save, including the samples. The store also
 - Winners never overlap, bleed included. They stay in the spare corner and never touch the cover (8).
 - Straight cuts from edge to edge can part the winners, crossing no winner or bleed (15). A *place* is a gap where that would hold of a piece and the earlier winners.
 - A winner has the size that was entered. It's turned only if that was allowed, and it had no place with the grain (9). It takes the highest place, and then the leftmost.
-- A piece is skipped only if there's no place for it, to the millimeter. It's saved as having no clean cut just if it had a gap, lying in a way that it allows (10).
+- A piece is skipped only if there's no place for it, to the millimeter. It's saved as "No clean cut" if there was a gap that it was allowed to lie in, and otherwise as "No room" (10).
 - Each draw takes the next number (12). In it you have one slip, and one more for each saved draw that you've lost since you last won (11).
 - Nobody is given a name that someone else has, or an invisible one (13, 14). Which names count as the same, or as invisible, is only tested.
 
-"Overlap", "stay in", "touch" and "cross" are proved to mean just what they do on paper, square millimeter by square millimeter. "Within" is proved to mean that a card of the limit's size could cover the trimmed piece, one way round or the other. A missing ink is proved to be the objection before the limit, and the limit before the fit. Their wording is only tested.
+"Overlap", "stay in", "touch" and "cross" are proved to mean just what they do on paper, square millimeter by square millimeter. "Within" is proved to mean that a card of the limit's size could cover the trimmed piece, one way round or the other. A refusal is proved to name a missing ink first, then the limit, and then the fit. Its wording is only tested.
 
 For every cutting list, including an earlier draw's (16):
 - Each cut takes the sheet, or a part that an earlier cut left and that no other has taken. Every winner ends up as a part of exactly its own size, and no cut passes through a winner or the cover.
 - A new draw always has a list.
 - That's proved of the cuts that are worked out from the winners' trimmed edges. Taking off the bleed, the order of the cuts, and the words and distances in each row are only tested.
 
-That nobody picks the order:
-- A draw that an operator starts gets a new seed from the system. The hat is emptied once, with that seed and the saved slips, and the entries land in just the order that they came out.
+That the operator can't pick the order:
+- A draw that she starts gets a new random seed from the system. The hat is given that seed and everyone's slips, and is emptied once. The entries land in just the order that they came out.
+- That the hat really shuffles them, with odds that follow the slips, is only tested.
 
 That entries stay secret (3):
 - Until its draw, your entry makes no difference to what another member is told about the jobs, the book or the slips. Nor does it affect what happens when they enter, change or withdraw a piece, or change their name. That covers refusals too.
 - The same goes for an operator, who may learn how many entries there are, but not whose, and for her posting, correcting or calling off a job. So trying size limits tells her nothing of a piece. Once there's a job, loading the samples is always refused.
 
 That a winner gets the run that they entered for (4):
-- An entry is saved only if the job's run is at least the one that its request says was shown. That the page sends the longest run that it showed is only tested.
+- The page sends a run with each new entry, and the entry is saved only if the job's run is at least that long. That it sends the longest run that it showed you is only tested.
 
 That no entry is lost by accident:
 - Entering, changing or withdrawing a piece leaves every other entry as it was, including your own in other jobs.
 - Correcting a job, or its size limit, leaves every entry as it was (18).
-- A job is called off only if the request has its current details, and its current count of entries.
+- **Call off** works only if the page sends the job's current details, and its current count of entries.
 
 That the server doesn't just refuse:
-- If you have no piece in an open job, and have seen its current sheet and no longer a run than it has, any piece that fits, adds no ink and is within any size limit is accepted, and saved as you gave it. While the job is open, you can also change the piece that you've seen into any such piece.
-- If an operator has seen an open job's current details, her correction of just its size limit is saved, whatever has been entered (18). That takes the job's saved layout to be one that could be posted.
+- An open job accepts any piece that fits, adds no ink and is within its size limit, and saves it as you gave it. You must have no piece there yet, and since you looked, the sheet mustn't have changed or the run been cut.
+- While the job is open, you can change your piece into any such piece, unless it has changed since you looked.
+- An operator's correction of just the size limit is saved, whatever has been entered (18). The job must be open, have valid measurements, and not have changed since she looked. That a new job or any other correction is saved as she gave it, limit included, is only tested.
 - The lottery holds an operator's draw for any open job that has an entry.
 
 ## Where the proofs stop
-- They cover calls that return, so they don't rule out a panic. They trust Stet's store, and that sign-in finds the right user. They don't cover the page, apart from working out the cuts.
-- They take time to be unlimited, and a request gets 10 seconds. A draw's speed is only tested. On a large sheet, 300 mixed pieces take under a tenth of a second, and 1,000 small ones under 2 seconds. The result for 1,000 takes a few seconds to open.
+- They cover calls that return, so they don't rule out a panic. They trust Stet's store, and that sign-in finds the right user.
+- They're about what's saved and what's kept secret. That the replies and the screens show the saved jobs, results and slips correctly is only tested. On the page, only working out the cuts is proved.
+- They don't cover speed, and a request gets only 10 seconds. A draw's speed is only tested. On a large sheet, 300 mixed pieces take under a tenth of a second, and 1,000 small ones under 2 seconds. The result for 1,000 takes a few seconds to open.
 - They're about the changes that this release makes. Of the rows that it starts with, only the draws' numbers are checked. So a name that was already shared, a run that was already cut, or a draw that can't be parted stays that way.
 - The proofs of secrecy cover the exports that src/privacy.stet lists. Those leave out starting a draw, signing in, passwords, the People screen and the live refresh. They say nothing of how long a reply takes.
 
@@ -70,7 +73,7 @@ That the server doesn't just refuse:
 - Entries are sealed, and the compiler checks that only the owner's lookup, the draw and the store's rules can open one. It also checks that only starting a draw and loading the samples can hold a draw.
 - The routes, including any new one, are also tested for leaks, by comparing servers that differ only in an entry. That leaves out an operator's loading the samples, and her starting a draw while the entry's own job is open.
 - The live refresh is tested: when someone enters, changes or withdraws a piece, another member's open screen is sent the same bytes as before, and no sooner or later, to a tenth of a second. That's on a simulated clock. A real server's next reply is slower after anyone saves anything: with 250 draws, about 15 ms in place of 1. The owner accepts that.
-- That the hat's odds follow the slips is tested. So are the slips that the screens show, and that a valid withdrawal, other correction, renaming, invitation or press of **Start the draw** gets through.
+- That a valid withdrawal, renaming, invitation, or press of **Call off** or **Start the draw** gets through is tested.
 - So are the screens, the accounts, races, lost replies, crashes and restarts, that an admin from the settings gets a free name, and that data with shared names, with unchecked cuts or from before size limits still opens.
 
 Whoever runs the server can read its data, and an operator could invite a made-up member. Both are trusted not to.
