@@ -1,8 +1,7 @@
 # Notes
 
 ## Open questions for the owner
-- **Should a piece stay in the draw if a size limit that it's over is set later?** The ticket doesn't say. For now it stays, and can win. Refusing the limit would let the operator find a sealed piece's size by trying limits (3), and removing or skipping the piece would break rule 1, 7 or 10. To be rid of one, she can call the job off and post it again with the limit.
-- **May the owner of such a piece change only its title, inks or turning?** For now they can't, since no piece over the limit is accepted. They can keep it as it is, bring it within the limit, or withdraw it.
+There are none.
 
 ## Rules that always hold
 Who may do what:
@@ -85,3 +84,7 @@ The owner has settled these:
 - Before the draw, an operator sees only a count of the entries, so she may enter a piece herself. Members see no count.
 - Only the draw closes the entries. The operator may start it before or after the plate date, and is warned if she's early.
 - Operators invite members, as admins do. Nobody joins without an invitation.
+- A piece that's over a later limit stays in the draw and can win, whoever owns it. Its owner can keep it, bring it within the limit or withdraw it, and can't change it otherwise.
+- A comma or semicolon that's typed among the inks separates two inks.
+- Look-alike names are accepted.
+- Inviting an address again, before its invitation is accepted, replaces that invitation and its name.
