@@ -5,6 +5,7 @@ import ../account { joined, signed_in }
 import ../fixtures { calling_off, card, cover_job, drawing, entering }
 import ../main { play }
 import ../press
+import ../slips { Fate }
 
 with scenarios, test_tabs
 
@@ -40,5 +41,44 @@ test "the job that was posted first and drawn last heads the list" {
     enter_new_jobs(operator, bo, 5)
     for id in 8..=12 { operator.send(drawing(id)) }
     expect luck(tab) == [12, 11, 10, 9, 8].map(id => "/jobs/{id} Won")
+  })
+}
+
+type Ending = drawn | called_off | still_open
+
+// Jobs end in the order of their `turn`. The operator enters each, so any of them can be drawn.
+data Story { turn: u8, is_sat_out: Bool, ending: Ending }
+
+test "in whatever order jobs end, the list has my five latest draws, and then the called off" (
+  stories: [Story; 8],
+) {
+  set_time_limit(5m)
+  play(() => {
+    (operator, bo) = (signed_in("admin"), joined("bo"))
+
+    // Six draws of his own make sure that there are too many to list.
+    var all = List.filled_by(6, i => Story { turn: u8(i * 50), is_sat_out: false, ending: :drawn })
+    for i, story in stories { all.insert(min(2 * i, all.size), story) }
+    ids: List<Int> = List.filled_by(all.size, i => i + 1)
+    enter_new_jobs(operator, operator, all.size)
+    his = ids.filter(id => not all[id - 1].is_sat_out)
+    for id in his { bo.send(entering(card(), job_id: id)) }
+
+    var latest_first = List<Int>()
+    for id in ids.sorted_by(id => all[id - 1].turn) {
+      story = all[id - 1]
+      match story.ending {
+        :drawn => operator.send(drawing(id))
+        :called_off => operator.send(calling_off(id, if story.is_sat_out { 1 } else { 2 }))
+        :still_open => {}
+      }
+
+      if story.ending is :drawn and not story.is_sat_out { latest_first.insert(0, id) }
+    }
+
+    ended = his.filter(id => all[id - 1].ending is not :still_open)
+    called_off = ended.reversed()[..5].filter(id => all[id - 1].ending is :called_off)
+    expect bo.send(Server.slips.my_past_entries()).map(entry => (entry.job_id, entry.fate))
+      == latest_first[..5].map(id => (id, Fate.won)) + called_off.map(id => (id, Fate.called_off))
   })
 }
