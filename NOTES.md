@@ -71,6 +71,7 @@ Size limits:
 - Renaming, inviting or loading the samples is refused whole if a name is taken, so nothing is saved or mailed. Someone can be invited again under their own name.
 - An admin from the server's settings takes the first free of "Admin", "Admin 2", "Admin 3" and so on.
 - Members whose saved names are already shared or invisible keep them. They can respell a shared one, but can't come back to it while anyone else has it.
+- "Your luck" lists my five latest draws, the latest first. Under them come the called-off jobs among the five that were posted last, of those that I entered and that have ended. The one posted last comes first.
 - The Slips screen lists everyone, including those who are disabled or haven't yet accepted their invitation.
 - The samples can be loaded only before any job is posted. They stay for good. Sample members have no accounts.
 

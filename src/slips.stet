@@ -34,7 +34,8 @@ export query ledger(_: User, db: State) -> List<Standing> {
   standings
 }
 
-// Gives what became of the user's pieces, beginning with the newest job.
+// Gives what became of the user's pieces in their five latest draws, the latest first. Then come
+// the called-off jobs among the five newest of theirs that have ended, the newest first.
 export query my_past_entries(user: User, db: State) -> List<PastEntry> {
   own_pieces = db.jobs.all().reversed().keys().map(id => (id, access.own_piece(db, user, id)))
   fates_of(own_pieces, user.id, db.jobs)
@@ -42,7 +43,7 @@ export query my_past_entries(user: User, db: State) -> List<PastEntry> {
 
 // This isn't given the entries, so privacy.stet needn't look inside its loop.
 fn fates_of(pieces: [(Int, Piece?)], member_id: Str, jobs: Jobs) -> List<PastEntry> {
-  var past = List<PastEntry>()
+  var drawn = List<(Int, PastEntry)>(), called_off = List<PastEntry>()
   for (job_id, entered) in pieces {
     piece = entered else continue
     job = jobs.get(job_id) else panic("these are the jobs' own ids")
@@ -53,9 +54,15 @@ fn fates_of(pieces: [(Int, Piece?)], member_id: Str, jobs: Jobs) -> List<PastEnt
       :called_off => :called_off
     }
 
-    past.push(PastEntry { job_id, job_title: job.posting.title, piece_title: piece.title, fate })
-    if past.size == past_entries_shown { break }
+    entry = PastEntry { job_id, job_title: job.posting.title, piece_title: piece.title, fate }
+    if job.stage is :drawn(held) {
+      drawn.push((held.number, entry))
+    } else if drawn.size + called_off.size < past_entries_shown {
+      called_off.push(entry)
+    }
   }
 
-  past
+  drawn.sort_by(((number, _)) => -number)
+  drawn.truncate(past_entries_shown)
+  drawn.map(((_, entry)) => entry) + called_off
 }

@@ -30,11 +30,11 @@ test "an extra slip outlasts a draw that's sat out and a job that's called off" 
     expect tab.texts(css("tbody td, tbody th")).join(" ")
       == "{names[1]} 0 1 2 Admin 0 0 1 {names[0]} 2 0 1"
     tab.click("On the press")
-    expect tab.texts(css(".past-entries .badge")) == ["Called off", "No room"]
+    expect tab.texts(css(".past-entries .badge")) == ["No room", "Called off"]
 
     operator.send(drawing(job_id: 4))
     tab.reload()
-    expect tab.texts(css(".past-entries .badge")) == ["Won", "Called off", "No room"]
+    expect tab.texts(css(".past-entries .badge")) == ["Won", "No room", "Called off"]
     expect says(tab, "You have 1 slip for your next draw.")
   })
 }
