@@ -42,6 +42,10 @@ Size limits:
 17. No new or changed piece is accepted that's over its job's size limit, and the limit never stops one that's within it. A piece is *within* it if its shorter trimmed side is no more than the limit's shorter side, and its longer no more than the limit's longer. Grain, bleed and turning make no difference.
 18. An operator can set, change or clear a limit for as long as the job is open. What has been entered makes no difference to that, and stays as it is.
 
+Screens:
+
+19. If an entry undoes something that I typed in a correction, the form tells me.
+
 ## Other rules that a user would notice
 - Measurements are whole millimeters, up to 3,000, from the sheet's top left corner. A piece is at least 10 mm each way.
 - A piece's size is its trimmed size. The job sets the bleed, up to 10 mm, which is added on all four sides. Two bleeds may meet edge to edge.
@@ -63,6 +67,8 @@ Size limits:
 - A job has from one to eight inks. Any name will do, and the common ones are drawn in their color.
 - A job can't be given a plate date that has passed. The server doesn't know the shop's time zone, so it goes by the last one on Earth.
 - With nobody entered, a job's run can be changed freely. A correction that breaks rule 4 is refused whole.
+- An entry undoes a correction's unsaved changes to the paper, shade, inks and measurements. The form then says so beside **Save** for as long as it's open, even if the entry is withdrawn. It also says so when a half-filled correction comes back without such changes, until that's saved or canceled.
+- If a half-filled correction with such changes comes back while someone is entered, none of it is put back, and its text is listed to copy.
 - A new entry is stopped once if its screen has shown another sheet, or a longer run, than the job now has. That holds even if the screen has since refreshed itself. The typing stays, and can be sent again. A run that has grown stops nobody.
 - A half-filled job or piece comes back after a reload. It's kept on that device until it's sent or canceled, or its owner signs out.
 - If the count of entries has changed since the operator looked, her first try at calling the job off is stopped.

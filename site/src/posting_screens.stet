@@ -44,11 +44,29 @@ view CorrectJob(id: Int) at "/jobs/{id}/correct" in Shell {
   live saved = await Server.press.to_correct(id)
   var draft = Draft.of(@saved.posting)
 
+  live changes_sheet = @draft.sheet.value() != @saved.posting.sheet
+  var was_undone = comes_back_undone(id, @saved.is_sheet_fixed)
+
   // Someone may enter while the form is open. Whatever was typed about the sheet then has to go.
   task restore_sheet {
-    restart on @saved.is_sheet_fixed
+    run while @saved.is_sheet_fixed and @changes_sheet
 
-    if @saved.is_sheet_fixed { @draft.sheet.set(@saved.posting.sheet) }
+    // Another operator's change reaches the draft a moment late, and mustn't be taken for hers.
+    await sleep(0ms)
+    @draft.sheet.set(@saved.posting.sheet)
+    @was_undone = true
+  }
+
+  task follow_draft {
+    restart on @draft
+
+    if @draft.value() == @saved.posting { return }
+    keep_changes(id, if @was_undone { :undone } else if @changes_sheet { :typed } else { none })
+  }
+
+  fn close() {
+    keep_changes(id, none)
+    router.push("/jobs/{id}")
   }
 
   <title>"Correct a job"</title>
@@ -63,7 +81,7 @@ view CorrectJob(id: Int) at "/jobs/{id}/correct" in Shell {
     key={id}
     on.submit={
       await Server.press.correct(id, form)
-      router.push("/jobs/{id}")
+      close()
     }
   >
     <drafts.Autosave name="job"/>
@@ -73,11 +91,29 @@ view CorrectJob(id: Int) at "/jobs/{id}/correct" in Shell {
         type="button"
         on.click={
           form.reset()
-          router.push("/jobs/{id}")
+          close()
         }
       >
         "Cancel"
       </button>
+      if @was_undone {
+        <p class="alert warning" role="alert">
+          "Someone entered, so your changes to the paper, inks and measurements were undone."
+        </p>
+      }
     </PostingFields>
   </form>
+}
+
+// What became of a half-filled correction's changes to the sheet, if it made any. This is kept on
+// the device beside its draft, which doesn't say what it has lost, or why it can't be put back.
+type SheetChanges = typed | undone
+
+fn keep_changes(job_id: Int, changes: SheetChanges?) {
+  _ = Storage.set(:unsent, "sheet changes {job_id}", changes?.name)
+}
+
+fn comes_back_undone(job_id: Int, is_sheet_fixed: Bool) -> Bool {
+  kept = Storage.get(:unsent, "sheet changes {job_id}") else return false
+  drafts.exists("job") and (is_sheet_fixed or kept == SheetChanges.undone.name)
 }
