@@ -57,6 +57,7 @@ Screens:
 - A winner takes the highest place, and then the leftmost. It's never moved to make room for a later one, but no cut is fixed before the draw ends.
 - "No clean cut" is a loss like any other, and earns a slip.
 - "For the guillotine" appears whenever "For the plate" does, and can't be sorted. Neither scrolls sideways on a phone or a tablet. Picking a row shows its part and its cut on a drawing that stays in view.
+- On A4 and Letter, either way up, all nine columns of "For the plate" fit within the margins, with no ordinary word or figure split. No row of a table breaks across pages.
 - Each listed cut runs along a trimmed edge of a winner on the part being cut. It may cross bleed, but never a finished piece.
 - Cut 1 parts the cover from all the winners, along their trimmed edge nearest to it, and is a down cut if one will do. That goes by where the winners lie, and not by the spare corner.
 - Every later part gets its leftmost possible down cut, or else its highest across cut. The left or upper part is finished first. A part with no winner, or that's exactly one finished piece, is left alone.

@@ -85,3 +85,7 @@ html:has(.size-limit) { scroll-padding-top: 6rem }
 .sign-in-again::backdrop { background: var(--background) }
 fieldset[name=code] { display: contents }
 .short-form { max-width: 28rem }
+
+@media print {
+  tr { break-inside: avoid }
+}
