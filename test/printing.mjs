@@ -1,6 +1,6 @@
 #!/usr/bin/env node
 // Prints results on A4 and Letter, either way up. Both tables have to stay within the margins, with
-// no ordinary word or figure split, and no row on two pages.
+// every row there, no ordinary word or figure split, and no row on two pages.
 import assert from "node:assert/strict"
 import { invite, openTab, withApp } from "./chromium.mjs"
 
@@ -31,7 +31,7 @@ async function drawCrowdedSheet(admin) {
   const id = await admin.call("press/post", { posting })
   const names = ["Featherstonehaugh", "Maria Papadopoulos de Montmorency", "n".repeat(90), "Bo"]
   const titles = ["Congratulations", "Spring open studio invitation, with a map", "c".repeat(60)]
-  for (let i = 0; i < 30; i++) {
+  for (let i = 0; i < 45; i++) {
     const member = await invite(admin, `${names[i % 4]} ${i}`, `m${i}@example.com`)
     const [width, height] = [[1000, 20], [20, 1000]][i] ?? [85, 55]
     const piece = { title: titles[i % 3], width, height, inks: inks.slice(i % 4), may_turn: true }
@@ -83,11 +83,14 @@ await withApp(async admin => {
   await admin.call("samples/load")
   for (const id of [1, 2, 3, await drawCrowdedSheet(admin)]) {
     const tab = await openTab(admin, `/jobs/${id}`, ".cuts tbody tr")
+    const rowCount = await tab.run(() =>
+      [...document.querySelectorAll("table")].reduce((sum, it) => sum + (it.ariaRowCount - 1), 0))
+
     for (const [paper, [paperWidth, paperHeight]] of Object.entries(papers)) {
       const where = `job ${id} on ${paper}`
       const { data } = await tab.send("Page.printToPDF", { paperWidth, paperHeight, generateTaggedPDF: true })
       const rows = pagesOfRows(Buffer.from(data, "base64").toString("latin1"))
-      assert(rows.length > 0, `${where} has no rows`)
+      assert.equal(rows.length, rowCount, `${where} has ${rows.length} of its ${rowCount} rows`)
       assert(rows.every(pages => pages.size === 1), `${where} has a row on two pages`)
 
       await tab.send("Emulation.setEmulatedMedia", { media: "print" })

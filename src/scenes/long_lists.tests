@@ -42,10 +42,10 @@ fn pick_by(tab: BrowserTab, key: Str) -> Int? {
   tab.texts(css(".cutting figcaption"))[0].words().list()[1].to_int()
 }
 
-// Presses Tab until a cut is picked.
-fn first_pick(tab: BrowserTab) -> Int? {
+// Presses a key until a cut is picked.
+fn first_pick(tab: BrowserTab, key: Str) -> Int? {
   for _ in 0..40 {
-    if pick_by(tab, "tab") is some(number) { return number }
+    if pick_by(tab, key) is some(number) { return number }
   }
 
   none
@@ -58,11 +58,29 @@ test "Tab picks all 132 cuts of sixty cards in order, Shift+Tab goes back, and a
     tab = after_cards_win(60).open_tab("/")
     tab.resize(width, height)
     tab.visit("/jobs/1")
-    expect first_pick(tab) == 1
+    expect first_pick(tab, "tab") == 1
     for number in 2..=132 { expect pick_by(tab, "tab") == number }
     for number in reverse 1..132 { expect pick_by(tab, "shift+tab") == number }
 
     tab.set_printing(true)
     expect listed_cuts(tab).size == 132
+  })
+}
+
+test "however long the list is, the keyboard comes in at its first cut, or back in at its last" {
+  set_time_limit(10m)
+  winners = each(1, 15, 45)
+  play(() => {
+    tab = after_cards_win(winners).open_tab("/")
+    for (width, height) in [(320, 600), (820, 1_100), (1_280, 400)] {
+      tab.resize(width, height)
+      tab.visit("/jobs/1")
+      expect first_pick(tab, "tab") == 1
+
+      // The count includes the headings. Shift+Tab from the top of a page goes round to its end.
+      row_count = tab.attribute(css(".cuts table"), "aria-rowcount")?.to_int() else panic("none")
+      tab.visit("/jobs/1")
+      expect first_pick(tab, "shift+tab") == row_count - 1
+    }
   })
 }
