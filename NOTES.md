@@ -56,7 +56,7 @@ Screens:
 - The grain runs along a piece's height. "For the plate" calls a piece "Upright" if its height runs down the sheet, and otherwise "On its side".
 - A winner takes the highest place, and then the leftmost. It's never moved to make room for a later one, but no cut is fixed before the draw ends.
 - "No clean cut" is a loss like any other, and earns a slip.
-- "For the guillotine" appears whenever "For the plate" does, and can't be sorted. Neither scrolls sideways on a phone or a tablet. Picking a row shows its part and its cut on a drawing that stays in view.
+- "For the guillotine" appears whenever "For the plate" does, and can't be sorted. Neither scrolls sideways on a phone or a tablet. Picking a row shows its part and its cut on a drawing that stays in view. Tab picks every cut in order, from cut 1, however long the list is.
 - On A4 and Letter, either way up, all nine columns of "For the plate" fit within the margins, with no ordinary word or figure split. No row of a table breaks across pages.
 - Each listed cut runs along a trimmed edge of a winner on the part being cut. It may cross bleed, but never a finished piece.
 - Cut 1 parts the cover from all the winners, along their trimmed edge nearest to it, and is a down cut if one will do. That goes by where the winners lie, and not by the spare corner.

@@ -117,7 +117,8 @@ export async function openTab(person, address, selector) {
     return result.value
   }
 
-  const waitFor = selector => until(selector, () => run(it => !!document.querySelector(it), selector))
+  const shows = selector => document.querySelector(selector)?.checkVisibility({ visibilityProperty: true })
+  const waitFor = selector => until(selector, () => run(shows, selector))
 
   const resize = (width, height) =>
     send("Emulation.setDeviceMetricsOverride", { width, height, deviceScaleFactor: 1, mobile: false })

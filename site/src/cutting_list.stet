@@ -7,6 +7,7 @@ import ../../share/guillotine { Direction, Half, end, start }
 import ../../share/posting { Posting }
 import ../../share/sheet { Bleed }
 import ../../src/jobs { ShownPull }
+import ./all_rows { AllRows }
 import ./sheet_drawing { Area, SheetDrawing }
 
 // Each winner's number, by where it lies without its bleed.
@@ -81,20 +82,24 @@ view Cuts(posting: Posting, cuts: [Cut], numbers: Numbers) {
       </figcaption>
     </figure>
     <data_table.Table table={@table} label="Cuts" class="cuts">
-      view cell(row, field) {
-        if field == "number" {
-          <button
-            class="plain row-link"
-            aria-label="Show cut {row.number}"
-            aria-current={if @picked == row.number { "true" }}
-            on.click={pick(row.number)}
-            on.focus={pick(row.number)}
-          >
-            "{row.number}"
-          </button>
-        } else {
-          "{@table.cell_text(row, field)}"
-        }
+      view body() {
+        <AllRows table={@table}>
+          view cell(row, field) {
+            if field == "number" {
+              <button
+                class="plain row-link"
+                aria-label="Show cut {row.number}"
+                aria-current={if @picked == row.number { "true" }}
+                on.click={pick(row.number)}
+                on.focus={pick(row.number)}
+              >
+                "{row.number}"
+              </button>
+            } else {
+              "{@table.cell_text(row, field)}"
+            }
+          }
+        </AllRows>
       }
     </data_table.Table>
   </div>

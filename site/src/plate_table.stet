@@ -4,6 +4,7 @@ import extra/data_table
 import ../../share/piece { lies_upright }
 import ../../share/sheet { Layout }
 import ../../src/jobs { ShownPull }
+import ./all_rows { AllRows }
 
 data Position {
   number: Int,
@@ -41,7 +42,13 @@ pub view PlateTable(pulls: [ShownPull], layout: Layout) {
         "Each winner's trimmed edges, in millimeters. Its bleed runs {layout.bleed} mm past them."
       </p>
     </hgroup>
-    <data_table.Table table={@table} label="Positions on the plate" class="positions in-pane"/>
+    <data_table.Table table={@table} label="Positions on the plate" class="positions in-pane">
+      view body() {
+        <AllRows table={@table}>
+          view cell(row, field) { "{@table.cell_text(row, field)}" }
+        </AllRows>
+      }
+    </data_table.Table>
   </section>
 }
 

@@ -1,4 +1,4 @@
-// The keyboard in a cutting list that's much longer than the window.
+// Results whose tables are much longer than the window.
 import calls { Seen }
 import test_tabs { BrowserTab, css }
 import server/scenarios { TestClient }
@@ -82,5 +82,16 @@ test "however long the list is, the keyboard comes in at its first cut, or back 
       tab.visit("/jobs/1")
       expect first_pick(tab, "shift+tab") == row_count - 1
     }
+  })
+}
+
+test "the plate's table has every winner, in the order that it's sorted by" {
+  set_time_limit(3m)
+  play(() => {
+    tab = after_cards_win(45).open_tab("/jobs/1")
+    numbers = List.filled_by(45, i => "{i + 1}")
+    expect tab.texts(css(".positions td:nth-child(5)")) == numbers
+    for _ in 0..2 { tab.click(css(".positions th:nth-child(5) button")) }
+    expect tab.texts(css(".positions td:nth-child(5)")) == numbers.reversed()
   })
 }
