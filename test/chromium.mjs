@@ -118,7 +118,12 @@ export async function openTab(person, address, selector) {
   }
 
   const shows = selector => document.querySelector(selector)?.checkVisibility({ visibilityProperty: true })
-  const waitFor = selector => until(selector, () => run(shows, selector))
+
+  // The page may drop a click or a move of the pointer while it's starting.
+  const repeatUntil = (selector, step) => until(selector, async () => {
+    if (await run(shows, selector)) return true
+    await step()
+  })
 
   const resize = (width, height) =>
     send("Emulation.setDeviceMetricsOverride", { width, height, deviceScaleFactor: 1, mobile: false })
@@ -129,6 +134,6 @@ export async function openTab(person, address, selector) {
 
   await resize(1280, 800)
   await send("Page.navigate", { url: site + address })
-  await waitFor(selector)
-  return { send, run, waitFor, resize, close: () => command("Target.closeTarget", { targetId }) }
+  await until(selector, () => run(shows, selector))
+  return { send, run, repeatUntil, resize, close: () => command("Target.closeTarget", { targetId }) }
 }

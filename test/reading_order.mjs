@@ -2,6 +2,7 @@
 // Checks where letters lie on the screen, from left to right. A page's text is in the right order
 // even when it's drawn backward, so a scene can't tell.
 import assert from "node:assert/strict"
+import { setTimeout as sleep } from "node:timers/promises"
 import { invite, openTab, withApp } from "./chromium.mjs"
 
 const layout = {
@@ -105,7 +106,95 @@ async function checkTheAnnouncement(ann, bo) {
   await tab.close()
 }
 
+// Each text, and how it lies from left to right when it's alone. They're short enough for one line
+// of a drawing.
+const awkwardTexts = [
+  ["דן 2!", "!2ןד"],
+  ["Ef\u202Egh", "Efhg"], // This turns the rest of a line backward.
+  ["نور ab", "abرون"],
+  ["cd אב", "cdבא"],
+  ["I\u2069\u202Ejk", "Ikj"], // This would end an isolate that was put round it.
+  ["L\u2067\u202Emn", "Lnm"], // This would use up the end of one.
+  ["O\u2029\u202Epq", "Oqp"], // A new paragraph ends any isolate.
+  ["Z ٣", "Z٣"], // An Arabic digit isn't a letter, but it pulls figures toward it.
+]
+
+// This runs in the page.
+const click = label => [...document.querySelectorAll("button")].find(it => it.innerText === label)?.click()
+
+// So does this. A field's letters can't be found, but its direction can.
+const misdirectedFields = () => [...document.querySelectorAll("input:not([type])")]
+  .filter(field => field.matches(":dir(rtl)") !== /^[\p{sc=Hebrew}\p{sc=Arabic}]/u.test(field.value))
+  .map(field => field.value)
+
+// An awkward text has to lie as it does alone, and all else as it's written. To save time, most are
+// tried only on a result, which shows them in the most ways.
+async function checkScreens(admin, text, email, triesEveryScreen) {
+  const owner = await invite(admin, text, email, "operator")
+  const postJob = () => post(owner, text, text, [text, "Black"])
+  const [won, open] = [await postJob(), await postJob()]
+  for (const member of [owner, admin]) await won.enter(member, text)
+  await won.draw()
+  const wonPage = (await owner.call("book/contents")).length
+  await open.enter(owner, text)
+
+  // Only one of these fits, so sooner or later the owner loses. A taller one would be lettered upward.
+  while (await owner.call("slips/mine") === 1) {
+    const job = await postJob()
+    for (const member of [owner, admin]) await job.enter(member, text, 190, 250)
+    await job.draw()
+  }
+
+  function check(found, where) {
+    const awkward = found.filter(it => it.written.includes(squeezed(text)))
+    assert(awkward.length > 0, `${where} should show ${JSON.stringify(text)}`)
+    for (const { written, lies } of awkward) {
+      const wanted = awkwardTexts.reduce((line, [it, alone]) => line.replaceAll(squeezed(it), alone), written)
+      assert.equal(lies, wanted, `${where} shows ${lies} in place of ${wanted}`)
+    }
+  }
+
+  async function look(address, selector, lookFurther) {
+    const tab = await openTab(owner, address, selector)
+    check(await tab.run(paragraphs, "body"), address)
+    assert.deepEqual(await tab.run(misdirectedFields), [], `${address} has a field in the wrong direction`)
+    await lookFurther?.(tab)
+    await tab.close()
+  }
+
+  await look(`/jobs/${won.id}`, ".cuts td", async tab => {
+    const { x, y } = await tab.run(() => document.querySelector(".piece").getBoundingClientRect().toJSON())
+    await tab.repeatUntil("[role=tooltip]", async () => {
+      for (const at of [{ x: 0, y: 0 }, { x: x + 20, y: y + 20 }]) {
+        await tab.send("Input.dispatchMouseEvent", { type: "mouseMoved", ...at })
+      }
+
+      await sleep(500)
+    })
+
+    check(await tab.run(paragraphs, "[role=tooltip]"), "a winner's tooltip")
+    check(await atFirstLanding(tab, ".caller"), "a landing")
+  })
+
+  if (!triesEveryScreen) return
+  await look("/", ".past-entries")
+  await look("/slips", "tbody td")
+  await look("/people", ".list li")
+  await look("/account", "form")
+  await look("/book", ".skipped")
+  await look(`/book/${wonPage}`, "tbody td")
+  await look(`/jobs/${open.id}/correct`, "form .ink")
+  for (const [button, opened] of [["Withdraw", "dialog[open]"], ["Call off", "dialog[open]"], ["Change", "form"]]) {
+    await look(`/jobs/${open.id}`, ".my-entry", async tab => {
+      await tab.repeatUntil(opened, () => tab.run(click, button))
+      check(await tab.run(paragraphs, opened), button)
+      assert.deepEqual(await tab.run(misdirectedFields), [], `${button} has a field in the wrong direction`)
+    })
+  }
+}
+
 await withApp(async admin => {
   const [ann, , , bo] = await checkTheHat(admin)
   await checkTheAnnouncement(ann, bo)
+  for (const [i, [text]] of awkwardTexts.entries()) await checkScreens(admin, text, `a${i}@example.com`, i < 2)
 })
