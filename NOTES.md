@@ -44,7 +44,8 @@ Size limits:
 
 Screens:
 
-19. If an entry undoes something that I typed in a correction, the form tells me.
+19. A size is always shown with its sides in the right order, whatever anyone or anything is called.
+20. If an entry undoes something that I typed in a correction, the form tells me.
 
 ## Other rules that a user would notice
 - Measurements are whole millimeters, up to 3,000, from the sheet's top left corner. A piece is at least 10 mm each way.
@@ -75,6 +76,7 @@ Screens:
 - If the count of entries has changed since the operator looked, her first try at calling the job off is stopped.
 - A job that's called off has no draw. Nobody's slips change, and its entries stay sealed for good.
 - Anyone can change or respell their own name, and past draws then show the new one. The old one is free at once, as is that of a withdrawn invitation.
+- A name, title, paper or ink reads in the direction of its first letter, and leaves the words and figures around it in their order. A list of them runs from left to right. Each is saved just as it was typed.
 - Renaming, inviting or loading the samples is refused whole if a name is taken, so nothing is saved or mailed. Someone can be invited again under their own name.
 - An admin from the server's settings takes the first free of "Admin", "Admin 2", "Admin 3" and so on.
 - Members whose saved names are already shared or invisible keep them. They can respell a shared one, but can't come back to it while anyone else has it.

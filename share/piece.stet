@@ -1,6 +1,7 @@
 // A member's small piece, and whether it can ride on a sheet. The page asks this as they type, and
 // the server asks it again.
 import ./geometry { Rect }
+import ./reading_order { isolated }
 import ./sheet { Bleed, Ink, Inks, Layout, Sheet, shortest_side }
 
 pub type PieceTitle = Text
@@ -91,7 +92,7 @@ spec fn could_hide_under(piece: Piece, limit: SizeLimit) -> Bool {
 pub fn Objection.message(self, layout: Layout) -> Text {
   (width, height) = largest_size(layout)
   match self {
-    :needs_ink(ink) => "This job doesn't use {ink}, and no ink can be added."
+    :needs_ink(ink) => "This job doesn't use {isolated(ink)}, and no ink can be added."
     :over_limit(limit) => "It's over this job's limit of {limit.label()}, either way round."
     :fits_only_turned =>
       "It fits only against the grain. Let it be turned, or keep it within {width} × {height} mm."

@@ -59,6 +59,9 @@ h3:has(+ .fields) { margin-bottom: -0.6rem }
 .advice { font-size: 0.85rem }
 .note { font-family: var(--font-heading); font-size: 1.1rem; font-style: italic; white-space: pre-line }
 
+/* Stet lists a draft's texts itself, so they aren't isolated (share/reading_order.stet). */
+.draft dd { unicode-bidi: plaintext; text-align: left }
+
 /* A side that's refused takes the focus, and would otherwise be left under the top bar. */
 html:has(.size-limit) { scroll-padding-top: 6rem }
 

@@ -3,6 +3,7 @@ import calls
 import fields
 import server/backend { User }
 import ../share/posting { Posting }
+import ../share/reading_order { listed }
 import ./jobs { ShownDraw }
 import ./state { State }
 
@@ -18,7 +19,7 @@ export query contents(_: User, db: State) -> List<Listing> {
       page: held.number,
       title: job.posting.title,
       paper: job.posting.sheet.paper,
-      inks: job.posting.sheet.inks.join(", "),
+      inks: listed(job.posting.sheet.inks),
       winners: held.pulls.count(pull => pull.spot is not none),
     })
   })

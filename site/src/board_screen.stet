@@ -2,6 +2,7 @@
 import icons { Icon }
 import locale
 import widgets/dialog
+import ../../share/reading_order { isolated }
 import ../../src/account
 import ../../src/jobs { ShownJob }
 import ../../src/samples
@@ -67,14 +68,16 @@ view JobCard(job: ShownJob) {
     </div>
     <div class="stack">
       <hgroup>
-        <h2><a href="/jobs/{job.id}">{posting.title}</a></h2>
+        <h2><a href="/jobs/{job.id}">{isolated(posting.title)}</a></h2>
         <p>"Plates on {locale.date(posting.plates_on)}"</p>
       </hgroup>
-      <p class="run">"{posting.run_length.with_noun("sheet", "sheets")} of {sheet.paper}"</p>
+      <p class="run">
+        "{posting.run_length.with_noun("sheet", "sheets")} of {isolated(sheet.paper)}"
+      </p>
       <InkList inks={sheet.inks}/>
       <div class="row">
         if job.my_piece is some(piece) {
-          <span class="badge success">"You entered {piece.title}"</span>
+          <span class="badge success">"You entered {isolated(piece.title)}"</span>
         } else {
           <span class="badge primary">"Open for your piece"</span>
         }

@@ -2,6 +2,7 @@
 import icons { Icon }
 import locale
 import extra/data_table { DataTable }
+import ../../share/reading_order { isolated, listed }
 import ../../src/book { Listing, Page }
 import ./draw_show { DrawnSheet }
 import ./inks { InkList }
@@ -53,7 +54,7 @@ view Specimen(page: Page) {
   <div class="leaf verso">
     <div class="mount"><DrawnSheet posting={posting} pulls={page.held.pulls}/></div>
     <p class="stock">
-      "{posting.run_length.with_noun("sheet", "sheets")} of {posting.sheet.paper}"
+      "{posting.run_length.with_noun("sheet", "sheets")} of {isolated(posting.sheet.paper)}"
     </p>
     <InkList inks={posting.sheet.inks}/>
   </div>
@@ -64,21 +65,21 @@ view Colophon(page: Page) {
 
   <div class="leaf recto">
     <p class="dateline">"Drawn {locale.moment_date(page.held.held_at, style: :long)}"</p>
-    <h2>{page.posting.title}</h2>
+    <h2>{isolated(page.posting.title)}</h2>
     <p class="stock">"and, in its spare corner,"</p>
     <ol>
       for turn, pull in page.held.pulls key turn {
         if pull.spot is not none {
           <li>
-            <span>"{turn + 1}. {pull.piece.title}"</span>
+            <span>"{turn + 1}. {isolated(pull.piece.title)}"</span>
             <span class="leader"></span>
-            <i>{pull.member}</i>
+            <i>{isolated(pull.member)}</i>
           </li>
         }
       }
     </ol>
     if not skipped.is_empty() {
-      <p class="skipped">"An extra slip went to {skipped.join(", ")}."</p>
+      <p class="skipped">"An extra slip went to {listed(skipped)}."</p>
     }
     <p class="folio">
       <a href="/jobs/{page.job_id}?replay=true">"Watch this draw"</a>
@@ -102,7 +103,8 @@ view Contents(contents: List<Listing>) {
     <DataTable table={@table} label="Contents">
       view cell(line, field) {
         match field {
-          "title" => <a class="row-link" href="/book/{line.page}">{line.title}</a>
+          "title" => <a class="row-link" href="/book/{line.page}">{isolated(line.title)}</a>
+          "paper" => "{isolated(line.paper)}"
           else => "{@table.cell_text(line, field)}"
         }
       }

@@ -3,6 +3,7 @@
 import icons { Icon }
 import extra/zoomable { Zoomable }
 import ../../share/posting { Posting }
+import ../../share/reading_order { isolated }
 import ../../src/jobs { ShownDraw, ShownPull }
 import ./cutting_list { CuttingList }
 import ./job_ticket { JobTicket }
@@ -77,7 +78,7 @@ pub view DrawnSheet(posting: Posting, pulls: [ShownPull]) {
         spot={spot}
         bleed={layout.bleed}
         number={turn + 1}
-        data-tip="{pull.piece.title}, by {pull.member}"
+        data-tip="{isolated(pull.piece.title)}, by {isolated(pull.member)}"
       />
     }
   </SheetDrawing>
@@ -90,7 +91,7 @@ fn announcement(so_far: [ShownPull]) -> Text {
     none => if pull.no_clean_cut { "can't be cut out" } else { "no longer fits" }
   }
 
-  "{pull.piece.title}, by {pull.member}, {fate}."
+  "{isolated(pull.piece.title)}, by {isolated(pull.member)}, {fate}."
 }
 
 fn summary(pulls: [ShownPull]) -> Text {
@@ -102,9 +103,9 @@ view PulledSlip(pull: ShownPull, number: Int) {
   <li class.skipped={pull.spot is none} class.mine={pull.is_mine}>
     <span class="turn">"{number}"</span>
     <div>
-      <strong>{pull.piece.title}</strong>
+      <strong>{isolated(pull.piece.title)}</strong>
       <small>
-        "{pull.member} · {pull.piece.width} × {pull.piece.height} · {pull.slips.with_noun("slip", "slips")}"
+        "{isolated(pull.member)} · {pull.piece.width} × {pull.piece.height} · {pull.slips.with_noun("slip", "slips")}"
       </small>
     </div>
     match pull.spot {
@@ -134,7 +135,7 @@ view MyResult(pull: ShownPull, copies: Int) {
     <p class="alert">"There was no room for yours, which earned you an extra slip."</p>
   } else {
     <p class="alert success">
-      "You won {copies.with_noun("copy", "copies")} of {pull.piece.title}."
+      "You won {copies.with_noun("copy", "copies")} of {isolated(pull.piece.title)}."
     </p>
   }
 }

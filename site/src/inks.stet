@@ -1,4 +1,5 @@
 // How inks look on the screen.
+import ../../share/reading_order { isolated }
 import ../../share/sheet { Ink }
 
 // The inks that most shops keep. Lettering on a pale one has to be dark.
@@ -32,7 +33,9 @@ pub fn lettering_on(ink: Str) -> Literal {
 }
 
 pub view InkName(ink: Str) {
-  <span class="ink"><span class="dab" style.background-color={color_of(ink)}></span>{ink}</span>
+  <span class="ink">
+    <span class="dab" style.background-color={color_of(ink)}></span>{isolated(ink)}
+  </span>
 }
 
 pub view InkList(inks: [Ink]) {

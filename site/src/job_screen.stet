@@ -1,5 +1,6 @@
 // One job. What it offers depends on whether its draw has been held.
 import locale
+import ../../share/reading_order { isolated }
 import ../../src/jobs { ShownJob }
 import ../../src/slips
 import ./draw_show { DrawShow }
@@ -14,10 +15,10 @@ view JobScreen(id: Int, replay: Bool = false) at "/jobs/{id}" in Shell {
   live posting = @job.posting
   var came_before_draw = @job.stage is :open
 
-  <title>{@posting.title}</title>
+  <title>{isolated(@posting.title)}</title>
   <header>
     <hgroup>
-      <h1>{@posting.title}</h1>
+      <h1>{isolated(@posting.title)}</h1>
       <p>"Job {id} · {progress(@job)}"</p>
     </hgroup>
     if @job.stage is :open and @job.entry_count is some(count) {
@@ -44,7 +45,7 @@ view JobScreen(id: Int, replay: Bool = false) at "/jobs/{id}" in Shell {
 fn progress(job: ShownJob) -> Text {
   match job.stage {
     :open => "Plates on {locale.date(job.posting.plates_on)}"
-    :drawn(held) => "Drawn by {held.operator} on {locale.moment_date(held.held_at)}"
+    :drawn(held) => "Drawn by {isolated(held.operator)} on {locale.moment_date(held.held_at)}"
     :called_off => "Called off"
   }
 }

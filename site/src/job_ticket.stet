@@ -1,12 +1,13 @@
 // The facts about a job, as they'd be written on its ticket.
 import ../../share/posting { Posting }
+import ../../share/reading_order { isolated }
 import ./inks { InkList }
 
 pub view JobTicket(posting: Posting) {
   (sheet, layout) = (posting.sheet, posting.sheet.layout)
 
   <dl class="ticket">
-    <div><dt>"Paper"</dt><dd>{sheet.paper}</dd></div>
+    <div><dt>"Paper"</dt><dd>{isolated(sheet.paper)}</dd></div>
     <div><dt>"Inks"</dt><dd><InkList inks={sheet.inks}/></dd></div>
     <div><dt>"Run"</dt><dd>{posting.run_length.with_noun("sheet", "sheets")}</dd></div>
     <div>

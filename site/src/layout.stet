@@ -54,7 +54,7 @@ pub view Shell(children: view()) in Layout {
       <div class="row">
         <a class="row me" href="/account" aria-label="Your account">
           <Avatar name={@name}/>
-          <span class="name">{@name}</span>
+          <span class="name" dir="auto">{@name}</span>
         </a>
         <button class="ghost small" on.click={Server.sign_out("/")}>"Sign out"</button>
       </div>
@@ -71,4 +71,4 @@ pub view Shell(children: view()) in Layout {
 
 // An input and its label. If what's typed is refused, Stet puts the reason after the label, inside
 // the div.
-pub view Field(label: Str, ...input) {<div><label>{label} <input .../></label></div>}
+pub view Field(label: Str, ...input) {<div><label>{label} <input dir="auto" .../></label></div>}

@@ -1,4 +1,6 @@
 // Sets a title inside a box in a drawing, since SVG doesn't wrap text by itself.
+import unicode
+import ../../share/reading_order { is_right_to_left }
 
 // A letter is taken to be this wide, and a line this tall, for each unit of the type's size.
 const letter_width = 0.56
@@ -11,11 +13,22 @@ pub view Lettering(text: Str, width: F64, height: F64, largest: F64, color: Lite
   live setting = fit(text, width, height, largest)
   live middle = F64(@setting.lines.size - 1) / 2.0
 
-  <g class="lettering" font-size={@setting.size} fill={color}>
+  <g class="lettering" font-size={@setting.size} fill={color} style.direction={direction_of(text)}>
     for i, line in @setting.lines key i {
       <text y={(F64(i) - @middle) * leading * @setting.size}>{line}</text>
     }
   </g>
+}
+
+// Every line takes the direction of the whole title's first letter.
+fn direction_of(text: Str) -> Literal {
+  for c in text.chars {
+    if unicode.is_letter(c) {
+      return if is_right_to_left(c) { "rtl" } else { "ltr" }
+    }
+  }
+
+  "ltr"
 }
 
 fn fit(text: Str, width: F64, height: F64, largest: F64) -> Setting {
@@ -44,5 +57,6 @@ fn wrap(text: Str, columns: Int) -> List<Text> {
 }
 
 expect wrap("A Field Guide to Ditches", 10) == ["A Field", "Guide to", "Ditches"]
+expect direction_of("1. ספר Big Book") == "rtl" and direction_of("Big ספר") == "ltr"
 expect fit("Ex libris", 100.0, 100.0, 10.0) == Setting { size: 10.0, lines: ["Ex libris"] }
 expect fit("Unbreakable", 20.0, 100.0, 10.0).size < 3.3

@@ -6,6 +6,7 @@ import icons { Icon }
 import widgets/dialog
 import widgets/toasts
 import ../../share/piece { Piece }
+import ../../share/reading_order { isolated }
 import ../../src/entries
 import ../../src/jobs { ShownJob }
 import ./inks { InkList }
@@ -83,7 +84,7 @@ view SavedEntry(job: ShownJob, piece: Piece, slips: Int) {
 
   fn withdraw() {
     if await dialog.confirm(
-      "Withdraw {piece.title}?",
+      "Withdraw {isolated(piece.title)}?",
       accept: "Withdraw it",
       is_destructive: true,
     ) {
@@ -98,7 +99,7 @@ view SavedEntry(job: ShownJob, piece: Piece, slips: Int) {
       <PiecePreview posting={job.posting} piece={copy piece}/>
       <section class="card stack my-entry">
         <span class="status success">"In the hat"</span>
-        <h2>{piece.title}</h2>
+        <h2>{isolated(piece.title)}</h2>
         <p>
           "{piece.width} × {piece.height} mm, "
           if piece.may_turn { "may be turned against the grain" } else { "with the grain only" }

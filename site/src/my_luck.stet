@@ -1,4 +1,5 @@
 // A member's own slips and results.
+import ../../share/reading_order { isolated }
 import ../../src/slips { PastEntry }
 
 pub view MySlips(count: Int) {
@@ -26,7 +27,8 @@ pub view PastEntries(past: [PastEntry]) {
       for entry in past {
         <li>
           <div>
-            {entry.piece_title}<small><a href="/jobs/{entry.job_id}">{entry.job_title}</a></small>
+            {isolated(entry.piece_title)}
+            <small><a href="/jobs/{entry.job_id}">{isolated(entry.job_title)}</a></small>
           </div>
           match entry.fate {
             :won => <span class="badge success">"Won"</span>

@@ -3,6 +3,7 @@ import calls
 import icons { Icon }
 import locale
 import widgets/dialog
+import ../../share/reading_order { isolated }
 import ../../src/jobs { ShownJob }
 import ../../src/press { Stakes }
 
@@ -30,7 +31,7 @@ pub view OperatorBar(job: ShownJob, entry_count: Int) {
   fn call_off() {
     detail = "There will be no draw, and nobody's slips will change. This can't be undone."
     if await dialog.confirm(
-      "Call off {job.posting.title}?",
+      "Call off {isolated(job.posting.title)}?",
       detail: detail,
       accept: "Call it off",
       decline: "Keep it",

@@ -2,6 +2,7 @@
 import fields
 import extra/data_table
 import ../../share/piece { lies_upright }
+import ../../share/reading_order { isolated, listed }
 import ../../share/sheet { Layout }
 import ../../src/jobs { ShownPull }
 import ./all_rows { AllRows }
@@ -59,14 +60,14 @@ fn positions(pulls: [ShownPull], layout: Layout) -> List<Position> {
     trimmed = spot.trimmed(layout.bleed)
     rows.push(Position {
       number: turn + 1,
-      piece: pull.piece.title,
-      member: pull.member,
+      piece: isolated(pull.piece.title),
+      member: isolated(pull.member),
       left: trimmed.left,
       top: trimmed.top,
       across: trimmed.width,
       down: trimmed.height,
       lies: if lies_upright(layout, spot.is_turned) { "Upright" } else { "On its side" },
-      inks: pull.piece.inks.join(", "),
+      inks: listed(pull.piece.inks),
     })
   }
 

@@ -81,6 +81,7 @@ view PaperFields(edit sheet: Draft<Sheet>) {
     <label for="inks">"Inks"</label>
     <MultiSelect
       id="inks"
+      dir="auto"
       placeholder="Choose one, or type any name"
       form-part={edit @sheet.inks}
       allows_custom={true}

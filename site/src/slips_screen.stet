@@ -1,5 +1,6 @@
 // Everyone's slips, and how the draw works.
 import extra/data_table { DataTable }
+import ../../share/reading_order { isolated }
 import ../../src/slips
 import ./layout { Shell }
 
@@ -19,7 +20,11 @@ view SlipsScreen() at "/slips" in Shell {
     <p>"These are counted from the sample book. Nobody can hand one out, or take one away."</p>
   </hgroup>
   <div class="bench">
-    <div class="stack"><DataTable table={@table} label="Everyone's slips"/></div>
+    <div class="stack">
+      <DataTable table={@table} label="Everyone's slips">
+        view cell(standing, field) { {isolated(@table.cell_text(standing, field))} }
+      </DataTable>
+    </div>
     <aside class="card stack">
       <h2>"How a draw works"</h2>
       <ol class="steps">

@@ -1,9 +1,12 @@
+import calls { Edit }
 import test_tabs { css }
 import server/scenarios { becomes_true, wait }
+import ../../share/reading_order { isolated }
 import ../account { joined, signed_in }
 import ../fixtures { card, cover_job, entering, with_one_job }
 import ../jobs
 import ../main { play }
+import ../press
 import ./helpers { add_ink, drawn, fill_in_cover_job, says }
 
 with scenarios, test_tabs
@@ -163,5 +166,17 @@ test "a job that looked empty isn't called off if someone has just entered" {
     tab.click("Call off")
     tab.click("Call it off")
     expect ann.send(Server.jobs.one(1)).stage is :called_off
+  })
+}
+
+// Stet writes this sentence. site/catalogs/en.json rewords it, and goes by its exact text.
+test "a title that another operator saves can't turn round the sentence that quotes it" {
+  play(() => {
+    operator = with_one_job()
+    tab = operator.open_tab("/jobs/1/correct")
+    tab.type("Book title", "Salt Lanes")
+    _ = operator.send(Server.press.correct(1, Edit.of(cover_job(), cover_job("Salt\u{202E}"))))
+    tab.click("Save")
+    expect says(tab, "This changed to “{isolated("Salt\u{202E}")}” while you were editing.")
   })
 }
