@@ -64,7 +64,7 @@ That the server doesn't just refuse:
 ## Where the proofs stop
 - They cover calls that return, so they don't rule out a panic. They trust Stet's store, and that sign-in finds the right user.
 - They're about what's saved and what's kept secret. That the replies and the screens show the saved jobs, results and slips correctly is only tested. On the page, only working out the cuts is proved.
-- They don't cover speed, and a request gets only 10 seconds. A draw's speed is only tested. On a large sheet, 300 mixed pieces take under a tenth of a second, and 1,000 small ones under 2 seconds. The result for 1,000 takes a few seconds to open.
+- They don't cover speed, and a request gets only 10 seconds. A draw's speed is only tested. On a large sheet, 300 mixed pieces take under a tenth of a second, and 1,000 small ones under 2 seconds. The result for 60 opens in about a second, and for 1,000 in about 8, since every row is drawn.
 - They're about the changes that this release makes. Of the rows that it starts with, only the draws' numbers are checked. So a name that was already shared, a run that was already cut, or a draw that can't be parted stays that way.
 - The proofs of secrecy cover the exports that src/privacy.stet lists. Those leave out starting a draw, signing in, passwords, the People screen and the live refresh. They say nothing of how long a reply takes.
 
@@ -74,16 +74,20 @@ That the server doesn't just refuse:
 - The routes, including any new one, are also tested for leaks, by comparing servers that differ only in an entry. That leaves out an operator's loading the samples, and her starting a draw while the entry's own job is open.
 - The live refresh is tested: when someone enters, changes or withdraws a piece, another member's open screen is sent the same bytes as before, and no sooner or later, to a tenth of a second. That's on a simulated clock. A real server's next reply is slower after anyone saves anything: with 250 draws, about 15 ms in place of 1. The owner accepts that.
 - That a valid withdrawal, renaming, invitation, or press of **Call off** or **Start the draw** gets through is tested.
-- So are the screens, the accounts, races, lost replies, crashes and restarts, that an admin from the settings gets a free name, and that data with shared names, with unchecked cuts or from before size limits still opens.
+- That a name, title, paper or ink leaves a size and the words around it in order (19) is tested, by where Chromium puts each letter. One gap is known. Where Stet itself quotes a field, as in "This changed to…", a text with a stray U+2066 to U+2069, or a paragraph separator, can still reorder the rest of that sentence, which has no size in it.
+- That the form tells the operator when an entry has undone her typing (20) is tested for each field, with the form open, closed or reloaded.
+- So are what "Your luck" lists, the keyboard's way through a long cutting list, and printing on A4 and Letter.
+- So are the other screens, the accounts, races, lost replies, crashes and restarts, that an admin from the settings gets a free name, and that data with shared names, with unchecked cuts or from before size limits still opens.
 
 Whoever runs the server can read its data, and an operator could invite a made-up member. Both are trusted not to.
 
 ## Finding your way
-- share/ has what the page and the server both use: rectangles, sheets, size limits, whether a piece fits, what a guillotine can do, and the cutting list, which the page works out and nothing saves.
+- share/ has what the page and the server both use: rectangles, sheets, size limits, whether a piece fits, what a guillotine can do, and the cutting list, which the page works out and nothing saves. reading_order.stet keeps a name from reordering its line.
 - src/ is the server. state.stet has the data and lists its rules, and access.stet says who sees what. A draw is lottery.stet, which uses history.stet, hat.stet and landing.stet. That finds a place with room.stet and parting.stet, and asks packing.stet whether a skipped piece had a gap. names.stet gives out names, and privacy.stet has the proofs of secrecy. src/scenes/ tests the screens.
-- site/src/ is the page, which starts in app.stet.
+- site/src/ is the page, which starts in app.stet. site/catalogs/en.json only isolates what Stet's own sentences quote.
+- test/ has scripts that drive the built server and Chromium, for what a scene can't see: where letters lie, and page breaks.
 
-The page uses Stet's look, data_table, zoomable, combobox, dialog, toasts, tooltips, avatar and icons. It leaves out menus and shortcuts, since no screen has more than a few commands, and tabs, since each screen has its own address. The order of a draw is a plain list, since it mustn't be sorted. The cutting list's drawing doesn't zoom, since a picked cut could then be out of its frame. There are no uploads: a draw needs only sizes and inks, and winners hand their artwork to the operator.
+The page uses Stet's look, data_table, zoomable, combobox, dialog, toasts, tooltips, avatar and icons. It leaves out menus and shortcuts, since no screen has more than a few commands, and tabs, since each screen has its own address. A result's two tables draw all their rows, and not just those in view, so that the keyboard and a printer miss none. The order of a draw is a plain list, since it mustn't be sorted. The cutting list's drawing doesn't zoom, since a picked cut could then be out of its frame. There are no uploads: a draw needs only sizes and inks, and winners hand their artwork to the operator.
 
 ## Putting it online
 Stet's pages are experimental, and `stet doc KNOWN.pages` lists their known bugs.
