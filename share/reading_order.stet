@@ -1,6 +1,5 @@
 // A name, title, paper or ink may be written from right to left, or have characters that turn a
-// line round. A browser would then reorder the words and figures beside it, and show 85 × 55 as 55
-// × 85.
+// line round. A browser would then reorder what's beside it, and show 85 × 55 as 55 × 85.
 
 const start_isolate = "\u{2068}"  // What follows takes the direction of its first letter.
 const end_isolate = "\u{2069}"

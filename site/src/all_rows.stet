@@ -1,6 +1,6 @@
 // A table's rows, for its `body`.
 import fields
-import extra/data_table { Row }
+import extra/data_table
 
 // A long table would otherwise draw only the rows that are in view, and neither the keyboard nor a
 // printer can be relied on to find the rest.
