@@ -2,7 +2,7 @@
 
 A printing cooperative's lottery for the unused space on its press sheets. The operator posts a cover job, with a size limit if she likes, and each member enters one small piece, sealed. When she starts the draw, the winners land one by one on a drawing of the sheet, on every screen that has the job open. They land only where a guillotine can part them, and the result lists the cuts. Losing earns an extra slip, and past sheets are kept in a sample book.
 
-SPEC.md is the brief. NOTES.md has the rules, and what the owner has settled.
+SPEC.md is the brief. NOTES.md has the rules.
 
 ## Starting it
 
@@ -29,7 +29,7 @@ These hold for every change that the server can save, including the samples. The
 - Straight cuts from edge to edge can part the winners, crossing no winner or bleed (15). A *place* is a gap where that would hold of a piece and the earlier winners.
 - A winner has the size that was entered. It's turned only if that was allowed, and it had no place with the grain (9). It takes the highest place, and then the leftmost.
 - A piece is skipped only if there's no place for it, to the millimeter. It's saved as "No clean cut" if there was a gap that it was allowed to lie in, and otherwise as "No room" (10).
-- Each draw takes the next number (12). In it you have one slip, and one more for each saved draw that you've lost since you last won (11).
+- Each draw takes the next number (11). In it you have one slip, and one more for each saved draw that you've lost since you last won (12).
 - Nobody is given a name that someone else has, or an invisible one (13, 14). Which names count as the same, or as invisible, is only tested.
 
 "Overlap", "stay in", "touch" and "cross" are proved to mean just what they do on paper, square millimeter by square millimeter. "Within" is proved to mean that a card of the limit's size could cover the trimmed piece, one way round or the other. A refusal is proved to name a missing ink first, then the limit, and then the fit. Its wording is only tested.
