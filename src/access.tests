@@ -1,15 +1,15 @@
-import calls { Edit, Seen }
 import server/access_test { Customer }
 import server/scenarios { TestClient, anonymous }
 import server/two_worlds
 import ../share/piece { Piece }
 import ../share/posting { Posting }
 import ./account { joined, signed_in }
-import ./fixtures { calling_off, card, cover_job, drawing, entering, limit, with_one_job }
+import ./fixtures {
+  calling_off, card, changing, correcting, cover_job, drawing, entering, limit, posting_job,
+  with_one_job, withdrawing,
+}
 import ./main { play }
 import ./people { invited }
-import ./entries
-import ./press
 import ./samples
 
 // This fails if a user can see or change what's another's, or use what's only for staff. It finds
@@ -91,8 +91,7 @@ test "an operator can't tell a piece's size by setting a limit" with scenarios {
       )
       try_everything(operator)
       limited = Posting { ..cover_job(), size_limit: limit(60, 90) }
-      expect operator.post_call(Server.press.correct(1, Edit.of(cover_job(), limited))).status()
-        == 200
+      expect operator.post_call(correcting(cover_job(), limited)).status() == 200
     },
     except: ["POST /_calls/press/start_draw"],
   )
@@ -110,9 +109,9 @@ test "an operator can't tell who entered a job that she called off, even by draw
       () => bo.post_call(entering(card("Small", 20, 20))),
     )
     operator.send(calling_off(entry_count: 1))
-    _ = operator.send(Server.press.post(cover_job()))
+    _ = operator.send(posting_job())
     operator.send(entering(card(), job_id: 2))
-    _ = operator.send(Server.entries.change(2, Edit.of(card(), card("Tag"))))
+    _ = operator.send(changing(card(), card("Tag"), job_id: 2))
     try_everything(operator)
   })
 }
@@ -138,10 +137,10 @@ test "until the draw, not even an operator can tell who has entered" with scenar
 // Sends the writes whose arguments `two_worlds` can't make up.
 fn try_everything(outsider: TestClient) {
   _ = outsider.post_call(entering(card()))
-  _ = outsider.post_call(Server.entries.change(1, Edit.of(card(), card("Tag"))))
-  _ = outsider.post_call(Server.entries.withdraw(1, Seen.of(card("Tag"))))
-  _ = outsider.post_call(Server.press.post(cover_job()))
-  _ = outsider.post_call(Server.press.correct(2, Edit.of(cover_job(), cover_job())))
+  _ = outsider.post_call(changing(card(), card("Tag")))
+  _ = outsider.post_call(withdrawing(card("Tag")))
+  _ = outsider.post_call(posting_job())
+  _ = outsider.post_call(correcting(cover_job(), cover_job(), job_id: 2))
   _ = outsider.post_call(drawing(job_id: 2))
   _ = outsider.post_call(calling_off(job_id: 2))
   _ = outsider.post_call(Server.samples.load())
@@ -174,7 +173,7 @@ fn set_up_users(name: Str) -> Customer {
 // Both users enter the same two jobs, so each has the other's entry within reach.
 fn play_with_two_jobs(scene: fn()) {
   play(() => {
-    _ = with_one_job().send(Server.press.post(cover_job()))
+    _ = with_one_job().send(posting_job())
     scene()
   })
 }
@@ -183,15 +182,15 @@ fn enter_a_piece(member: TestClient) {
   (kept, withdrawn) = (1, 2)
   piece = Piece { ..card(), inks: ["Black", "Warm Red"] }
   member.send(entering(piece, job_id: kept))
-  _ = member.send(Server.entries.change(kept, Edit.of(piece, piece)))
+  _ = member.send(changing(piece, piece, job_id: kept))
 
   member.send(entering(piece, job_id: withdrawn))
-  member.send(Server.entries.withdraw(withdrawn, Seen.of(piece)))
+  member.send(withdrawing(piece, job_id: withdrawn))
 }
 
 // Its entries are never unsealed, so nobody else may see this title.
 fn enter_a_job_thats_called_off(operator: TestClient, member: TestClient, name: Str) {
-  id = operator.send(Server.press.post(cover_job()))
+  id = operator.send(posting_job())
   member.send(entering(card("Card by {name}"), job_id: id))
   operator.send(calling_off(id, entry_count: 1))
 }

@@ -1,6 +1,6 @@
 import server/scenarios
 import ./account { joined }
-import ./fixtures { card, cover_job, entering, refusal, with_one_job }
+import ./fixtures { card, changing, entering, refusal, with_one_job, withdrawing }
 import ./jobs
 import ./main { play }
 
@@ -14,11 +14,11 @@ test "a member enters one piece, changes it and withdraws it" {
     expect refusal(ann, entering(second)).starts_with("You already have a piece")
     expect ann.send(Server.jobs.one(1)).my_piece == first
 
-    _ = ann.send(Server.entries.change(1, Edit.of(first, second)))
+    _ = ann.send(changing(first, second))
     expect ann.send(Server.jobs.one(1)).my_piece == second
-    expect refusal(ann, Server.entries.withdraw(1, Seen.of(first))).contains("changed since")
+    expect refusal(ann, withdrawing(first)).contains("changed since")
 
-    ann.send(Server.entries.withdraw(1, Seen.of(second)))
+    ann.send(withdrawing(second))
     expect ann.send(Server.jobs.one(1)).my_piece is none
   })
 }
@@ -33,7 +33,7 @@ test "a piece that doesn't suit the sheet is refused, whether it's new or change
       (Piece { ..card(), inks: ["Black", "Gold"] }, "doesn't use Gold"),
     ] {
       expect refusal(ann, entering(piece)).contains(reason)
-      expect refusal(bo, Server.entries.change(1, Edit.of(card(), piece))).contains(reason)
+      expect refusal(bo, changing(card(), piece)).contains(reason)
     }
 
     expect refusal(ann, entering(card(), job_id: 9)) == "There's no such job."
@@ -46,9 +46,9 @@ test "nobody else can see, change or withdraw a piece, and only an operator can 
     ann.send(entering(card()))
     for other in [copy bo, copy operator] {
       expect other.send(Server.jobs.one(1)).my_piece is none
-      changing = Server.entries.change(1, Edit.of(card(), card("Mine now")))
+      changing = changing(card(), card("Mine now"))
       expect refusal(other, changing) == "You have no piece in this draw."
-      other.send(Server.entries.withdraw(1, Seen.of(card())))
+      other.send(withdrawing(card()))
     }
 
     expect ann.send(Server.jobs.one(1)).my_piece == card()

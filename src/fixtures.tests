@@ -42,14 +42,12 @@ pub const four_pieces: List<Piece> = cards([(105, 148), (70, 100), (100, 210), (
 // These would fill a spare corner of 180 × 180, but for its middle, and no cut would part them.
 pub const pinwheel_pieces: List<Piece> = cards([(114, 54), (54, 114), (54, 114), (114, 54)])
 
-const usual_run = 1_500
-
 // A scene starts on 2027-03-01.
 pub fn cover_job(
   title: Title = "Salt Roads",
   plates_on: Str = "2027-03-05",
   layout: Layout = plain_layout,
-  run_length: RunLength = usual_run,
+  run_length: RunLength = 1_500,
 ) -> Posting {
   Posting {
     title,
@@ -63,9 +61,9 @@ pub fn cover_job(
 pub fn limit(one_side: Side, other_side: Side) -> SizeLimit { SizeLimit { one_side, other_side } }
 
 // The most that fits on this job's sheet is 194 × 414.
-pub fn limited_job(size_limit: SizeLimit?) -> Posting {
-  Posting { ..cover_job(layout: usual_sheet()), size_limit }
-}
+pub const strip_job: Posting = cover_job(layout: usual_sheet())
+
+pub fn limited_job(size_limit: SizeLimit?) -> Posting { Posting { ..strip_job, size_limit } }
 
 pub fn card(title: PieceTitle = "Card", width: Side = 54, height: Side = 84) -> Piece {
   Piece { title, width, height, inks: ["Black"], may_turn: false }
@@ -74,42 +72,50 @@ pub fn card(title: PieceTitle = "Card", width: Side = 54, height: Side = 84) -> 
 // Only one of these fits on a sheet.
 pub fn poster(title: PieceTitle = "Poster") -> Piece { card(title, 114, 194) }
 
-// Posts `cover_job` as job 1, and returns the operator who did.
-pub fn with_one_job(run_length: RunLength = usual_run) -> TestClient {
-  operator = signed_in("admin")
-  expect operator.send(Server.press.post(cover_job(run_length: run_length))) == 1
-  operator
-}
+// ## Calls for a client to send
+// `seen` and `was` are what the sender's screen showed.
 
-// Posts `limited_job` as job 1, and returns the operator who did.
-pub fn with_limited_job(size_limit: SizeLimit?) -> TestClient {
-  operator = signed_in("admin")
-  expect operator.send(Server.press.post(limited_job(size_limit))) == 1
-  operator
-}
+pub fn posting_job(job: Posting = cover_job()) -> ExportCall<Int> { Server.press.post(job) }
 
-pub fn entering(piece: Piece, job_id: Int = 1, seen_run: RunLength = usual_run) -> ExportCall<()> {
-  Server.entries.enter(job_id, Seen.of(cover_job().sheet), Seen.of(seen_run), piece)
-}
-
-pub fn entering_limited_job(piece: Piece, job_id: Int = 1) -> ExportCall<()> {
-  Server.entries.enter(job_id, Seen.of(limited_job(none).sheet), Seen.of(usual_run), piece)
-}
-
-pub fn correcting_run(was: RunLength, now: RunLength) -> ExportCall<Posting> {
-  Server.press.correct(1, Edit.of(cover_job(run_length: was), cover_job(run_length: now)))
+pub fn correcting(was: Posting, now: Posting, job_id: Int = 1) -> ExportCall<Posting> {
+  Server.press.correct(job_id, Edit.of(was, now))
 }
 
 pub fn correcting_limit(was: SizeLimit?, now: SizeLimit?) -> ExportCall<Posting> {
-  Server.press.correct(1, Edit.of(limited_job(was), limited_job(now)))
+  correcting(limited_job(was), limited_job(now))
 }
 
-pub fn drawing(job_id: Int = 1) -> ExportCall<()> {
-  Server.press.start_draw(job_id, Seen.of(cover_job()))
+pub fn entering(piece: Piece, job_id: Int = 1, seen: Posting = cover_job()) -> ExportCall<()> {
+  Server.entries.enter(job_id, Seen.of(seen.sheet), Seen.of(seen.run_length), piece)
 }
 
-pub fn calling_off(job_id: Int = 1, entry_count: Int = 0) -> ExportCall<()> {
-  Server.press.call_off(job_id, Seen.of(Stakes { posting: cover_job(), entry_count }))
+pub fn changing(was: Piece, now: Piece, job_id: Int = 1) -> ExportCall<Piece> {
+  Server.entries.change(job_id, Edit.of(was, now))
+}
+
+pub fn withdrawing(seen: Piece, job_id: Int = 1) -> ExportCall<()> {
+  Server.entries.withdraw(job_id, Seen.of(seen))
+}
+
+pub fn drawing(job_id: Int = 1, seen: Posting = cover_job()) -> ExportCall<()> {
+  Server.press.start_draw(job_id, Seen.of(seen))
+}
+
+pub fn calling_off(
+  job_id: Int = 1,
+  entry_count: Int = 0,
+  seen: Posting = cover_job(),
+) -> ExportCall<()> {
+  Server.press.call_off(job_id, Seen.of(Stakes { posting: seen, entry_count }))
+}
+
+// ## Steps
+
+// Posts job 1, and returns the operator who did.
+pub fn with_one_job(job: Posting = cover_job()) -> TestClient {
+  operator = signed_in("admin")
+  expect operator.send(posting_job(job)) == 1
+  operator
 }
 
 pub fn draw_seen_by(member: TestClient, job_id: Int = 1) -> ShownDraw {

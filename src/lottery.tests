@@ -1,13 +1,11 @@
-import calls { Edit, Seen }
 import server/scenarios { TestClient }
 import ./account { joined, signed_in }
-import ./entries
 import ./fixtures {
-  card, cover_job, draw_seen_by, drawing, entering, poster, refusal, with_one_job,
+  card, changing, draw_seen_by, drawing, entering, poster, posting_job, refusal, with_one_job,
+  withdrawing,
 }
 import ./jobs
 import ./main { play }
-import ./press
 import ./samples
 
 with scenarios
@@ -36,8 +34,8 @@ test "after the draw, nobody can enter, change or withdraw a piece" {
     ann.send(entering(card()))
     operator.send(drawing())
     expect refusal(operator, entering(card())) == already_held
-    expect refusal(ann, Server.entries.change(1, Edit.of(card(), poster()))) == already_held
-    expect refusal(ann, Server.entries.withdraw(1, Seen.of(card()))) == already_held
+    expect refusal(ann, changing(card(), poster())) == already_held
+    expect refusal(ann, withdrawing(card())) == already_held
   })
 }
 
@@ -46,7 +44,7 @@ test "each loss adds a slip to the next draw, and a win spends them" {
     operator = signed_in("admin")
     members = ["ann", "bo", "cy"].map(name => joined(name))
     for id in 1..=6 {
-      _ = operator.send(Server.press.post(cover_job()))
+      _ = operator.send(posting_job())
       for member in members { member.send(entering(poster(), job_id: id)) }
     }
 
@@ -68,7 +66,7 @@ test "the same entries and slips don't always come out in the same order" {
     (operator, ann) = (signed_in("admin"), joined("ann"))
     var came_first = Set<Text>()
     for id in 1..=24 {
-      _ = operator.send(Server.press.post(cover_job()))
+      _ = operator.send(posting_job())
       ann.send(entering(card(), job_id: id))
       operator.send(entering(card(), job_id: id))
       operator.send(drawing(id))
@@ -86,7 +84,7 @@ fn order_on_a_new_server() -> List<Text> {
     operator = signed_in("admin")
     operator.send(Server.samples.load())
     job = operator.send(Server.jobs.board())[0]
-    operator.send(Server.press.start_draw(job.id, Seen.of(job.posting)))
+    operator.send(drawing(job.id, seen: job.posting))
     order = draw_seen_by(operator, job.id).pulls.map(pull => pull.member)
   })
 

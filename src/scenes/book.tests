@@ -1,10 +1,10 @@
-import calls { Seen }
 import test_tabs { css }
 import server/scenarios
 import ../account { joined }
-import ../fixtures { card, cover_job, draw_seen_by, drawing, entering, poster, with_one_job }
+import ../fixtures {
+  card, cover_job, draw_seen_by, drawing, entering, poster, posting_job, with_one_job,
+}
 import ../main { play }
-import ../press
 import ./helpers { drawn, says }
 
 with scenarios, test_tabs
@@ -13,14 +13,12 @@ test "the book has a page for each draw, in the order that they were held" {
   set_time_limit(3m)
   play(() => {
     (operator, ann, bo) = (with_one_job(), joined("ann"), joined("bo"))
-    for title in ["Early Bird", "Still Open"] {
-      _ = operator.send(Server.press.post(cover_job(title)))
-    }
+    for title in ["Early Bird", "Still Open"] { _ = operator.send(posting_job(cover_job(title))) }
 
     ann.send(entering(card(), job_id: 2))
     ann.send(entering(poster()))
     bo.send(entering(poster()))
-    operator.send(Server.press.start_draw(2, Seen.of(cover_job("Early Bird"))))
+    operator.send(drawing(2, seen: cover_job("Early Bird")))
     operator.send(drawing())
     order = draw_seen_by(ann).pulls.map(pull => pull.member)
 

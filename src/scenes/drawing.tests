@@ -1,16 +1,13 @@
-import calls { Seen }
 import test_tabs { css }
 import server/scenarios { becomes_true, wait }
 import ../../share/geometry { Rect }
 import ../../share/piece { Piece }
 import ../../share/sheet { Grain, Layout }
 import ../account { joined, signed_in }
-import ../entries
 import ../fixtures {
-  card, cover_job, draw_seen_by, drawing, entering, plain_layout, poster, with_one_job,
+  card, cover_job, draw_seen_by, drawing, entering, plain_layout, poster, posting_job, with_one_job,
 }
 import ../main { play }
-import ../press
 import ./helpers { drawn, says }
 
 with scenarios, test_tabs
@@ -96,11 +93,10 @@ test "the plate's table says which way a winner lies, even a square one" {
     (bookmark, Grain.across, tall, "Upright, 50 by 180"),
   )
   play(() => {
-    (operator, job) =
-      (signed_in("admin"), cover_job(layout: Layout { ..plain_layout, grain, spare }))
-    _ = operator.send(Server.press.post(job))
-    operator.send(Server.entries.enter(1, Seen.of(job.sheet), Seen.of(job.run_length), piece))
-    operator.send(Server.press.start_draw(1, Seen.of(job)))
+    job = cover_job(layout: Layout { ..plain_layout, grain, spare })
+    operator = with_one_job(job)
+    operator.send(entering(piece, seen: job))
+    operator.send(drawing(seen: job))
     cells = operator.open_tab("/jobs/1")
       .texts(css("[aria-label='Positions on the plate'] tbody :is(td, th)"))
     expect "{cells[3]}, {cells[7]} by {cells[8]}" == expected
@@ -110,13 +106,12 @@ test "the plate's table says which way a winner lies, even a square one" {
 test "the plate's table shows all of a four-color winner's inks" {
   set_time_limit(3m)
   play(() => {
-    operator = signed_in("admin")
     var job = cover_job()
     job.sheet.inks = ["Cyan", "Magenta", "Yellow", "Black"]
-    _ = operator.send(Server.press.post(job))
+    operator = with_one_job(job)
     piece = Piece { ..card(), inks: job.sheet.inks }
-    operator.send(Server.entries.enter(1, Seen.of(job.sheet), Seen.of(job.run_length), piece))
-    operator.send(Server.press.start_draw(1, Seen.of(job)))
+    operator.send(entering(piece, seen: job))
+    operator.send(drawing(seen: job))
     tab = operator.open_tab("/jobs/1")
     expect not tab.overflows_horizontally(css("td", text: "Cyan, Magenta, Yellow, Black"))
   })
@@ -126,7 +121,7 @@ test "the hat and the list show the extra slip from an earlier loss" {
   set_time_limit(3m)
   play(() => {
     (operator, ann) = (with_one_job(), joined("ann"))
-    _ = operator.send(Server.press.post(cover_job()))
+    _ = operator.send(posting_job())
     for id in [1, 2] {
       ann.send(entering(poster(), job_id: id))
       operator.send(entering(poster(), job_id: id))

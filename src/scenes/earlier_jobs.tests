@@ -1,11 +1,9 @@
 // Jobs that were saved before a job could have a size limit.
-import calls { Edit }
 import test_tabs
 import server/scenarios { kill, start }
 import ../../share/posting { Posting }
-import ../fixtures { card, draw_seen_by, limit }
+import ../fixtures { card, correcting, draw_seen_by, limit }
 import ../jobs
-import ../press
 import ../slips
 import ./helpers { play_on_saved, with_new_password }
 
@@ -49,7 +47,7 @@ test "an earlier job can be given a limit, which it still has after a restart" {
     operator = with_new_password("admin")
     saved = operator.send(Server.jobs.one(6)).posting
     limited = Posting { ..saved, size_limit: limit(105, 148) }
-    _ = operator.send(Server.press.correct(6, Edit.of(saved, limited)))
+    _ = operator.send(correcting(saved, limited, job_id: 6))
 
     kill()
     start(["DATA=earlier"])

@@ -1,11 +1,9 @@
-import calls { Edit }
 import test_tabs { css }
 import server/scenarios { becomes_true, wait }
 import ../account { joined, sign_in_by_form }
-import ../fixtures { card, cover_job, with_one_job }
+import ../fixtures { card, correcting, cover_job, with_one_job }
 import ../jobs
 import ../main { play }
-import ../press
 import ./helpers { drawn, fill_in_card, says }
 
 with scenarios, test_tabs
@@ -82,7 +80,7 @@ test "a member can still enter after the ink that they ticked is taken off the j
     fill_in_card(tab)
     var in_teal = cover_job()
     in_teal.sheet.inks = ["Teal"]
-    _ = operator.send(Server.press.correct(1, Edit.of(cover_job(), in_teal)))
+    _ = operator.send(correcting(cover_job(), in_teal))
     expect becomes_true(10s, () => says(tab, "Teal"))
 
     tab.click("Teal")
@@ -122,7 +120,7 @@ test "a half-entered piece comes back without an ink that has since been taken o
     tab.visit("/")
     var in_teal = cover_job()
     in_teal.sheet.inks = ["Teal"]
-    _ = operator.send(Server.press.correct(1, Edit.of(cover_job(), in_teal)))
+    _ = operator.send(correcting(cover_job(), in_teal))
 
     tab.visit("/jobs/1")
     tab.click("Teal")

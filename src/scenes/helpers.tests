@@ -1,18 +1,15 @@
 // What the scenes share.
-import calls { Seen }
 import random
 import test_tabs { BrowserTab, css }
 import server/scenarios { TestClient, anonymous, checkpoint, kill, start, write_file }
 import ../../share/piece { Piece }
 import ../../share/sheet { Layout }
 import ../account { joined, mailed_code, signed_in }
-import ../entries
-import ../fixtures { card, cover_job, usual_sheet }
+import ../fixtures { card, cover_job, drawing, entering, usual_sheet, with_one_job }
 import ../hat { Entrant }
 import ../jobs
 import ../main { play }
 import ../people
-import ../press
 import ../reset
 
 // Describes a rectangle in a drawing, as in "60×90 at 500,20".
@@ -61,18 +58,25 @@ pub fn add_ink(tab: BrowserTab, name: Str) {
   tab.press("enter")
 }
 
-// Posts job 1, has a new member enter each piece, and draws them in that order. Returns the
+// Posts job 1, has a new member enter each piece, and draws the pieces in that order. Returns the
 // members.
 pub fn after_a_draw(pieces: [Piece], layout: Layout = usual_sheet()) -> List<TestClient> {
-  (operator, job) = (signed_in("admin"), cover_job(layout: layout))
-  expect operator.send(Server.press.post(job)) == 1
+  job = cover_job(layout: layout)
+  _ = with_one_job(job)
   names: List<Text> = List.filled_by(pieces.size, i => "m{i + 1}")
   members = names.map(name => joined(name))
-  for i, member in members {
-    member.send(Server.entries.enter(1, Seen.of(job.sheet), Seen.of(job.run_length), pieces[i]))
+  for i, member in members { member.send(entering(pieces[i], seen: job)) }
+
+  // Each invitation signed her in again, and many of them end her first session.
+  operator = signed_in("admin")
+
+  // Any order will do for pieces that are all alike. The seed for a long one would never be found.
+  if pieces.all(piece => piece == pieces[0]) {
+    operator.send(drawing(seen: job))
+  } else {
+    draw_in_order(operator, 1, names)
   }
 
-  draw_in_order(operator, 1, names)
   members
 }
 
@@ -97,7 +101,7 @@ pub fn draw_in_order(operator: TestClient, job_id: Int, names: [Text]) {
   bytes.put_le64(seed)
   Random.bytes.answer_next(List.filled(16, u8(0)))  // The store takes a seed of its own first.
   Random.bytes.answer_next(bytes)
-  operator.send(Server.press.start_draw(job_id, Seen.of(posting)))
+  operator.send(drawing(job_id, seen: posting))
 }
 
 // Runs a scene on the files that an earlier release saved.

@@ -1,15 +1,13 @@
 // Results whose tables are much longer than the window.
-import calls { Seen }
 import test_tabs { BrowserTab, css }
 import server/scenarios { TestClient }
 import ../../share/geometry { Rect }
+import ../../share/piece { Piece }
 import ../../share/sheet { Layout }
 import ../account { joined, signed_in }
-import ../entries
-import ../fixtures { card, cover_job, plain_layout }
+import ../fixtures { card, plain_layout }
 import ../main { play }
-import ../press
-import ./helpers { listed_cuts }
+import ./helpers { after_a_draw, listed_cuts }
 
 with scenarios, test_tabs
 
@@ -21,20 +19,7 @@ const large_sheet = Layout {
   spare: Rect { left: 425, top: 15, width: 560, height: 670 },
 }
 
-// Draws job 1, which this many members win with a card each. Returns the operator.
-fn after_cards_win(count: Int) -> TestClient {
-  job = cover_job(layout: large_sheet)
-  expect signed_in("admin").send(Server.press.post(job)) == 1
-  piece = card(width: 85, height: 55)
-  for i in 0..count {
-    joined("m{i}").send(Server.entries.enter(1, Seen.of(job.sheet), Seen.of(job.run_length), piece))
-  }
-
-  // Each invitation signed her in again, which has ended her first session.
-  operator = signed_in("admin")
-  operator.send(Server.press.start_draw(1, Seen.of(job)))
-  operator
-}
+fn alike_cards(count: Int) -> List<Piece> { List.filled(count, card(width: 85, height: 55)) }
 
 // Presses a key, and returns the number of the cut that the drawing then shows.
 fn pick_by(tab: BrowserTab, key: Str) -> Int? {
@@ -55,7 +40,8 @@ test "Tab picks all 132 cuts of sixty cards in order, Shift+Tab goes back, and a
   set_time_limit(10m)
   (width, height) = each((1280, 900), (390, 800))
   play(() => {
-    tab = after_cards_win(60).open_tab("/")
+    _ = after_a_draw(alike_cards(60), large_sheet)
+    tab = signed_in("admin").open_tab("/")
     tab.resize(width, height)
     tab.visit("/jobs/1")
     expect first_pick(tab, "tab") == 1
@@ -71,7 +57,8 @@ test "however long the list is, the keyboard comes in at its first cut, or back 
   set_time_limit(10m)
   winners = each(1, 15, 45)
   play(() => {
-    tab = after_cards_win(winners).open_tab("/")
+    _ = after_a_draw(alike_cards(winners), large_sheet)
+    tab = signed_in("admin").open_tab("/")
     for (width, height) in [(320, 600), (820, 1_100), (1_280, 400)] {
       tab.resize(width, height)
       tab.visit("/jobs/1")
@@ -88,7 +75,8 @@ test "however long the list is, the keyboard comes in at its first cut, or back 
 test "the plate's table has every winner, in the order that it's sorted by" {
   set_time_limit(3m)
   play(() => {
-    tab = after_cards_win(45).open_tab("/jobs/1")
+    _ = after_a_draw(alike_cards(45), large_sheet)
+    tab = signed_in("admin").open_tab("/jobs/1")
     numbers = List.filled_by(45, i => "{i + 1}")
     expect tab.texts(css(".positions td:nth-child(5)")) == numbers
     for _ in 0..2 { tab.click(css(".positions th:nth-child(5) button")) }

@@ -1,12 +1,10 @@
-import calls { Edit, Seen }
+import calls { Edit }
 import test_tabs { css }
 import server/scenarios { TestClient }
 import ../../share/piece { Piece, PieceTitle }
 import ../account { signed_in }
-import ../entries
-import ../fixtures { card, cover_job, drawing, entering, with_one_job }
+import ../fixtures { card, cover_job, drawing, entering, posting_job, with_one_job }
 import ../main { play }
-import ../press
 
 with scenarios, test_tabs
 
@@ -18,11 +16,11 @@ fn fill_with_long_text(operator: TestClient) {
   job.sheet.inks = List.filled_by(8, i => "{i}".repeat(40))
   piece = Piece { ..card("c".repeat(60)), inks: job.sheet.inks }
   for _ in 0..2 {
-    id = operator.send(Server.press.post(job))
-    operator.send(Server.entries.enter(id, Seen.of(job.sheet), Seen.of(job.run_length), piece))
+    id = operator.send(posting_job(job))
+    operator.send(entering(piece, job_id: id, seen: job))
   }
 
-  operator.send(Server.press.start_draw(1, Seen.of(job)))
+  operator.send(drawing(seen: job))
 }
 
 test "no table or screen cuts off the longest text, on a phone, a tablet or a laptop" {

@@ -2,9 +2,8 @@
 import test_tabs { BrowserTab, css }
 import server/scenarios { TestClient, kill, start }
 import ../account { joined, signed_in }
-import ../fixtures { calling_off, card, cover_job, drawing, entering }
+import ../fixtures { calling_off, card, drawing, entering, posting_job }
 import ../main { play }
-import ../press
 import ../slips { Fate }
 
 with scenarios, test_tabs
@@ -12,7 +11,7 @@ with scenarios, test_tabs
 // Posts more jobs, and enters the member in each.
 fn enter_new_jobs(operator: TestClient, member: TestClient, count: Int) {
   for _ in 0..count {
-    member.send(entering(card(), job_id: operator.send(Server.press.post(cover_job()))))
+    member.send(entering(card(), job_id: operator.send(posting_job())))
   }
 }
 

@@ -4,13 +4,12 @@ import test_tabs { css }
 import server/scenarios { becomes_true, kill, start, wait }
 import ../account { joined }
 import ../fixtures {
-  card, cover_job, draw_seen_by, drawing, entering, poster, refusal, with_one_job,
+  card, draw_seen_by, drawing, entering, poster, posting_job, refusal, with_one_job,
 }
 import ../book
 import ../jobs
 import ../main { play }
 import ../people { invited }
-import ../press
 import ../slips
 import ./helpers { fill_in_card, says }
 
@@ -40,7 +39,7 @@ test "when two jobs are drawn at once, the later draw counts the earlier one's l
   set_time_limit(3m)
   play(() => {
     (operator, ann) = (with_one_job(), joined("ann"))
-    _ = operator.send(Server.press.post(cover_job()))
+    _ = operator.send(posting_job())
     for id in [1, 2] {
       ann.send(entering(poster(), job_id: id))
       operator.send(entering(poster(), job_id: id))

@@ -1,12 +1,10 @@
-import calls { Edit }
 import test_tabs { css }
 import server/scenarios { becomes_true, wait }
 import ../../share/reading_order { isolated }
 import ../account { joined, signed_in }
-import ../fixtures { card, cover_job, entering, with_one_job }
+import ../fixtures { card, correcting, cover_job, entering, with_one_job }
 import ../jobs
 import ../main { play }
-import ../press
 import ./helpers { add_ink, drawn, fill_in_cover_job, says }
 
 with scenarios, test_tabs
@@ -175,7 +173,7 @@ test "a title that another operator saves can't turn round the sentence that quo
     operator = with_one_job()
     tab = operator.open_tab("/jobs/1/correct")
     tab.type("Book title", "Salt Lanes")
-    _ = operator.send(Server.press.correct(1, Edit.of(cover_job(), cover_job("Salt\u{202E}"))))
+    _ = operator.send(correcting(cover_job(), cover_job("Salt\u{202E}")))
     tab.click("Save")
     expect says(tab, "This changed to “{isolated("Salt\u{202E}")}” while you were editing.")
   })

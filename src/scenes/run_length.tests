@@ -1,15 +1,15 @@
 // A winner gets at least the run that they entered for.
-import calls { Edit, Seen }
+import calls { ExportCall }
 import tasks
 import test_tabs
 import server/scenarios { becomes_true, wait }
-import ../../share/posting { RunLength }
+import ../../share/posting { Posting, RunLength }
 import ../account { joined }
-import ../entries
-import ../fixtures { card, correcting_run, cover_job, entering, refusal, with_one_job }
+import ../fixtures {
+  card, correcting, cover_job, drawing, entering, refusal, with_one_job, withdrawing,
+}
 import ../jobs
 import ../main { play }
-import ../press
 import ./helpers { fill_in_card, says }
 
 with scenarios, test_tabs
@@ -17,29 +17,33 @@ with scenarios, test_tabs
 const cant_be_shortened =
   "Someone has entered, so the run can't be shortened. Call the job off and post it again."
 
+const long_job: Posting = cover_job(run_length: 2_000)
+
+fn correcting_run(was: RunLength, now: RunLength) -> ExportCall<Posting> {
+  correcting(cover_job(run_length: was), cover_job(run_length: now))
+}
+
 test "while anyone is entered, a run can be lengthened but not shortened" {
   set_time_limit(3m)
   play(() => {
-    (operator, ann) = (with_one_job(2_000), joined("ann"))
-    ann.send(entering(card(), seen_run: 2_000))
-    posted = cover_job(run_length: 2_000)
+    (operator, ann) = (with_one_job(long_job), joined("ann"))
+    ann.send(entering(card(), seen: long_job))
     retitled = cover_job("Salt Lanes", run_length: 1_999)
-    expect refusal(operator, Server.press.correct(1, Edit.of(posted, retitled)))
-      == cant_be_shortened
-    expect ann.send(Server.jobs.one(1)).posting == posted
+    expect refusal(operator, correcting(long_job, retitled)) == cant_be_shortened
+    expect ann.send(Server.jobs.one(1)).posting == long_job
 
     lengthened = operator.send(correcting_run(2_000, 2_500))
     expect refusal(operator, correcting_run(2_500, 2_000)) == cant_be_shortened
-    operator.send(Server.press.start_draw(1, Seen.of(lengthened)))
+    operator.send(drawing(seen: lengthened))
     expect ann.open_tab("/jobs/1").is_visible("You won 2,500 copies of Card.")
   })
 }
 
 test "a run can be shortened again once everyone has withdrawn" {
   play(() => {
-    (operator, ann) = (with_one_job(2_000), joined("ann"))
-    ann.send(entering(card(), seen_run: 2_000))
-    ann.send(Server.entries.withdraw(1, Seen.of(card())))
+    (operator, ann) = (with_one_job(long_job), joined("ann"))
+    ann.send(entering(card(), seen: long_job))
+    ann.send(withdrawing(card()))
     _ = operator.send(correcting_run(2_000, 500))
     expect ann.open_tab("/jobs/1").is_visible("500 sheets")
   })
@@ -48,7 +52,7 @@ test "a run can be shortened again once everyone has withdrawn" {
 test "an entry that's overtaken by a shorter run is stopped once, but not by a longer one" {
   run = each(500, 3_000)
   play(() => {
-    (operator, ann) = (with_one_job(2_000), joined("ann"))
+    (operator, ann) = (with_one_job(long_job), joined("ann"))
     tab = ann.open_tab("/jobs/1")
     fill_in_card(tab)
     tab.set_network(:late_request(2s))
@@ -71,7 +75,7 @@ test "an entry is stopped once, exactly if its screen has shown a longer run tha
   first: RunLength = each(500, 2_000, 3_000)
   second: RunLength = each(400, 1_999, 2_000, 2_500, 3_000)
   play(() => {
-    (operator, ann) = (with_one_job(2_000), joined("ann"))
+    (operator, ann) = (with_one_job(long_job), joined("ann"))
     tab = ann.open_tab("/jobs/1")
     fill_in_card(tab)
     _ = operator.send(correcting_run(2_000, first))
@@ -97,9 +101,9 @@ test "an entry is stopped once, exactly if its screen has shown a longer run tha
 test "of an entry and a shorter run that are sent at once, just one is saved" {
   set_time_limit(3m)
   play(() => {
-    (operator, ann) = (with_one_job(2_000), joined("ann"))
+    (operator, ann) = (with_one_job(long_job), joined("ann"))
     sent = [
-      ann.new_call(entering(card(), seen_run: 2_000)),
+      ann.new_call(entering(card(), seen: long_job)),
       operator.new_call(correcting_run(2_000, 1)),
     ]
     simulate(only: [], () => {
@@ -130,7 +134,7 @@ test "the form for a correction says that the run can't be shortened, once someo
 
 test "a screen that first hears of a cut from the refusal is stopped only once" {
   play(() => {
-    (operator, ann) = (with_one_job(2_000), joined("ann"))
+    (operator, ann) = (with_one_job(long_job), joined("ann"))
     tab = ann.open_tab("/jobs/1")
     fill_in_card(tab)
     _ = operator.send(correcting_run(2_000, 500))
@@ -151,7 +155,7 @@ test "a cut that comes with a new paper stops one press, and a later cut stops a
     for run in [500, 100] {
       var cut = cover_job(run_length: run)
       cut.sheet.paper = "Kraft"
-      posted = operator.send(Server.press.correct(1, Edit.of(posted, cut)))
+      posted = operator.send(correcting(posted, cut))
       expect becomes_true(10s, () => tab.is_visible("{run} sheets"))
       tab.click("Put it in the hat")
       expect says(tab, "has changed since")

@@ -1,24 +1,23 @@
 // An operator sets, changes and clears a job's size limit.
-import calls { Seen }
 import test_tabs { BrowserTab, css }
 import server/scenarios { becomes_true, wait }
 import ../../share/piece { SizeLimit }
 import ../../share/posting { Posting }
 import ../account { joined, signed_in }
 import ../fixtures {
-  card, correcting_limit, cover_job, entering_limited_job, limit, limited_job, refusal,
-  with_limited_job,
+  calling_off, card, correcting_limit, cover_job, drawing, entering, limit, limited_job,
+  posting_job, refusal, strip_job, with_one_job,
 }
 import ../jobs
 import ../main { play }
-import ../press { Stakes }
 import ./helpers { add_ink, fill_in_cover_job, says }
 
 with scenarios, test_tabs
 
 test "a job's ticket shows its limit with the shorter side first, for as long as it has one" {
   play(() => {
-    (operator, tab) = (with_limited_job(limit(180, 105)), joined("ann").open_tab("/jobs/1"))
+    (operator, tab) =
+      (with_one_job(limited_job(limit(180, 105))), joined("ann").open_tab("/jobs/1"))
     expect tab.texts(css(".ticket dt"))[5..] == ["Bleed", "Size limit"]
     expect tab.texts(css(".ticket dd"))[5..] == ["3 mm", "105 × 180 mm"]
 
@@ -31,20 +30,20 @@ test "a job's ticket shows its limit with the shorter side first, for as long as
 
 test "a member can't set a limit, and nobody can once the job is drawn or called off" {
   play(() => {
-    (operator, ann) = (with_limited_job(none), joined("ann"))
-    (job, setting) = (limited_job(none), correcting_limit(none, limit(105, 180)))
+    (operator, ann) = (with_one_job(strip_job), joined("ann"))
+    setting = correcting_limit(none, limit(105, 180))
     expect ann.send(setting) fails e and e.kind is :forbidden
 
-    ann.send(entering_limited_job(card()))
+    ann.send(entering(card(), seen: strip_job))
     if each(false, true) {
-      operator.send(Server.press.start_draw(1, Seen.of(job)))
+      operator.send(drawing(seen: strip_job))
       expect refusal(operator, setting).contains("it's final")
     } else {
-      operator.send(Server.press.call_off(1, Seen.of(Stakes { posting: job, entry_count: 1 })))
+      operator.send(calling_off(entry_count: 1, seen: strip_job))
       expect refusal(operator, setting) == "This job has been called off."
     }
 
-    expect ann.send(Server.jobs.one(1)).posting == job
+    expect ann.send(Server.jobs.one(1)).posting == strip_job
   })
 }
 
@@ -61,7 +60,7 @@ test "the server takes only a limit of two whole sides, from 10 to 3,000" {
   )
   play(() => {
     operator = signed_in("admin")
-    usual = Server.press.post(limited_job(limit(11, 12))).body
+    usual = posting_job(limited_job(limit(11, 12))).body
     body = usual.replace(`"one_side":11,"other_side":12`, sides)
     expect (operator.post("/_calls/press/post", body).status() == 200) == is_valid
     expect operator.send(Server.jobs.board()).size == if is_valid { 1 } else { 0 }
@@ -107,7 +106,7 @@ test "a job is posted only with a whole limit or none, and the next form starts 
 
 test "a correction with a bad limit saves nothing" {
   play(() => {
-    operator = with_limited_job(limit(180, 105))
+    operator = with_one_job(limited_job(limit(180, 105)))
     tab = operator.open_tab("/jobs/1/correct")
     tab.type("Book title", "Salt Lanes")
     for (one, other) in bad_limits {
@@ -121,8 +120,8 @@ test "a correction with a bad limit saves nothing" {
 
 test "Correct sets, changes and clears a limit, though someone has entered" {
   play(() => {
-    (operator, ann) = (with_limited_job(none), joined("ann"))
-    ann.send(entering_limited_job(card()))
+    (operator, ann) = (with_one_job(strip_job), joined("ann"))
+    ann.send(entering(card(), seen: strip_job))
     tab = operator.open_tab("/jobs/1")
     var was: List<Text> = ["", ""]
     for (one_side, other_side, wanted) in [
@@ -144,7 +143,7 @@ test "what's saved is the limit that the fields show, after emptying them or a r
   (one_side, other_side, wanted) =
     each(("", "", none), ("180", "105", some(limit(180, 105))), ("60", "90", some(limit(60, 90))))
   play(() => {
-    operator = with_limited_job(each(none, some(limit(180, 105))))
+    operator = with_one_job(limited_job(each(none, some(limit(180, 105)))))
     tab = operator.open_tab("/jobs/1/correct")
     type_limit(tab, "1", "2")
     type_limit(tab, "", "")
@@ -163,7 +162,7 @@ test "an open correction follows a limit that another operator sets or clears" {
     (limit(60, 90), none, ["", ""]),
   )
   play(() => {
-    operator = with_limited_job(was)
+    operator = with_one_job(limited_job(was))
     tab = operator.open_tab("/jobs/1/correct")
     tab.type("Book title", "Salt Lanes")
     _ = operator.send(correcting_limit(was, now))
@@ -184,7 +183,7 @@ test "if one operator clears a limit as another changes it, the later one choose
   )
   (choice, wanted) = each(("Keep mine", mine), ("Use theirs", theirs))
   play(() => {
-    operator = with_limited_job(limit(180, 105))
+    operator = with_one_job(limited_job(limit(180, 105)))
     tab = operator.open_tab("/jobs/1/correct")
     type_limit(tab, one_side, other_side)
     _ = operator.send(correcting_limit(limit(180, 105), theirs))
@@ -200,7 +199,7 @@ test "if one operator clears a limit as another changes it, the later one choose
 test "a side that's refused is brought clear of the top bar" {
   set_time_limit(3m)
   play(() => {
-    tab = with_limited_job(none).open_tab("/jobs/1/correct")
+    tab = with_one_job(strip_job).open_tab("/jobs/1/correct")
     tab.resize(1280, 800)
     type_limit(tab, "", "100")
     tab.click("Save")

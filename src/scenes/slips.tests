@@ -1,9 +1,8 @@
 import test_tabs { css }
 import server/scenarios
 import ../account { joined, signed_in }
-import ../fixtures { calling_off, card, cover_job, draw_seen_by, drawing, entering, poster }
+import ../fixtures { calling_off, card, draw_seen_by, drawing, entering, poster, posting_job }
 import ../main { play }
-import ../press
 import ./helpers { says }
 
 with scenarios, test_tabs
@@ -11,7 +10,7 @@ with scenarios, test_tabs
 test "an extra slip outlasts a draw that's sat out and a job that's called off" {
   play(() => {
     (operator, ann, bo) = (signed_in("admin"), joined("ann"), joined("bo"))
-    for _ in 1..=4 { _ = operator.send(Server.press.post(cover_job())) }
+    for _ in 1..=4 { _ = operator.send(posting_job()) }
     ann.send(entering(poster()))
     bo.send(entering(poster()))
     operator.send(drawing())

@@ -1,16 +1,15 @@
 // An entry undoes a correction's changes to the sheet, and the form says so.
-import calls { Edit, Seen }
+import calls { ExportCall }
 import test_tabs { BrowserTab, css }
 import server/scenarios { TestClient, wait }
 import ../../share/geometry { Rect }
 import ../../share/posting { Posting }
 import ../../share/sheet { Layout }
 import ../account { joined, signed_in }
-import ../entries
-import ../fixtures { card, cover_job, plain_layout }
-import ../jobs
+import ../fixtures {
+  card, correcting, cover_job, entering, plain_layout, with_one_job, withdrawing,
+}
 import ../main { play }
-import ../press
 import ./helpers { add_ink, says }
 
 with scenarios, test_tabs
@@ -24,22 +23,9 @@ const posted: Posting = cover_job("Salt Lanes", layout: Layout {
   spare: Rect { left: 420, top: 10, width: 200, height: 420 },
 })
 
-// Posts job 1, and returns the operator and a member.
-fn with_posted_job() -> (TestClient, TestClient) {
-  operator = signed_in("admin")
-  expect operator.send(Server.press.post(posted)) == 1
-  (operator, joined("ann"))
-}
-
-// These two wait until an open form has heard.
-fn enter(member: TestClient) {
-  job = member.send(Server.jobs.one(1)).posting
-  member.send(Server.entries.enter(1, Seen.of(job.sheet), Seen.of(job.run_length), card()))
-  wait(3s)
-}
-
-fn withdraw(member: TestClient) {
-  member.send(Server.entries.withdraw(1, Seen.of(card())))
+// Sends the call, and waits until an open form has heard of it.
+fn send_and_wait(member: TestClient, call: ExportCall<()>) {
+  member.send(call)
   wait(3s)
 }
 
@@ -52,14 +38,14 @@ fn is_told(tab: BrowserTab) -> Bool {
 
 test "the form says that an entry undid a new width, even once the entry is withdrawn" {
   play(() => {
-    (operator, ann) = with_posted_job()
+    (operator, ann) = (with_one_job(posted), joined("ann"))
     tab = operator.open_tab("/jobs/1/correct")
     tab.type("Book title", "Salt Roads")
     tab.type("Spare width", "150")
-    enter(ann)
+    send_and_wait(ann, entering(card(), seen: posted))
     expect tab.value("Spare width") == "200" and tab.value("Book title") == "Salt Roads"
     expect is_told(tab)
-    withdraw(ann)
+    send_and_wait(ann, withdrawing(card()))
     expect is_told(tab) and not says(tab, fixed)
 
     tab.type("Spare width", "150")
@@ -73,21 +59,21 @@ test "the form says that an entry undid a new width, even once the entry is with
 
 test "an entry that undoes nothing brings only the notice that the sheet is fixed" {
   play(() => {
-    (operator, ann) = with_posted_job()
+    (operator, ann) = (with_one_job(posted), joined("ann"))
     tab = operator.open_tab("/jobs/1/correct")
     tab.type("Book title", "Salt Roads")
-    enter(ann)
+    send_and_wait(ann, entering(card(), seen: posted))
     expect says(tab, fixed) and not is_told(tab)
   })
 }
 
 test "the form says so when a half-filled correction comes back without its new width" {
   play(() => {
-    (operator, ann) = with_posted_job()
+    (operator, ann) = (with_one_job(posted), joined("ann"))
     closed = operator.open_tab("/jobs/1/correct")
     closed.type("Spare width", "150")
     closed.close()
-    enter(ann)
+    send_and_wait(ann, entering(card(), seen: posted))
     tab = operator.open_tab("/jobs/1/correct")
     expect tab.value("Spare width") == "200" and is_told(tab)
   })
@@ -149,7 +135,7 @@ test "whatever she changed, and whenever someone enters, she's told just if she 
   set_time_limit(10m)
   (change, mishap) = (changes[each(0..changes.size)], each(Mishap.all))
   play(() => {
-    (operator, ann) = with_posted_job()
+    (operator, ann) = (with_one_job(posted), joined("ann"))
     var tab = operator.open_tab("/jobs/1/correct")
     make(tab, change)
     if mishap is :both_and_reload { tab.type("Other side (mm)", "180") }
@@ -157,8 +143,8 @@ test "whatever she changed, and whenever someone enters, she's told just if she 
 
     is_closed = mishap is :entry_while_closed | :both_while_closed
     if is_closed { tab.close() }
-    enter(ann)
-    if mishap is not :entry | :entry_while_closed { withdraw(ann) }
+    send_and_wait(ann, entering(card(), seen: posted))
+    if mishap is not :entry | :entry_while_closed { send_and_wait(ann, withdrawing(card())) }
     if is_closed { tab = operator.open_tab("/jobs/1/correct") }
     if mishap is :both_and_reload { tab.reload() }
     expect is_told(tab) == (filled_in(tab, change) != typed)
@@ -168,14 +154,14 @@ test "whatever she changed, and whenever someone enters, she's told just if she 
 test "another operator's change of sheet, just before an entry, isn't taken for hers" {
   (field, text, is_lost) = each(("Book title", "Salt Roads", false), ("Spare width", "150", true))
   play(() => {
-    (operator, ann) = with_posted_job()
+    (operator, ann) = (with_one_job(posted), joined("ann"))
     tab = operator.open_tab("/jobs/1/correct")
     tab.type(field, text)
     var on_kraft = copy posted
     on_kraft.sheet.paper = "Kraft"
     tab.set_network(:offline)
-    _ = operator.send(Server.press.correct(1, Edit.of(posted, on_kraft)))
-    enter(ann)
+    _ = operator.send(correcting(posted, on_kraft))
+    send_and_wait(ann, entering(card(), seen: on_kraft))
     tab.set_network(:ok)
     wait(1m)
     expect tab.value("Paper") == "Kraft" and tab.value("Spare width") == "200"
@@ -185,13 +171,13 @@ test "another operator's change of sheet, just before an entry, isn't taken for 
 
 test "a Save that's overtaken by an entry is refused, and the form says what was undone" {
   play(() => {
-    (operator, ann) = with_posted_job()
+    (operator, ann) = (with_one_job(posted), joined("ann"))
     tab = operator.open_tab("/jobs/1/correct")
     tab.type("Spare width", "150")
     tab.set_network(:late_request(2s))
     tab.click("Save")
-    enter(ann)
-    withdraw(ann)
+    send_and_wait(ann, entering(card(), seen: posted))
+    send_and_wait(ann, withdrawing(card()))
     expect tab.value("Spare width") == "200" and is_told(tab)
   })
 }
@@ -199,12 +185,12 @@ test "a Save that's overtaken by an entry is refused, and the form says what was
 test "the message ends with its correction, whether that's saved or canceled" {
   (is_closed, button) = (each(false, true), each("Save", "Cancel"))
   play(() => {
-    (operator, ann) = with_posted_job()
+    (operator, ann) = (with_one_job(posted), joined("ann"))
     var tab = operator.open_tab("/jobs/1/correct")
     tab.type("Book title", "Salt Roads")
     tab.type("Spare width", "150")
     if is_closed { tab.close() }
-    enter(ann)
+    send_and_wait(ann, entering(card(), seen: posted))
     if is_closed { tab = operator.open_tab("/jobs/1/correct") }
     expect is_told(tab)
 
@@ -219,14 +205,14 @@ test "the message ends with its correction, whether that's saved or canceled" {
 
 test "the message outlasts the list of what couldn't be put back" {
   play(() => {
-    (operator, ann) = with_posted_job()
+    (operator, ann) = (with_one_job(posted), joined("ann"))
     tab = operator.open_tab("/jobs/1/correct")
     tab.type("Spare width", "150")
     tab.visit("/")
-    enter(ann)
+    send_and_wait(ann, entering(card(), seen: posted))
     tab.visit("/jobs/1/correct")
     tab.click("Discard")
-    withdraw(ann)
+    send_and_wait(ann, withdrawing(card()))
     expect is_told(tab)
   })
 }
@@ -235,10 +221,10 @@ test "the message outlasts the list of what couldn't be put back" {
 test "an ink that's still being typed is undone too, and the message is next to Save" {
   set_time_limit(3m)
   play(() => {
-    (operator, ann) = with_posted_job()
+    (operator, ann) = (with_one_job(posted), joined("ann"))
     tab = operator.open_tab("/jobs/1/correct")
     tab.type("Inks", "Gol")
-    enter(ann)
+    send_and_wait(ann, entering(card(), seen: posted))
     expect tab.texts(css("form .ink")) == ["Black", "Warm Red"] and tab.value("Inks") == ""
 
     (save, message) = (tab.bounding_box("Save"), tab.bounding_box(css("form .alert", text: undone)))

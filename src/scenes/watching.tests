@@ -1,11 +1,9 @@
 // A screen follows other people's changes, so even an empty update could tell a member that
 // somebody has just entered. These scenes listen to all that reaches the browser, and note when.
-import calls { Edit, Seen }
 import test_tabs { BrowserTab }
 import server/scenarios { TestClient, wait }
 import ../account { joined }
-import ../entries
-import ../fixtures { card, entering, poster, with_one_job }
+import ../fixtures { card, changing, entering, poster, with_one_job, withdrawing }
 import ../main { play }
 
 with scenarios, test_tabs
@@ -32,8 +30,8 @@ fn perform(act: Act, member: TestClient) {
   match act {
     :idles => {}
     :enters => member.send(entering(card()))
-    :changes => _ = member.send(Server.entries.change(1, Edit.of(card(), poster())))
-    :withdraws => member.send(Server.entries.withdraw(1, Seen.of(card())))
+    :changes => _ = member.send(changing(card(), poster()))
+    :withdraws => member.send(withdrawing(card()))
   }
 }
 
