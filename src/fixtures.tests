@@ -2,7 +2,7 @@
 import calls { Edit, ExportCall, Seen }
 import time
 import server/scenarios { TestClient }
-import ../share/geometry { Length, Rect }
+import ../share/geometry { Length, Offset, Rect }
 import ../share/piece { Piece, PieceTitle, Side, SizeLimit }
 import ../share/posting { Posting, RunLength, Title }
 import ../share/sheet { Layout, Sheet }
@@ -13,7 +13,7 @@ import ./press { Stakes }
 
 pub fn day(text: Str) -> time.Date { time.Date.parse(text) else panic("that isn't a date") }
 
-// With its 3 mm of bleed, the largest piece that fits this spare corner is 114 × 194.
+// A job has this unless its test gives another. The largest piece that fits is 114 × 194.
 pub const plain_layout = Layout {
   width: 640,
   height: 450,
@@ -23,12 +23,12 @@ pub const plain_layout = Layout {
   spare: Rect { left: 500, top: 20, width: 120, height: 200 },
 }
 
-// The sheet that the cases about cutting use, with a spare corner of this size.
-pub fn usual_sheet(width: Length = 200, height: Length = 420) -> Layout {
+// A tall cover, and beside it a spare corner of this size. Both lie `margin` below the sheet's top.
+pub fn strip_layout(width: Length = 200, height: Length = 420, margin: Offset = 15) -> Layout {
   Layout {
     ..plain_layout,
-    cover: Rect { left: 15, top: 15, width: 400, height: 420 },
-    spare: Rect { left: 425, top: 15, width, height },
+    cover: Rect { left: margin, top: margin, width: 400, height: 420 },
+    spare: Rect { left: margin + 410, top: margin, width, height },
   }
 }
 
@@ -61,7 +61,7 @@ pub fn cover_job(
 pub fn limit(one_side: Side, other_side: Side) -> SizeLimit { SizeLimit { one_side, other_side } }
 
 // The most that fits on this job's sheet is 194 × 414.
-pub const strip_job: Posting = cover_job(layout: usual_sheet())
+pub const strip_job: Posting = cover_job(layout: strip_layout())
 
 pub fn limited_job(size_limit: SizeLimit?) -> Posting { Posting { ..strip_job, size_limit } }
 

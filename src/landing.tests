@@ -2,7 +2,7 @@ import random
 import tasks
 import ../share/cutting { gives_every_piece, list_cuts }
 import ../share/sheet { Bleed, Grain }
-import ./fixtures { card, cards, four_pieces, pinwheel_pieces, plain_layout, usual_sheet }
+import ./fixtures { card, cards, four_pieces, pinwheel_pieces, plain_layout, strip_layout }
 import ./parting { slowly_parted }
 
 fn land(pieces: [Piece], layout: Layout = plain_layout) -> List<Pull> {
@@ -51,34 +51,34 @@ fn corners(pulls: [Pull]) -> List<Text> {
 }
 
 test "pieces that can be parted take the highest free places" {
-  expect corners(land(cards([(105, 148), (70, 100), (50, 180)]), usual_sheet()))
+  expect corners(land(cards([(105, 148), (70, 100), (50, 180)]), strip_layout()))
     == ["428,18", "539,18", "539,124"]
 }
 
 test "a card whose only upright gap has no clean cut is turned, or else skipped" {
   stubborn = card(width: 85, height: 55)
-  pulls = land(four_pieces + [Piece { ..stubborn, may_turn: true }], usual_sheet())
+  pulls = land(four_pieces + [Piece { ..stubborn, may_turn: true }], strip_layout())
   expect corners(pulls) == ["428,18", "539,18", "428,172", "539,124", "539,310"]
   expect places(pulls)[4] == "61×91 at 536,307" and pulls[4].spot?.is_turned == true
-  expect corners(land(four_pieces + [stubborn], usual_sheet()))[4] == "no clean cut"
+  expect corners(land(four_pieces + [stubborn], strip_layout()))[4] == "no clean cut"
 }
 
 test "a pinwheel's last blade is skipped, and a later piece lands in its middle" {
-  expect corners(land(pinwheel_pieces + cards([(114, 114), (54, 54)]), usual_sheet(180, 180)))
+  expect corners(land(pinwheel_pieces + cards([(114, 114), (54, 54)]), strip_layout(180, 180)))
     == ["428,18", "548,18", "428,78", "no clean cut", "no room", "488,78"]
 }
 
 test "a piece passes over a gap with no clean cut, and stays upright in a lower place" {
   var pieces = copy pinwheel_pieces
   pieces[3].may_turn = each(false, true)
-  expect places(land(pieces, usual_sheet(180, 240)))[3] == "120×60 at 425,195"
+  expect places(land(pieces, strip_layout(180, 240)))[3] == "120×60 at 425,195"
 }
 
 test "a gap counts only if the piece may lie that way" {
   upright = card(width: 54, height: 115)
   blades = cards([(115, 54), (54, 114), (54, 114)])
-  expect corners(land(blades + [upright], usual_sheet(181, 180)))[3] == "no room"
-  expect corners(land(blades + [Piece { ..upright, may_turn: true }], usual_sheet(181, 180)))[3]
+  expect corners(land(blades + [upright], strip_layout(181, 180)))[3] == "no room"
+  expect corners(land(blades + [Piece { ..upright, may_turn: true }], strip_layout(181, 180)))[3]
     == "no clean cut"
 }
 
@@ -114,7 +114,7 @@ test "the winners can be parted, and their list cuts them out" (
   grain: Grain,
 ) {
   pieces = sizes.map(size => Piece { ..card(width: size.0, height: size.1), may_turn: size.2 })
-  layout = Layout { ..usual_sheet(80, 90), bleed, grain }
+  layout = Layout { ..strip_layout(80, 90), bleed, grain }
   pulls = land(pieces, layout)
   expect slowly_parted(pulls.filter_map(pull => pull.spot?.box))
   expect_cut_out(pulls, layout)

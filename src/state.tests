@@ -138,7 +138,7 @@ fn rule_broken_by_draw(pulls: List<Pull>) -> Text {
   broken_rule(with_two_entries(), "olga", db => put_draw(edit db, pulls))
 }
 
-fn after_a_draw() -> State {
+fn with_drawn_job() -> State {
   var db = with_two_entries()
   put_draw(edit db, [landed("ann", 500), landed("bo", 560)])
   db
@@ -241,7 +241,7 @@ test "a piece is marked as having no clean cut just if it's skipped though it ha
 }
 
 test "a draw is final, and no job is removed or reopened" {
-  before = after_a_draw()
+  before = with_drawn_job()
   rerun: List<Pull> = [landed("bo", 500), landed("ann", 560)]
   expect broken_rule(before, "olga", db => put_draw(edit db, rerun)).contains("is final")
   expect broken_rule(before, "olga", db => db.jobs.remove(1)).contains("is final")
@@ -251,8 +251,8 @@ test "a draw is final, and no job is removed or reopened" {
 }
 
 test "entries are frozen once a job is drawn or called off" {
-  expect broken_rule(after_a_draw(), "cy", db => put_entry(edit db, "cy")).contains("frozen")
-  expect broken_rule(after_a_draw(), "bo", db => db.entries.remove((1, "bo"))).contains("frozen")
+  expect broken_rule(with_drawn_job(), "cy", db => put_entry(edit db, "cy")).contains("frozen")
+  expect broken_rule(with_drawn_job(), "bo", db => db.entries.remove((1, "bo"))).contains("frozen")
 }
 
 test "a job that's called off is as final as one that's drawn" {

@@ -5,7 +5,7 @@ import ../fixtures {
   card, cover_job, draw_seen_by, drawing, entering, poster, posting_job, with_one_job,
 }
 import ../main { play }
-import ./helpers { drawn, says }
+import ./helpers { says, shown_rect }
 
 with scenarios, test_tabs
 
@@ -28,7 +28,7 @@ test "the book has a page for each draw, in the order that they were held" {
     expect tab.texts(css(".book h2")) == ["Salt Roads"]
     expect tab.texts(css(".book li i")) == order[..1] and tab.is_visible("1. Poster")
     expect tab.is_visible("An extra slip went to {order[1]}.")
-    expect drawn(tab, ".bleed") == "120×200 at 500,20"
+    expect shown_rect(tab, ".bleed") == "120×200 at 500,20"
     expect tab.texts(css("tbody td, tbody th"))[..5]
       == ["Early Bird", "Munken 300 gsm", "Black, Warm Red", "1", "1"]
     expect tab.texts(css("tbody td, tbody th"))[5..]

@@ -4,9 +4,9 @@ import ../../share/geometry { Rect }
 import ../../share/piece { Piece }
 import ../../share/sheet { Layout }
 import ../account { signed_in }
-import ../fixtures { cards, pinwheel_pieces, usual_sheet }
+import ../fixtures { cards, pinwheel_pieces, strip_layout }
 import ../main { play }
-import ./helpers { after_a_draw, drawn, listed_cuts, says }
+import ./helpers { after_a_draw, listed_cuts, says, shown_rect }
 
 with scenarios, test_tabs
 
@@ -15,7 +15,7 @@ const three_pieces: List<Piece> = cards([(105, 148), (70, 100), (50, 180)])
 // Describes the picked part, and the line across it.
 fn marked(tab: BrowserTab) -> Text {
   ends = ["x1", "y1", "x2", "y2"].map(name => tab.attribute(css(".knife"), name) else "?")
-  "{drawn(tab, ".part")}, cut from {ends[0]},{ends[1]} to {ends[2]},{ends[3]}"
+  "{shown_rect(tab, ".part")}, cut from {ends[0]},{ends[1]} to {ends[2]},{ends[3]}"
 }
 
 test "once the draw has played, a member and the operator see the same cuts" {
@@ -102,7 +102,7 @@ test "a winner is finished under the number of its turn, though others were skip
   set_time_limit(3m)
   play(() => {
     pieces = pinwheel_pieces + cards([(114, 114), (54, 54)])
-    tab = after_a_draw(pieces, usual_sheet(180, 180))[0].open_tab("/jobs/1")
+    tab = after_a_draw(pieces, strip_layout(180, 180))[0].open_tab("/jobs/1")
     finished = tab.texts(css(".cuts tbody tr > :nth-child(7)"))
     expect finished.size == 14
     expect finished.filter(cell => not cell.is_empty()).sorted() == ["1", "2", "3", "6"]
@@ -151,7 +151,7 @@ test "the first cut is across only if no down cut would free the cover" {
   })
 
   diagonal = Layout {
-    ..usual_sheet(),
+    ..strip_layout(),
     cover: Rect { left: 15, top: 15, width: 400, height: 200 },
     spare: Rect { left: 425, top: 260, width: 200, height: 150 },
   }

@@ -8,7 +8,7 @@ import ../fixtures {
   card, cover_job, draw_seen_by, drawing, entering, plain_layout, poster, posting_job, with_one_job,
 }
 import ../main { play }
-import ./helpers { drawn, says }
+import ./helpers { PlateRow, plate_rows, says, shown_rect }
 
 with scenarios, test_tabs
 
@@ -40,8 +40,8 @@ test "the operator starts the draw, and a member watches the winners land one by
     expect watching.is_visible("2 of 3 pieces found room on the sheet.")
     expect watching.texts(css(".pulls small")) == order.map(name => "{name} · 114 × 94 · 1 slip")
     expect watching.texts(css(".pulls .badge")) == ["Won", "Won", "No room"]
-    expect drawn(watching, "[data-tip='Half, by {order[0]}'] .bleed") == "120×100 at 500,20"
-    expect drawn(watching, "[data-tip='Half, by {order[1]}'] .bleed") == "120×100 at 500,120"
+    expect shown_rect(watching, "[data-tip='Half, by {order[0]}'] .bleed") == "120×100 at 500,20"
+    expect shown_rect(watching, "[data-tip='Half, by {order[1]}'] .bleed") == "120×100 at 500,120"
     expect watching.texts(css(".tag text")) == ["1", "2"]
     expect watching.texts(css(".turn")) == ["1", "2", "3"]
     expect not press.is_visible("Start the draw")
@@ -76,8 +76,19 @@ test "the plate's table gives a turned winner's trimmed edges" {
     operator.send(drawing())
     tab = operator.open_tab("/jobs/1")
     expect tab.is_visible("Won, turned") and tab.is_visible("Job 1 · Drawn by Admin on Mar 1, 2027")
-    expect tab.texts(css("[aria-label='Positions on the plate'] tbody :is(td, th)"))
-      == ["Wide", "ann", "Black", "On its side", "1", "503", "23", "105", "148"]
+    expect plate_rows(tab) == [
+      PlateRow {
+        piece: "Wide",
+        member: "ann",
+        inks: "Black",
+        lies: "On its side",
+        number: "1",
+        left: "503",
+        top: "23",
+        across: "105",
+        down: "148",
+      },
+    ]
   })
 }
 
@@ -97,9 +108,8 @@ test "the plate's table says which way a winner lies, even a square one" {
     operator = with_one_job(job)
     operator.send(entering(piece, seen: job))
     operator.send(drawing(seen: job))
-    cells = operator.open_tab("/jobs/1")
-      .texts(css("[aria-label='Positions on the plate'] tbody :is(td, th)"))
-    expect "{cells[3]}, {cells[7]} by {cells[8]}" == expected
+    row = plate_rows(operator.open_tab("/jobs/1"))[0]
+    expect "{row.lies}, {row.across} by {row.down}" == expected
   })
 }
 

@@ -3,7 +3,7 @@ import test_tabs { BrowserTab, css }
 import server/scenarios
 import ../jobs
 import ../slips
-import ./helpers { draw_in_order, listed_cuts, play_on_saved, says, with_new_password }
+import ./helpers { draw_in_order, listed_cuts, plate_rows, play_on_saved, says, with_new_password }
 
 with scenarios, test_tabs
 
@@ -16,7 +16,7 @@ const cannot_be_parted =
 
 // Gives each winner's trimmed left and top, and which way it lies.
 fn plate(tab: BrowserTab) -> List<Text> {
-  tab.texts(css(".positions tbody td")).chunks(9).map(cells => "{cells[5]},{cells[6]} {cells[3]}")
+  plate_rows(tab).map(row => "{row.left},{row.top} {row.lies}")
 }
 
 test "an earlier draw gets a list if its pieces can be parted, though its bleeds can't" {

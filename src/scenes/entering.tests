@@ -4,7 +4,7 @@ import ../account { joined, sign_in_by_form }
 import ../fixtures { card, correcting, cover_job, with_one_job }
 import ../jobs
 import ../main { play }
-import ./helpers { drawn, fill_in_card, says }
+import ./helpers { fill_in_card, says, shown_rect }
 
 with scenarios, test_tabs
 
@@ -17,8 +17,8 @@ test "a job's ticket and drawing show what was posted" {
     expect facts[2..] == ["1,500 sheets", "640 × 450 mm, grain down", "120 × 200 mm", "3 mm"]
     expect tab.attribute(css(".sheet"), "viewBox") == "0 0 640 450"
     expect tab.attribute(css(".grain line:first-child"), "y2") == "450"
-    expect drawn(tab, ".cover") == "480×300 at 10,10"
-    expect drawn(tab, ".spare") == "120×200 at 500,20"
+    expect shown_rect(tab, ".cover") == "480×300 at 10,10"
+    expect shown_rect(tab, ".spare") == "120×200 at 500,20"
 
     tab.visit("/jobs/7")
     expect tab.is_visible("There's no such job.")
@@ -30,7 +30,8 @@ test "a member enters a piece, changes it and withdraws it" {
     (_, ann) = (with_one_job(), joined("ann"))
     tab = ann.open_tab("/jobs/1")
     fill_in_card(tab)
-    expect drawn(tab, ".bleed") == "60×90 at 500,20" and drawn(tab, ".trim") == "54×84 at 503,23"
+    expect shown_rect(tab, ".bleed") == "60×90 at 500,20"
+      and shown_rect(tab, ".trim") == "54×84 at 503,23"
     tab.click("Put it in the hat")
     expect ann.send(Server.jobs.one(1)).my_piece == card()
     expect tab.is_visible("54 × 84 mm, with the grain only")
@@ -67,7 +68,7 @@ test "the form says whether a piece fits as it's typed, and explains a refusal" 
 
     tab.click("It may be turned against the grain")
     expect tab.is_visible("It fits, but only turned against the grain.")
-    expect drawn(tab, ".trim") == "105×148 at 503,23"
+    expect shown_rect(tab, ".trim") == "105×148 at 503,23"
     tab.type("Width (mm)", "195")
     expect tab.has_text(css(".advice"), "It's too large")
   })

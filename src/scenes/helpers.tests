@@ -5,7 +5,7 @@ import server/scenarios { TestClient, anonymous, checkpoint, kill, start, write_
 import ../../share/piece { Piece }
 import ../../share/sheet { Layout }
 import ../account { joined, mailed_code, signed_in }
-import ../fixtures { card, cover_job, drawing, entering, usual_sheet, with_one_job }
+import ../fixtures { card, cover_job, drawing, entering, strip_layout, with_one_job }
 import ../hat { Entrant }
 import ../jobs
 import ../main { play }
@@ -13,7 +13,7 @@ import ../people
 import ../reset
 
 // Describes a rectangle in a drawing, as in "60×90 at 500,20".
-pub fn drawn(tab: BrowserTab, selector: Str) -> Text {
+pub fn shown_rect(tab: BrowserTab, selector: Str) -> Text {
   parts = ["width", "height", "x", "y"].map(name => tab.attribute(css(selector), name) else "?")
   "{parts[0]}×{parts[1]} at {parts[2]},{parts[3]}"
 }
@@ -21,6 +21,27 @@ pub fn drawn(tab: BrowserTab, selector: Str) -> Text {
 // Gives each row of the cutting list, as in "1 | The sheet | 640 × 450 | Down | 428 | 212 | ".
 pub fn listed_cuts(tab: BrowserTab) -> List<Text> {
   tab.texts(css(".cuts tbody tr[aria-rowindex] > *")).chunks(7).map(cells => cells.join(" | "))
+}
+
+// One row of "For the plate", with its cells in the order of the columns.
+pub data PlateRow {
+  piece: Text,
+  member: Text,
+  inks: Text,
+  lies: Text,
+  number: Text,
+  left: Text,
+  top: Text,
+  across: Text,
+  down: Text,
+}
+
+pub fn plate_rows(tab: BrowserTab) -> List<PlateRow> {
+  tab.texts(css("[aria-label='Positions on the plate'] tbody :is(td, th)")).chunks(9).map(cells => {
+    [piece, member, inks, lies, number, left, top, across, down] =
+      cells else panic("a row is short")
+    PlateRow { piece, member, inks, lies, number, left, top, across, down }
+  })
 }
 
 pub fn says(tab: BrowserTab, text: Str) -> Bool { tab.has_text(css("body"), text) }
@@ -60,7 +81,7 @@ pub fn add_ink(tab: BrowserTab, name: Str) {
 
 // Posts job 1, has a new member enter each piece, and draws the pieces in that order. Returns the
 // members.
-pub fn after_a_draw(pieces: [Piece], layout: Layout = usual_sheet()) -> List<TestClient> {
+pub fn after_a_draw(pieces: [Piece], layout: Layout = strip_layout()) -> List<TestClient> {
   job = cover_job(layout: layout)
   _ = with_one_job(job)
   names: List<Text> = List.filled_by(pieces.size, i => "m{i + 1}")

@@ -7,7 +7,7 @@ import ../../share/sheet { Layout }
 import ../account { joined, signed_in }
 import ../fixtures { card, plain_layout }
 import ../main { play }
-import ./helpers { after_a_draw, listed_cuts }
+import ./helpers { after_a_draw, listed_cuts, plate_rows }
 
 with scenarios, test_tabs
 
@@ -78,8 +78,8 @@ test "the plate's table has every winner, in the order that it's sorted by" {
     _ = after_a_draw(alike_cards(45), large_sheet)
     tab = signed_in("admin").open_tab("/jobs/1")
     numbers = List.filled_by(45, i => "{i + 1}")
-    expect tab.texts(css(".positions td:nth-child(5)")) == numbers
-    for _ in 0..2 { tab.click(css(".positions th:nth-child(5) button")) }
-    expect tab.texts(css(".positions td:nth-child(5)")) == numbers.reversed()
+    expect plate_rows(tab).map(row => row.number) == numbers
+    for _ in 0..2 { tab.click(css(".positions th button", text: "No.")) }
+    expect plate_rows(tab).map(row => row.number) == numbers.reversed()
   })
 }

@@ -1,6 +1,6 @@
 import test_tabs { css }
 import server/scenarios { wait }
-import ../fixtures { cards, pinwheel_pieces, usual_sheet }
+import ../fixtures { cards, pinwheel_pieces, strip_layout }
 import ../main { play }
 import ./helpers { after_a_draw, says }
 
@@ -12,7 +12,7 @@ const had_no_room = "There was no room for yours, which earned you an extra slip
 test "each loser is told their own reason, and earns a slip for either" {
   set_time_limit(3m)
   play(() => {
-    members = after_a_draw(pinwheel_pieces + cards([(114, 114), (54, 54)]), usual_sheet(180, 180))
+    members = after_a_draw(pinwheel_pieces + cards([(114, 114), (54, 54)]), strip_layout(180, 180))
     for (turn, told, badge) in [(3, had_a_gap, "No clean cut"), (4, had_no_room, "No room")] {
       tab = members[turn].open_tab("/jobs/1")
       expect tab.texts(css(".pulls .badge"))

@@ -5,7 +5,7 @@ import ../account { joined, signed_in }
 import ../fixtures { card, correcting, cover_job, entering, with_one_job }
 import ../jobs
 import ../main { play }
-import ./helpers { add_ink, drawn, fill_in_cover_job, says }
+import ./helpers { add_ink, fill_in_cover_job, says, shown_rect }
 
 with scenarios, test_tabs
 
@@ -111,9 +111,9 @@ test "the form suggests a spare corner, and warns of one that touches the cover"
     tab = signed_in("admin").open_tab("/post")
     fill_in_cover_job(tab)
     tab.click("Use the strip beside the cover")
-    expect drawn(tab, ".spare") == "125×420 at 500,15"
+    expect shown_rect(tab, ".spare") == "125×420 at 500,15"
     tab.click("Use the strip below the cover")
-    expect drawn(tab, ".spare") == "610×115 at 15,320"
+    expect shown_rect(tab, ".spare") == "610×115 at 15,320"
     tab.type("Spare from top", "310")
     expect says(tab, "The spare corner touches the cover.")
   })

@@ -5,6 +5,7 @@ import server/scenarios
 import ../account { signed_in }
 import ../main { play }
 import ../samples
+import ./helpers { PlateRow, plate_rows }
 
 with scenarios, test_tabs
 
@@ -20,9 +21,10 @@ test "on upright paper, the plate's table of a sample is no wider than the page,
     // These are the widths of A4 and Letter, within the default margins.
     for width in [717, 739] {
       tab.resize(width, 1_000)
-      expect tab.texts(css(".positions td:nth-child(4)"))
-        == ["On its side", "Upright", "On its side", "On its side"]
-      expect tab.texts(css(".positions td"))[4..9] == ["1", "18", "263", "180", "50"]
+      rows = plate_rows(tab)
+      expect rows.map(row => row.lies) == ["On its side", "Upright", "On its side", "On its side"]
+      PlateRow { number, left, top, across, down, .. } = rows[0]
+      expect [number, left, top, across, down] == ["1", "18", "263", "180", "50"]
       expect tab.bounding_box(css(".positions table")).width
         <= tab.bounding_box(css(".ticket")).width
 

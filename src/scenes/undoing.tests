@@ -2,12 +2,10 @@
 import calls { ExportCall }
 import test_tabs { BrowserTab, css }
 import server/scenarios { TestClient, wait }
-import ../../share/geometry { Rect }
 import ../../share/posting { Posting }
-import ../../share/sheet { Layout }
 import ../account { joined, signed_in }
 import ../fixtures {
-  card, correcting, cover_job, entering, plain_layout, with_one_job, withdrawing,
+  card, correcting, cover_job, entering, strip_layout, with_one_job, withdrawing,
 }
 import ../main { play }
 import ./helpers { add_ink, says }
@@ -17,11 +15,7 @@ with scenarios, test_tabs
 const undone = "Someone entered, so your changes to the paper, inks and measurements were undone."
 const fixed = "Someone has entered, so the paper, inks and measurements are fixed"
 
-const posted: Posting = cover_job("Salt Lanes", layout: Layout {
-  ..plain_layout,
-  cover: Rect { left: 10, top: 10, width: 400, height: 420 },
-  spare: Rect { left: 420, top: 10, width: 200, height: 420 },
-})
+const posted: Posting = cover_job("Salt Lanes", layout: strip_layout(margin: 10))
 
 // Sends the call, and waits until an open form has heard of it.
 fn send_and_wait(member: TestClient, call: ExportCall<()>) {
