@@ -84,6 +84,36 @@ export async function invite(admin, name, email, role = "member") {
   return signIn(email)
 }
 
+const stripLayout = {
+  width: 640,
+  height: 450,
+  grain: "down",
+  bleed: 3,
+  cover: { left: 10, top: 10, width: 400, height: 420 },
+  spare: { left: 420, top: 10, width: 200, height: 420 },
+}
+
+// Returns the new job's id, and the ways to enter it and draw it. A piece is a card in all of the
+// job's inks, apart from the fields that `enter` is given.
+export async function postJob(
+  operator,
+  { title = "Salt Roads", paper = "Munken", inks = ["Black"], layout = stripLayout } = {},
+) {
+  const sheet = { paper, shade: "cream", inks, layout }
+  const posting = { title, note: "", run_length: 500, plates_on: "2999-01-01", sheet }
+  const id = await operator.call("press/post", { posting })
+  return {
+    id,
+    enter: (member, fields = {}) => member.call("entries/enter", {
+      job_id: id,
+      seen: sheet,
+      seen_run: posting.run_length,
+      piece: { title: "Card", width: 85, height: 55, inks, may_turn: false, ...fields },
+    }),
+    draw: () => operator.call("press/start_draw", { id, seen: posting }),
+  }
+}
+
 // Returns a function that sends one command of the DevTools protocol.
 function connect(chromium) {
   const waiting = new Map()

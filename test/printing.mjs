@@ -2,7 +2,7 @@
 // Prints results on A4 and Letter, either way up. Both tables have to stay within the margins, with
 // every row there, no ordinary word or figure split, and no row on two pages.
 import assert from "node:assert/strict"
-import { invite, openTab, withApp } from "./chromium.mjs"
+import { invite, openTab, postJob, withApp } from "./chromium.mjs"
 
 const papers = {
   "upright A4": [8.27, 11.69],
@@ -26,20 +26,17 @@ async function drawCrowdedSheet(admin) {
     spare: { left: 1100, top: 1100, width: 1880, height: 1880 },
   }
 
-  const sheet = { paper: "Munken", shade: "cream", inks, layout }
-  const posting = { title: "Crowded", note: "", run_length: 1, plates_on: "2999-01-01", sheet }
-  const id = await admin.call("press/post", { posting })
+  const job = await postJob(admin, { title: "Crowded", inks, layout })
   const names = ["Featherstonehaugh", "Maria Papadopoulos de Montmorency", "n".repeat(90), "Bo"]
   const titles = ["Congratulations", "Spring open studio invitation, with a map", "c".repeat(60)]
   for (let i = 0; i < 45; i++) {
     const member = await invite(admin, `${names[i % 4]} ${i}`, `m${i}@example.com`)
     const [width, height] = [[1000, 20], [20, 1000]][i] ?? [85, 55]
-    const piece = { title: titles[i % 3], width, height, inks: inks.slice(i % 4), may_turn: true }
-    await member.call("entries/enter", { job_id: id, seen: sheet, seen_run: 1, piece })
+    await job.enter(member, { title: titles[i % 3], width, height, inks: inks.slice(i % 4), may_turn: true })
   }
 
-  await admin.call("press/start_draw", { id, seen: posting })
-  return id
+  await job.draw()
+  return job.id
 }
 
 // This runs in the page.

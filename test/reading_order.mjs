@@ -3,32 +3,7 @@
 // even when it's drawn backward, so a scene can't tell.
 import assert from "node:assert/strict"
 import { setTimeout as sleep } from "node:timers/promises"
-import { invite, openTab, withApp } from "./chromium.mjs"
-
-const layout = {
-  width: 640,
-  height: 450,
-  grain: "down",
-  bleed: 3,
-  cover: { left: 10, top: 10, width: 400, height: 420 },
-  spare: { left: 420, top: 10, width: 200, height: 420 },
-}
-
-async function post(operator, title = "Salt Roads", paper = "Munken", inks = ["Black"]) {
-  const sheet = { paper, shade: "cream", inks, layout }
-  const posting = { title, note: "", run_length: 500, plates_on: "2999-01-01", sheet }
-  const id = await operator.call("press/post", { posting })
-  return {
-    id,
-    enter: (member, title, width = 85, height = 55) => member.call("entries/enter", {
-      job_id: id,
-      seen: sheet,
-      seen_run: 500,
-      piece: { title, width, height, inks, may_turn: false },
-    }),
-    draw: () => operator.call("press/start_draw", { id, seen: posting }),
-  }
-}
+import { invite, openTab, postJob, withApp } from "./chromium.mjs"
 
 // This runs in the page. It gives each paragraph's letters as they're written, and as they lie if
 // it's all on one line. Spaces and invisible characters are left out.
@@ -74,12 +49,12 @@ const squeezed = text => text.replace(/[\s\p{C}]/gu, "")
 const backward = text => [...text].reverse().join("")
 
 async function checkTheHat(admin) {
-  const job = await post(admin)
+  const job = await postJob(admin)
   const names = ["Ann Reed", "שרה לוי", "فريد حداد", "Bo\u202E"]
   const members = []
   for (const [i, name] of names.entries()) {
     members.push(await invite(admin, name, `m${i}@example.com`, "operator"))
-    await job.enter(members[i], "Card")
+    await job.enter(members[i])
   }
 
   await job.draw()
@@ -92,8 +67,8 @@ async function checkTheHat(admin) {
 }
 
 async function checkTheAnnouncement(ann, bo) {
-  const job = await post(bo)
-  for (const member of [ann, bo]) await job.enter(member, "Card\u202E")
+  const job = await postJob(bo)
+  for (const member of [ann, bo]) await job.enter(member, { title: "Card\u202E" })
   await job.draw()
   const { held_at, pulls: [first] } = (await ann.call("jobs/one", { id: job.id })).stage.drawn
   const date = new Date(held_at).toLocaleDateString("en-US", { dateStyle: "medium" })
@@ -131,17 +106,17 @@ const misdirectedFields = () => [...document.querySelectorAll("input:not([type])
 // tried only on a result, which shows them in the most ways.
 async function checkScreens(admin, text, email, triesEveryScreen) {
   const owner = await invite(admin, text, email, "operator")
-  const postJob = () => post(owner, text, text, [text, "Black"])
-  const [won, open] = [await postJob(), await postJob()]
-  for (const member of [owner, admin]) await won.enter(member, text)
+  const posting = { title: text, paper: text, inks: [text, "Black"] }
+  const [won, open] = [await postJob(owner, posting), await postJob(owner, posting)]
+  for (const member of [owner, admin]) await won.enter(member, { title: text })
   await won.draw()
   const wonPage = (await owner.call("book/contents")).length
-  await open.enter(owner, text)
+  await open.enter(owner, { title: text })
 
   // Only one of these fits, so sooner or later the owner loses. A taller one would be lettered upward.
   while (await owner.call("slips/mine") === 1) {
-    const job = await postJob()
-    for (const member of [owner, admin]) await job.enter(member, text, 190, 250)
+    const job = await postJob(owner, posting)
+    for (const member of [owner, admin]) await job.enter(member, { title: text, width: 190, height: 250 })
     await job.draw()
   }
 
