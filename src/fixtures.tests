@@ -5,7 +5,7 @@ import server/scenarios { TestClient }
 import ../share/geometry { Length, Offset, Rect }
 import ../share/piece { Piece, PieceTitle, Side, SizeLimit }
 import ../share/posting { Posting, RunLength, Title }
-import ../share/sheet { Layout, Sheet }
+import ../share/sheet { Inks, Layout, Sheet }
 import ./account { signed_in }
 import ./entries
 import ./jobs { ShownDraw }
@@ -48,13 +48,14 @@ pub fn cover_job(
   plates_on: Str = "2027-03-05",
   layout: Layout = plain_layout,
   run_length: RunLength = 1_500,
+  inks: Inks = ["Black", "Warm Red"],
 ) -> Posting {
   Posting {
     title,
     note: "",
     run_length,
     plates_on: day(plates_on),
-    sheet: Sheet { paper: "Munken 300 gsm", shade: :cream, inks: ["Black", "Warm Red"], layout },
+    sheet: Sheet { paper: "Munken 300 gsm", shade: :cream, inks, layout },
   }
 }
 
@@ -62,6 +63,9 @@ pub fn limit(one_side: Side, other_side: Side) -> SizeLimit { SizeLimit { one_si
 
 // The most that fits on this job's sheet is 194 × 414.
 pub const strip_job: Posting = cover_job(layout: strip_layout())
+
+// The same, but in one ink, and with the spare corner at (420, 10).
+pub const black_job: Posting = cover_job(layout: strip_layout(margin: 10), inks: ["Black"])
 
 pub fn limited_job(size_limit: SizeLimit?) -> Posting { Posting { ..strip_job, size_limit } }
 

@@ -81,6 +81,17 @@ async function checkTheAnnouncement(ann, bo) {
   await tab.close()
 }
 
+async function checkTheContents(admin) {
+  const inks = ["אדום", "כחול"]
+  const job = await postJob(admin, { inks })
+  await job.enter(admin)
+  await job.draw()
+  const tab = await openTab(admin, "/book", "tbody td")
+  const listed = (await tab.run(paragraphs, "tbody td")).find(it => it.written === inks.join(","))
+  assert.equal(listed?.lies, inks.map(backward).join(","))
+  await tab.close()
+}
+
 // Each text, and how it lies from left to right when it's alone. They're short enough for one line
 // of a drawing.
 const awkwardTexts = [
@@ -171,5 +182,6 @@ async function checkScreens(admin, text, email, triesEveryScreen) {
 await withApp(async admin => {
   const [ann, , , bo] = await checkTheHat(admin)
   await checkTheAnnouncement(ann, bo)
+  await checkTheContents(admin)
   for (const [i, [text]] of awkwardTexts.entries()) await checkScreens(admin, text, `a${i}@example.com`, i < 2)
 })

@@ -5,10 +5,12 @@ import ../../share/piece { Piece }
 import ../../share/sheet { Grain, Layout }
 import ../account { joined, signed_in }
 import ../fixtures {
-  card, cover_job, draw_seen_by, drawing, entering, plain_layout, poster, posting_job, with_one_job,
+  black_job, card, cover_job, draw_seen_by, drawing, entering, plain_layout, poster, posting_job,
+  with_one_job,
 }
 import ../main { play }
-import ./helpers { PlateRow, plate_rows, says, shown_rect }
+import ../people { invited }
+import ./helpers { PlateRow, plate_rows, says, shown_rect, table_rows }
 
 with scenarios, test_tabs
 
@@ -116,8 +118,7 @@ test "the plate's table says which way a winner lies, even a square one" {
 test "the plate's table shows all of a four-color winner's inks" {
   set_time_limit(3m)
   play(() => {
-    var job = cover_job()
-    job.sheet.inks = ["Cyan", "Magenta", "Yellow", "Black"]
+    job = cover_job(inks: ["Cyan", "Magenta", "Yellow", "Black"])
     operator = with_one_job(job)
     piece = Piece { ..card(), inks: job.sheet.inks }
     operator.send(entering(piece, seen: job))
@@ -142,5 +143,32 @@ test "the hat and the list show the extra slip from an earlier loss" {
     expect says(tab, "3 slips still in the hat")
     tab.click("Skip to the end")
     expect tab.is_visible("{draw_seen_by(ann, 1).pulls[1].member} · 114 × 194 · 2 slips")
+  })
+}
+
+test "a disabled member's piece is still drawn, and they're still listed" {
+  set_time_limit(3m)
+  play(() => {
+    (operator, (ann, ann_id)) = (with_one_job(black_job), invited("Ann"))
+    ann.send(entering(card(width: 85, height: 55), seen: black_job))
+    operator.send(Server.people.set_disabled(ann_id, true))
+    operator.send(drawing(seen: black_job))
+    tab = operator.open_tab("/jobs/1")
+    expect plate_rows(tab) == [
+      PlateRow {
+        piece: "Card",
+        member: "Ann",
+        inks: "Black",
+        lies: "Upright",
+        number: "1",
+        left: "423",
+        top: "13",
+        across: "85",
+        down: "55",
+      },
+    ]
+
+    tab.click("Slips")
+    expect table_rows(tab) == ["Admin | 0 | 0 | 1", "Ann | 1 | 0 | 1"]
   })
 }

@@ -79,9 +79,7 @@ test "a member can still enter after the ink that they ticked is taken off the j
     (operator, ann) = (with_one_job(), joined("ann"))
     tab = ann.open_tab("/jobs/1")
     fill_in_card(tab)
-    var in_teal = cover_job()
-    in_teal.sheet.inks = ["Teal"]
-    _ = operator.send(correcting(cover_job(), in_teal))
+    _ = operator.send(correcting(cover_job(), cover_job(inks: ["Teal"])))
     expect becomes_true(10s, () => says(tab, "Teal"))
 
     tab.click("Teal")
@@ -119,9 +117,7 @@ test "a half-entered piece comes back without an ink that has since been taken o
     tab = ann.open_tab("/jobs/1")
     fill_in_card(tab)
     tab.visit("/")
-    var in_teal = cover_job()
-    in_teal.sheet.inks = ["Teal"]
-    _ = operator.send(correcting(cover_job(), in_teal))
+    _ = operator.send(correcting(cover_job(), cover_job(inks: ["Teal"])))
 
     tab.visit("/jobs/1")
     tab.click("Teal")

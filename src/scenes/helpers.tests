@@ -23,6 +23,13 @@ pub fn listed_cuts(tab: BrowserTab) -> List<Text> {
   tab.texts(css(".cuts tbody tr[aria-rowindex] > *")).chunks(7).map(cells => cells.join(" | "))
 }
 
+// Gives each row of the screen's one table, as in "Admin | 0 | 0 | 1".
+pub fn table_rows(tab: BrowserTab) -> List<Text> {
+  tab.texts(css("tbody :is(td, th)"))
+    .chunks(tab.count(css("thead th")))
+    .map(cells => cells.join(" | "))
+}
+
 // One row of "For the plate", with its cells in the order of the columns.
 pub data PlateRow {
   piece: Text,

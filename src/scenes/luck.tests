@@ -43,6 +43,17 @@ test "the job that was posted first and drawn last heads the list" {
   })
 }
 
+test "a called-off job is listed only if it's among my five newest that have ended" {
+  play(() => {
+    (operator, bo) = (signed_in("admin"), joined("bo"))
+    enter_new_jobs(operator, bo, 7)
+    for id in [6, 3, 4, 5] { operator.send(drawing(id)) }
+    for id in [2, 1] { operator.send(calling_off(id, entry_count: 1)) }
+    expect luck(bo.open_tab("/"))
+      == [5, 4, 3, 6].map(id => "/jobs/{id} Won") + ["/jobs/2 Called off"]
+  })
+}
+
 type Ending = drawn | called_off | still_open
 
 // Jobs end in the order of their `turn`. The operator enters each, so any of them can be drawn.

@@ -1,17 +1,17 @@
 // Members can be told apart by their names.
 import calls { Edit, ExportCall }
 import tasks
-import test_tabs
+import test_tabs { css }
 import server/scenarios { TestClient, anonymous, checkpoint, start, wait }
 import ../account { UserName, joined, mailed_code, signed_in }
-import ../fixtures { card, draw_seen_by, drawing, entering, refusal, with_one_job }
+import ../fixtures { black_job, card, draw_seen_by, drawing, entering, refusal, with_one_job }
 import ../jobs
 import ../main { play }
 import ../people { invited }
 import ../reset
 import ../samples
 import ../slips
-import ./helpers { play_on_saved, with_new_password }
+import ./helpers { play_on_saved, table_rows, with_new_password }
 
 with scenarios
 
@@ -91,6 +91,42 @@ test "an invitation holds its name until it's withdrawn, and can be sent again" 
     operator.send(inviting("cy", "other"))
     anonymous().send(Server.reset.set_password(mailed_code("other", since), "a-password"))
     expect signed_in("other").send(Server.account.my_name()) == "cy"
+  })
+}
+
+test "inviting an address again replaces the first invitation, and its name" with test_tabs {
+  play(() => {
+    operator = signed_in("admin")
+    codes = [UserName("Eve Smith"), "Tom Smith"].map(name => {
+      since = checkpoint()
+      operator.send(inviting(name, "smiths"))
+      mailed_code("smiths", since)
+    })
+
+    expect table_rows(operator.open_tab("/slips")) == ["Admin | 0 | 0 | 1", "Tom Smith | 0 | 0 | 1"]
+    expect anonymous().send(Server.reset.set_password(codes[0], "a-password")) fails _
+    anonymous().send(Server.reset.set_password(codes[1], "a-password"))
+    expect signed_in("smiths").send(Server.account.my_name()) == "Tom Smith"
+  })
+}
+
+test "a past draw shows a loser's new name, which has their extra slip" with test_tabs {
+  set_time_limit(3m)
+  play(() => {
+    (operator, ann, bo) = (with_one_job(black_job), joined("ann"), joined("bo"))
+    for member in [copy ann, copy bo] {
+      member.send(entering(card("Poster", 190, 400), seen: black_job))
+    }
+
+    operator.send(drawing(seen: black_job))
+    rename(if draw_seen_by(ann).pulls[0].is_mine { bo } else { ann }, "Cy Marsh")
+    tab = operator.open_tab("/jobs/1")
+    expect tab.texts(css(".pulls small"))[1] == "Cy Marsh · 190 × 400 · 1 slip"
+    expect tab.texts(css(".pulls .badge")) == ["Won", "No room"]
+    tab.click("Sample book")
+    expect tab.is_visible("An extra slip went to Cy Marsh.")
+    tab.click("Slips")
+    expect table_rows(tab)[0] == "Cy Marsh | 0 | 1 | 2"
   })
 }
 

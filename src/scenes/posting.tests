@@ -2,7 +2,7 @@ import test_tabs { css }
 import server/scenarios { becomes_true, wait }
 import ../../share/reading_order { isolated }
 import ../account { joined, signed_in }
-import ../fixtures { card, correcting, cover_job, entering, with_one_job }
+import ../fixtures { black_job, card, correcting, cover_job, entering, with_one_job }
 import ../jobs
 import ../main { play }
 import ./helpers { add_ink, fill_in_cover_job, says, shown_rect }
@@ -81,6 +81,17 @@ test "a job that's typed as red and blue is posted in red and blue" {
     for ink in ["Red", "Blue"] { add_ink(tab, ink) }
     tab.click("Post it")
     expect operator.send(Server.jobs.one(1)).posting.sheet.inks == ["Red", "Blue"]
+  })
+}
+
+test "a comma or a semicolon that's typed among the inks separates two of them" {
+  play(() => {
+    operator = with_one_job(black_job)
+    tab = operator.open_tab("/jobs/1/correct")
+    add_ink(tab, "Pantone 185, coated; Moss")
+    tab.click("Save")
+    expect operator.send(Server.jobs.one(1)).posting.sheet.inks
+      == ["Black", "Pantone 185", "coated", "Moss"]
   })
 }
 
