@@ -86,7 +86,6 @@ html:has(.size-limit) { scroll-padding-top: 6rem }
 .sign-in-again[open] { display: grid; gap: 1rem }
 .sign-in-again > .row { order: -1 }
 .sign-in-again::backdrop { background: var(--background) }
-fieldset[name=code] { display: contents }
 .short-form { max-width: 28rem }
 
 @media print {

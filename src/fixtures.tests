@@ -77,7 +77,9 @@ pub fn card(title: PieceTitle = "Card", width: Side = 54, height: Side = 84) -> 
 pub fn poster(title: PieceTitle = "Poster") -> Piece { card(title, 114, 194) }
 
 // ## Calls for a client to send
-// `seen` and `was` are what the sender's screen showed.
+// `Server.FILE.NAME(…)` makes the call that the page would. A client's `send` sends it and returns
+// the result, or fails as it would on the page. `post_call` returns the whole reply. Here, `seen`
+// and `was` are what the sender's screen showed.
 
 pub fn posting_job(job: Posting = cover_job()) -> ExportCall<Int> { Server.press.post(job) }
 
