@@ -8,6 +8,8 @@ import ../share/posting { Posting }
 import ./history
 import ./landing { Pull }
 import ./names
+import ./promise_checks
+import ./promises
 import ./roles { Role }
 import ./state { Entry, Job, State }
 
@@ -126,39 +128,39 @@ pub fn closed_jobs_stay(before: State, after: State) -> Bool {
   })
 }
 
-pub fn draws_are_printable(before: State, after: State) -> Bool {
+pub fn draws_are_well_placed(before: State, after: State) -> Bool {
   after.jobs.all_changes(before.jobs, (_, _, new_job) => {
     some(Job { posting, stage: :drawn(held) }) = new_job else return true
-    landing.is_printable(held.pulls, posting.sheet.layout)
+    promise_checks.are_well_placed(held.pulls, posting.sheet.layout)
   })
 }
 
-pub fn draws_skip_fairly(before: State, after: State) -> Bool {
+pub fn draws_have_fair_skips(before: State, after: State) -> Bool {
   after.jobs.all_changes(before.jobs, (_, _, new_job) => {
     some(Job { posting, stage: :drawn(held) }) = new_job else return true
-    landing.skips_only_for_lack_of_a_place(held.pulls, posting.sheet.layout)
+    promise_checks.have_fair_skips(held.pulls, posting.sheet.layout)
   })
 }
 
-pub fn draws_give_best_places(before: State, after: State) -> Bool {
+pub fn draws_have_best_places(before: State, after: State) -> Bool {
   after.jobs.all_changes(before.jobs, (_, _, new_job) => {
     some(Job { posting, stage: :drawn(held) }) = new_job else return true
-    landing.gives_best_places(held.pulls, posting.sheet.layout)
+    promise_checks.have_best_places(held.pulls, posting.sheet.layout)
   })
 }
 
-pub fn draws_give_true_reasons(before: State, after: State) -> Bool {
+pub fn draws_have_true_reasons(before: State, after: State) -> Bool {
   after.jobs.all_changes(before.jobs, (_, _, new_job) => {
     some(Job { posting, stage: :drawn(held) }) = new_job else return true
-    landing.gives_true_reasons(held.pulls, posting.sheet.layout)
+    promise_checks.have_true_reasons(held.pulls, posting.sheet.layout)
   })
 }
 
 // These are the same four rules, in a form that a loop's invariant can use.
-pub spec fn all_draws_land_fairly(db: State) -> Bool {
+pub spec fn all_draws_keep_their_promises(db: State) -> Bool {
   every id: Int {
     if db.jobs.row(id) is some(Job { posting, stage: :drawn(held) }) {
-      landing.land_fairly(held.pulls, posting.sheet.layout)
+      promises.are_all_kept(held.pulls, posting.sheet.layout)
     }
   }
 }

@@ -4,6 +4,7 @@ import ../share/cutting { gives_every_piece, list_cuts }
 import ../share/sheet { Bleed, Grain }
 import ./fixtures { card, cards, four_pieces, pinwheel_pieces, plain_layout, strip_layout }
 import ./parting { slowly_parted }
+import ./promise_checks
 
 fn land(pieces: [Piece], layout: Layout = plain_layout) -> List<Pull> {
   land_all(pieces.map(piece => Entrant { member_id: "ann", piece, slips: 1 }), layout)
@@ -139,8 +140,10 @@ test "three hundred mixed pieces are drawn in under two seconds, and can all be 
 
   pulls = tasks.isolated(limits: tasks.Limits { cpu: :total(2s) }, () => {
     landed = land(pieces, layout)
-    expect is_printable(landed, layout) and skips_only_for_lack_of_a_place(landed, layout)
-    expect gives_best_places(landed, layout) and gives_true_reasons(landed, layout)
+    expect promise_checks.are_well_placed(landed, layout)
+      and promise_checks.have_fair_skips(landed, layout)
+    expect promise_checks.have_best_places(landed, layout)
+      and promise_checks.have_true_reasons(landed, layout)
     landed
   })
 
@@ -152,7 +155,7 @@ test "three hundred pieces of odd sizes all land on a large sheet" {
   layout = Layout { ..plain_layout, spare: Rect { left: 500, top: 0, width: 900, height: 1_000 } }
   pulls =
     land(List.filled_by(300, i => card(width: 10 + i * 7 % 41, height: 10 + i * 11 % 53)), layout)
-  expect pulls.all(pull => pull.spot is not none) and is_printable(pulls, layout)
+  expect pulls.all(pull => pull.spot is not none) and promise_checks.are_well_placed(pulls, layout)
 }
 
 // A request may compute for 10 seconds, and the store lands each piece again as it checks the draw.
@@ -172,6 +175,7 @@ test "a thousand narrow pieces land in half of the time that a request has" {
   })
 
   pulls = tasks.isolated(limits: tasks.Limits { cpu: :total(5s) }, () => land(pieces, layout))
-  expect pulls.count(pull => pull.spot is not none) > 500 and is_printable(pulls, layout)
+  expect pulls.count(pull => pull.spot is not none) > 500
+    and promise_checks.are_well_placed(pulls, layout)
   expect_cut_out(pulls, layout)
 }

@@ -10,6 +10,7 @@ import ./hat { Entrant }
 import ./history
 import ./house_rules
 import ./landing { Pull }
+import ./promises
 import ./roles { Role }
 import ./state { Job, State }
 
@@ -62,7 +63,7 @@ fn pull_and_land(
     house_rules.pulls_each_entry_once(result, db.entries, job_id)
   }
 
-  claim if succeeds { landing.land_fairly(result, layout) }
+  claim if succeeds { promises.are_all_kept(result, layout) }
   claim if succeeds { draw.slips_follow(earlier, result) }
 
   entrants = access.unseal(db, tx, job_id).map(((member_id, piece)) => Entrant {

@@ -33,7 +33,8 @@ export mutation load(_: Staff, edit db: State, edit tx: Tx) {
   var rng = random.new(3)
   for sample in sample_data.jobs {
     invariant house_rules.new_pieces_suit(old db, db)
-    invariant house_rules.all_draws_land_fairly(db) and house_rules.all_draws_are_complete(db)
+    invariant house_rules.all_draws_keep_their_promises(db)
+      and house_rules.all_draws_are_complete(db)
     invariant if history.is_numbered(old db.jobs) { history.is_numbered(db.jobs) }
     invariant history.all_slips_were_earned(db.jobs)
 

@@ -133,11 +133,11 @@ pub State is saved_state.Stored {
     )
     proved require kept_final
 
-    kept_apart = tx.keeps_rule(
+    kept_well_placed = tx.keeps_rule(
       "winners lie apart in the spare corner, as they were entered, and can be parted",
-      house_rules.draws_are_printable(before, after),
+      house_rules.draws_are_well_placed(before, after),
     )
-    proved require kept_apart
+    proved require kept_well_placed
 
     kept_entrants = tx.keeps_rule(
       "every entry comes out of the hat exactly once",
@@ -145,23 +145,23 @@ pub State is saved_state.Stored {
     )
     proved require kept_entrants
 
-    kept_skips = tx.keeps_rule(
+    kept_fair_skips = tx.keeps_rule(
       "a piece is skipped only if there's no place for it",
-      house_rules.draws_skip_fairly(before, after),
+      house_rules.draws_have_fair_skips(before, after),
     )
-    proved require kept_skips
+    proved require kept_fair_skips
 
-    kept_places = tx.keeps_rule(
+    kept_best_places = tx.keeps_rule(
       "a winner keeps to the grain if it can, and takes the highest place",
-      house_rules.draws_give_best_places(before, after),
+      house_rules.draws_have_best_places(before, after),
     )
-    proved require kept_places
+    proved require kept_best_places
 
-    kept_reasons = tx.keeps_rule(
+    kept_true_reasons = tx.keeps_rule(
       "a piece is marked as having no clean cut just if it's skipped though it had a gap",
-      house_rules.draws_give_true_reasons(before, after),
+      house_rules.draws_have_true_reasons(before, after),
     )
-    proved require kept_reasons
+    proved require kept_true_reasons
 
     kept_slips = house_rules.slips_are_earned(before, after)
     tx.guard_rule("a draw has the slips that the earlier ones left", kept_slips)
