@@ -1,11 +1,11 @@
 // Lands the entries on the sheet in the order that they were pulled, and skips those with no place.
-import ../share/geometry { Length, Rect }
+import ../share/geometry { Length }
 import ../share/piece { Piece, Spot }
 import ../share/sheet { Layout }
+import ./gaps { has_gap }
 import ./hat { Entrant }
-import ./packing
 import ./promises {
-  are_well_placed, boxes, could_land, have_best_places, have_fair_skips, have_true_reasons, is_gap,
+  are_well_placed, boxes, could_land, have_best_places, have_fair_skips, have_true_reasons,
   is_no_worse,
 }
 import ./room { Room }
@@ -55,17 +55,4 @@ pub fn find_place(piece: Piece, layout: Layout, edit room: Room) -> Spot? {
 fn find_place_facing(piece: Piece, layout: Layout, edit room: Room, is_turned: Bool) -> Spot? {
   (width, height) = piece.footprint(layout, is_turned)
   Spot { box: try room.find_place(try Length.of(width), try Length.of(height)), is_turned }
-}
-
-pub fn has_gap(piece: Piece, layout: Layout, winners: [Rect]) -> Bool {
-  claim result == any spot: Spot { is_gap(piece, spot, layout, winners) }
-
-  find_gap(piece, layout, winners, is_turned: false) is not none
-    or (piece.may_turn and find_gap(piece, layout, winners, is_turned: true) is not none)
-}
-
-fn find_gap(piece: Piece, layout: Layout, winners: [Rect], is_turned: Bool) -> Spot? {
-  (width, height) = piece.footprint(layout, is_turned)
-  box = try packing.find_spot(layout.spare, winners, try Length.of(width), try Length.of(height))
-  Spot { box, is_turned }
 }

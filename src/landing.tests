@@ -1,6 +1,7 @@
 import random
 import tasks
 import ../share/cutting { gives_every_piece, list_cuts }
+import ../share/geometry { Rect }
 import ../share/sheet { Bleed, Grain }
 import ./fixtures { card, cards, four_pieces, pinwheel_pieces, plain_layout, strip_layout }
 import ./parting { slowly_parted }

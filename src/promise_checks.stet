@@ -2,6 +2,7 @@
 // the same name.
 import ../share/geometry { Rect }
 import ../share/sheet { Layout }
+import ./gaps { has_gap }
 import ./landing { Pull }
 import ./parting
 import ./promises { boxes, could_hold, is_no_worse }
@@ -65,7 +66,7 @@ pub fn have_true_reasons(pulls: [Pull], layout: Layout) -> Bool {
   for turn, Pull { entrant, spot, no_clean_cut } in pulls {
     invariant winners == boxes(pulls[..turn]) and promises.have_true_reasons(pulls[..turn], layout)
 
-    if no_clean_cut != (spot is none and landing.has_gap(entrant.piece, layout, winners)) {
+    if no_clean_cut != (spot is none and has_gap(entrant.piece, layout, winners)) {
       return false
     }
 
