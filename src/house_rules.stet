@@ -5,6 +5,8 @@ import server/saved_state { Tx }
 import server/store
 import ../share/piece { Piece }
 import ../share/posting { Posting }
+import ../share/sheet { Layout }
+import ./draw { Draw }
 import ./history
 import ./landing { Pull }
 import ./names
@@ -128,31 +130,35 @@ pub fn closed_jobs_stay(before: State, after: State) -> Bool {
   })
 }
 
-pub fn draws_are_well_placed(before: State, after: State) -> Bool {
-  after.jobs.all_changes(before.jobs, (_, _, new_job) => {
+// Whether each draw that the change saves passes a test. That also gets its job's id and layout.
+fn all_new_draws(before: State, after: State, passes: fn(Draw, Int, Layout) -> Bool) -> Bool {
+  after.jobs.all_changes(before.jobs, (id, _, new_job) => {
     some(Job { posting, stage: :drawn(held) }) = new_job else return true
-    promise_checks.are_well_placed(held.pulls, posting.sheet.layout)
+    passes(held, id, posting.sheet.layout)
+  })
+}
+
+pub fn draws_are_well_placed(before: State, after: State) -> Bool {
+  all_new_draws(before, after, (held, _, layout) => {
+    promise_checks.are_well_placed(held.pulls, layout)
   })
 }
 
 pub fn draws_have_fair_skips(before: State, after: State) -> Bool {
-  after.jobs.all_changes(before.jobs, (_, _, new_job) => {
-    some(Job { posting, stage: :drawn(held) }) = new_job else return true
-    promise_checks.have_fair_skips(held.pulls, posting.sheet.layout)
+  all_new_draws(before, after, (held, _, layout) => {
+    promise_checks.have_fair_skips(held.pulls, layout)
   })
 }
 
 pub fn draws_have_best_places(before: State, after: State) -> Bool {
-  after.jobs.all_changes(before.jobs, (_, _, new_job) => {
-    some(Job { posting, stage: :drawn(held) }) = new_job else return true
-    promise_checks.have_best_places(held.pulls, posting.sheet.layout)
+  all_new_draws(before, after, (held, _, layout) => {
+    promise_checks.have_best_places(held.pulls, layout)
   })
 }
 
 pub fn draws_have_true_reasons(before: State, after: State) -> Bool {
-  after.jobs.all_changes(before.jobs, (_, _, new_job) => {
-    some(Job { posting, stage: :drawn(held) }) = new_job else return true
-    promise_checks.have_true_reasons(held.pulls, posting.sheet.layout)
+  all_new_draws(before, after, (held, _, layout) => {
+    promise_checks.have_true_reasons(held.pulls, layout)
   })
 }
 
@@ -166,10 +172,7 @@ pub spec fn all_draws_keep_their_promises(db: State) -> Bool {
 }
 
 pub fn draws_are_complete(before: State, after: State) -> Bool {
-  after.jobs.all_changes(before.jobs, (id, _, new_job) => {
-    some(Job { stage: :drawn(held), .. }) = new_job else return true
-    has_each_entry(held.pulls, after.entries, id)
-  })
+  all_new_draws(before, after, (held, id, _) => has_each_entry(held.pulls, after.entries, id))
 }
 
 // This is the same rule, in a form that a loop's invariant can use.
@@ -221,8 +224,5 @@ fn draw_number(job: Job?) -> Int? {
 }
 
 pub fn slips_are_earned(before: State, after: State) -> Bool {
-  after.jobs.all_changes(before.jobs, (_, _, new_job) => {
-    some(Job { stage: :drawn(held), .. }) = new_job else return true
-    history.has_right_slips(held, after.jobs)
-  })
+  all_new_draws(before, after, (held, _, _) => history.has_right_slips(held, after.jobs))
 }

@@ -66,9 +66,7 @@ pub fn have_true_reasons(pulls: [Pull], layout: Layout) -> Bool {
   for turn, Pull { entrant, spot, no_clean_cut } in pulls {
     invariant winners == boxes(pulls[..turn]) and promises.have_true_reasons(pulls[..turn], layout)
 
-    if no_clean_cut != (spot is none and has_gap(entrant.piece, layout, winners)) {
-      return false
-    }
+    if no_clean_cut != (spot is none and has_gap(entrant.piece, layout, winners)) { return false }
 
     if spot is some(won) { winners.push(won.box) }
   }
