@@ -20,7 +20,7 @@ export query contents(_: User, db: State) -> List<Listing> {
       title: job.posting.title,
       paper: job.posting.sheet.paper,
       inks: listed(job.posting.sheet.inks),
-      winners: held.pulls.count(pull => pull.spot is not none),
+      winners: held.pulls.count(pull => pull.fate() is :won(_)),
     })
   })
 }

@@ -1,27 +1,25 @@
 // A draw as it's recorded, and the slips that follow from the record.
+import ../share/fate { Fate }
 import ./hat { Slips }
 import ./landing { Pull }
 
 // `number` counts the draws from 1, and is the draw's page in the sample book.
 pub data Draw { number: Int, held_at: Moment, operator_id: Text, pulls: List<Pull> }
 
-pub type Outcome = won | lost | sat_out
-
-pub fn Draw.outcome(self, member_id: Str) -> Outcome {
+// Returns none if the member sat this draw out.
+pub fn Draw.fate_of(self, member_id: Str) -> Fate? {
   claim match result {
-    :won => any pull in @pulls {
+    some(:won(_)) => any pull in @pulls {
       pull.entrant.member_id == member_id and pull.spot is not none
     }
-    :lost => any pull in @pulls { pull.entrant.member_id == member_id and pull.spot is none }
-    :sat_out => every pull in @pulls { pull.entrant.member_id != member_id }
+    some(:no_room | :no_clean_cut) => any pull in @pulls {
+      pull.entrant.member_id == member_id and pull.spot is none
+    }
+    none => every pull in @pulls { pull.entrant.member_id != member_id }
   }
 
-  theirs = @pulls.first_where(pull => pull.entrant.member_id == member_id) else return :sat_out
-  if theirs.spot is none { :lost } else { :won }
-}
-
-pub fn Draw.had_no_clean_cut(self, member_id: Str) -> Bool {
-  @pulls.any(pull => pull.entrant.member_id == member_id and pull.no_clean_cut)
+  theirs = try @pulls.first_where(pull => pull.entrant.member_id == member_id)
+  theirs.fate()
 }
 
 // Slips aren't saved, so nobody can hand them out. They're counted from the draws, oldest first.
@@ -30,10 +28,10 @@ pub fn slips_held(history: [Draw], member_id: Str) -> Slips {
 
   var slips: Slips = 1
   for draw in history {
-    match draw.outcome(member_id) {
-      :won => slips = 1
-      :lost => slips += 1
-      :sat_out => {}
+    match draw.fate_of(member_id) {
+      some(:won(_)) => slips = 1
+      some(:no_room | :no_clean_cut) => slips += 1
+      none => {}
     }
   }
 
@@ -42,14 +40,15 @@ pub fn slips_held(history: [Draw], member_id: Str) -> Slips {
 
 spec fn slips_owed(history: [Draw], member_id: Str) -> Int {
   // Nobody is shut out, and nobody has an extra slip that they didn't lose a draw for.
-  claim 1 <= result <= 1 + history.count(draw => draw.outcome(member_id) is :lost)
+  spec losses = history.count(draw => draw.fate_of(member_id) is some(:no_room | :no_clean_cut))
+  claim 1 <= result <= 1 + losses
 
   latest = history.last() else return 1
   before = slips_owed(history[..history.size - 1], member_id)
-  match latest.outcome(member_id) {
-    :won => 1
-    :lost => before + 1
-    :sat_out => before
+  match latest.fate_of(member_id) {
+    some(:won(_)) => 1
+    some(:no_room | :no_clean_cut) => before + 1
+    none => before
   }
 }
 

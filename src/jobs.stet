@@ -1,21 +1,14 @@
 // The jobs, as each person may see them.
 import server/backend { User }
-import ../share/piece { Piece, Spot }
+import ../share/fate { Fate }
+import ../share/piece { Piece }
 import ../share/posting { Posting }
 import ./access
 import ./account
 import ./draw { Draw }
 import ./state { Job, State }
 
-pub data ShownPull {
-  member: Text,
-  is_mine: Bool,
-  piece: Piece,
-  slips: Int,
-  spot: Spot?,
-  no_clean_cut: Bool,
-}
-
+pub data ShownPull { member: Text, is_mine: Bool, piece: Piece, slips: Int, fate: Fate }
 pub data ShownDraw { number: Int, held_at: Moment, operator: Text, pulls: List<ShownPull> }
 pub type ShownStage = open | drawn(ShownDraw) | called_off
 
@@ -47,8 +40,7 @@ pub fn shown_draw(db: State, user: User, held: Draw) -> ShownDraw {
     is_mine: pull.entrant.member_id == user.id,
     piece: pull.entrant.piece,
     slips: pull.entrant.slips,
-    spot: pull.spot,
-    no_clean_cut: pull.no_clean_cut,
+    fate: pull.fate(),
   })
 
   ShownDraw {

@@ -1,4 +1,5 @@
 // Lands the entries on the sheet in the order that they were pulled, and skips those with no place.
+import ../share/fate { Fate }
 import ../share/geometry { Length }
 import ../share/piece { Piece, Spot }
 import ../share/sheet { Layout }
@@ -10,9 +11,15 @@ import ./promises {
 }
 import ./room { Room }
 
-// One entry's turn in a draw. It has a spot if it won. `no_clean_cut` says that it was skipped
-// though it had a gap, which never happened before cuts were checked.
+// One entry's turn in a draw, as it's saved. It has a spot if it won. `no_clean_cut` says that it
+// was skipped though it had a gap, which never happened before cuts were checked.
 pub data Pull { entrant: Entrant, spot: Spot?, no_clean_cut: Bool = false }
+
+// Whatever counts or shows a result goes by this, and not by those two fields.
+pub fn Pull.fate(self) -> Fate {
+  if @spot is some(spot) { return :won(spot) }
+  if @no_clean_cut { :no_clean_cut } else { :no_room }
+}
 
 pub fn land_all(order: [Entrant], layout: Layout) -> List<Pull> {
   claim result.map(pull => pull.entrant) == order

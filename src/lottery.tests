@@ -54,7 +54,7 @@ test "each loss adds a slip to the next draw, and a win spends them" {
       operator.send(drawing(id))
       for turn, pull in draw_seen_by(operator, id).pulls {
         expect pull.slips == (owed.get(pull.member) else 1)
-        expect (pull.spot is not none) == (turn == 0)
+        expect (pull.fate is :won(_)) == (turn == 0)
         owed[pull.member] = if turn == 0 { 1 } else { pull.slips + 1 }
       }
     }

@@ -16,10 +16,10 @@ test "the samples have two open jobs, and three draws with winners and losers" {
     expect [1, 2, 3, 4, 5].all(id => ann.send(Server.jobs.one(id)).posting.size_limit is none)
     for id in 1..=3 {
       pulls = draw_seen_by(ann, id).pulls
-      expect 0 < pulls.count(pull => pull.spot is none) < pulls.size
+      expect 0 < pulls.count(pull => pull.fate is not :won(_)) < pulls.size
       expect pulls.all(pull => not pull.member.is_empty())
       layout = ann.send(Server.jobs.one(id)).posting.sheet.layout
-      winners = pulls.filter_map(pull => pull.spot).map(spot => spot.trimmed(layout.bleed))
+      winners = pulls.filter_map(pull => pull.fate.spot()).map(spot => spot.trimmed(layout.bleed))
       expect list_cuts(layout, winners) is not none
     }
   })

@@ -1,6 +1,7 @@
 // Who has how many slips, and why. All of it follows from draws that every member can see.
 import fields
 import server/backend { User }
+import ../share/fate { Fate }
 import ../share/piece { Piece }
 import ./access
 import ./draw { slips_held }
@@ -11,8 +12,8 @@ pub data Standing { place: Int, member: Text, won: Int, lost: Int, slips: Int }
 
 pub Standing is fields.Fields
 
-pub type Fate = won | no_room | no_clean_cut | called_off
-pub data PastEntry { key job_id: Int, job_title: Text, piece_title: Text, fate: Fate }
+// A piece has no fate if its job was called off.
+pub data PastEntry { key job_id: Int, job_title: Text, piece_title: Text, fate: Fate? }
 
 const past_entries_shown = 5
 
@@ -24,8 +25,8 @@ export query ledger(_: User, db: State) -> List<Standing> {
   var standings = db.names.all().to_list().map(((id, name)) => Standing {
     place: 0,
     member: name,
-    won: draws.count(held => held.outcome(id) is :won),
-    lost: draws.count(held => held.outcome(id) is :lost),
+    won: draws.count(held => held.fate_of(id) is some(:won(_))),
+    lost: draws.count(held => held.fate_of(id) is some(:no_room | :no_clean_cut)),
     slips: slips_held(draws, id),
   })
 
@@ -37,32 +38,40 @@ export query ledger(_: User, db: State) -> List<Standing> {
 // Gives what became of the user's pieces in their five latest draws, the latest first. Then come
 // the called-off jobs among the five newest of theirs that have ended, the newest first.
 export query my_past_entries(user: User, db: State) -> List<PastEntry> {
-  own_pieces = db.jobs.all().reversed().keys().map(id => (id, access.own_piece(db, user, id)))
-  fates_of(own_pieces, user.id, db.jobs)
+  own_pieces = db.jobs.all().keys().map(id => (id, access.own_piece(db, user, id)))
+  past_entries(own_pieces, user.id, db.jobs)
 }
 
-// This isn't given the entries, so privacy.stet needn't look inside its loop.
-fn fates_of(pieces: [(Int, Piece?)], member_id: Str, jobs: Jobs) -> List<PastEntry> {
-  var drawn = List<(Int, PastEntry)>(), called_off = List<PastEntry>()
-  for (job_id, entered) in pieces {
-    piece = entered else continue
-    job = jobs.get(job_id) else panic("these are the jobs' own ids")
-    fate: Fate = match job.stage {
-      :open => continue
-      :drawn(held) if held.outcome(member_id) is :won => :won
-      :drawn(held) => if held.had_no_clean_cut(member_id) { :no_clean_cut } else { :no_room }
-      :called_off => :called_off
-    }
+// This isn't given the entries, so privacy.stet needn't look inside it.
+fn past_entries(pieces: [(Int, Piece?)], member_id: Str, jobs: Jobs) -> List<PastEntry> {
+  ended = pieces.filter_map(((job_id, piece)) => ended_entry(job_id, try piece, member_id, jobs))
+  latest_drawn(ended) + newest_called_off(ended)
+}
 
-    entry = PastEntry { job_id, job_title: job.posting.title, piece_title: piece.title, fate }
-    if job.stage is :drawn(held) {
-      drawn.push((held.number, entry))
-    } else if drawn.size + called_off.size < past_entries_shown {
-      called_off.push(entry)
-    }
+// An entry whose job has been drawn or called off.
+data Ended { entry: PastEntry, draw_number: Int? }
+
+fn ended_entry(job_id: Int, piece: Piece, member_id: Str, jobs: Jobs) -> Ended? {
+  job = jobs.get(job_id) else panic("these are the jobs' own ids")
+  (fate, draw_number): (Fate?, Int?) = match job.stage {
+    :open => return none
+    :drawn(held) => (held.fate_of(member_id) else panic("every entry is drawn"), held.number)
+    :called_off => (none, none)
   }
 
+  entry = PastEntry { job_id, job_title: job.posting.title, piece_title: piece.title, fate }
+  Ended { entry, draw_number }
+}
+
+fn latest_drawn(ended: [Ended]) -> List<PastEntry> {
+  var drawn = ended.filter_map(it => it.draw_number.map(number => (number, copy it.entry)))
   drawn.sort_by(((number, _)) => -number)
   drawn.truncate(past_entries_shown)
-  drawn.map(((_, entry)) => entry) + called_off
+  drawn.map(((_, entry)) => entry)
+}
+
+fn newest_called_off(ended: [Ended]) -> List<PastEntry> {
+  var newest = ended.sorted_by(it => -it.entry.job_id)
+  newest.truncate(past_entries_shown)
+  newest.filter(it => it.draw_number is none).map(it => it.entry)
 }

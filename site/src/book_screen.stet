@@ -61,7 +61,7 @@ view Specimen(page: Page) {
 }
 
 view Colophon(page: Page) {
-  skipped = page.held.pulls.filter(pull => pull.spot is none).map(pull => pull.member)
+  skipped = page.held.pulls.filter(pull => pull.fate is not :won(_)).map(pull => pull.member)
 
   <div class="leaf recto">
     <p class="dateline">"Drawn {locale.moment_date(page.held.held_at, style: :long)}"</p>
@@ -69,7 +69,7 @@ view Colophon(page: Page) {
     <p class="stock">"and, in its spare corner,"</p>
     <ol>
       for turn, pull in page.held.pulls key turn {
-        if pull.spot is not none {
+        if pull.fate is :won(_) {
           <li>
             <span>"{turn + 1}. {isolated(pull.piece.title)}"</span>
             <span class="leader"></span>

@@ -132,7 +132,7 @@ view Marks(cut: Cut) {
 fn number_winners(pulls: [ShownPull], bleed: Bleed) -> Numbers {
   var numbers = Numbers()
   for turn, pull in pulls {
-    if pull.spot is some(spot) { numbers[spot.trimmed(bleed)] = turn + 1 }
+    if pull.fate is :won(spot) { numbers[spot.trimmed(bleed)] = turn + 1 }
   }
 
   numbers

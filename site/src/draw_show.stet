@@ -6,6 +6,7 @@ import ../../share/posting { Posting }
 import ../../share/reading_order { isolated }
 import ../../src/jobs { ShownDraw, ShownPull }
 import ./cutting_list { CuttingList }
+import ./fate_badge { FateBadge }
 import ./job_ticket { JobTicket }
 import ./my_luck { SlipFan }
 import ./plate_table { PlateTable }
@@ -72,7 +73,7 @@ pub view DrawnSheet(posting: Posting, pulls: [ShownPull]) {
   <SheetDrawing sheet={posting.sheet} title={posting.title}>
     if pulls.is_empty() { <Vacancy spare={layout.spare}/> }
     for turn, pull in pulls key turn {
-      spot = pull.spot else continue
+      :won(spot) = pull.fate else continue
       <PrintedPiece
         piece={pull.piece}
         spot={spot}
@@ -86,21 +87,22 @@ pub view DrawnSheet(posting: Posting, pulls: [ShownPull]) {
 
 fn announcement(so_far: [ShownPull]) -> Text {
   pull = so_far.last() else return "The hat is being shaken…"
-  fate = match pull.spot {
-    some(_) => "lands on the sheet"
-    none => if pull.no_clean_cut { "can't be cut out" } else { "no longer fits" }
+  news = match pull.fate {
+    :won(_) => "lands on the sheet"
+    :no_room => "no longer fits"
+    :no_clean_cut => "can't be cut out"
   }
 
-  "{isolated(pull.piece.title)}, by {isolated(pull.member)}, {fate}."
+  "{isolated(pull.piece.title)}, by {isolated(pull.member)}, {news}."
 }
 
 fn summary(pulls: [ShownPull]) -> Text {
-  winners = pulls.count(pull => pull.spot is not none)
+  winners = pulls.count(pull => pull.fate is :won(_))
   "{winners} of {pulls.size.with_noun("piece", "pieces")} found room on the sheet."
 }
 
 view PulledSlip(pull: ShownPull, number: Int) {
-  <li class.skipped={pull.spot is none} class.mine={pull.is_mine}>
+  <li class.skipped={pull.fate is not :won(_)} class.mine={pull.is_mine}>
     <span class="turn">"{number}"</span>
     <div>
       <strong>{isolated(pull.piece.title)}</strong>
@@ -108,14 +110,7 @@ view PulledSlip(pull: ShownPull, number: Int) {
         "{isolated(pull.member)} · {pull.piece.width} × {pull.piece.height} · {pull.slips.with_noun("slip", "slips")}"
       </small>
     </div>
-    match pull.spot {
-      some(spot) => <span class="badge success">
-        if spot.is_turned { "Won, turned" } else { "Won" }
-      </span>
-      none => <span class="badge">
-        if pull.no_clean_cut { "No clean cut" } else { "No room" }
-      </span>
-    }
+    <FateBadge fate={pull.fate} mentions_turning={true}/>
   </li>
 }
 
@@ -127,15 +122,13 @@ view Hat(slips: Int) {
 }
 
 view MyResult(pull: ShownPull, copies: Int) {
-  if pull.no_clean_cut {
-    <p class="alert">
-      "There was a gap for yours, but the guillotine couldn't have cut it out. That earned you an extra slip."
-    </p>
-  } else if pull.spot is none {
-    <p class="alert">"There was no room for yours, which earned you an extra slip."</p>
-  } else {
-    <p class="alert success">
+  match pull.fate {
+    :won(_) => <p class="alert success">
       "You won {copies.with_noun("copy", "copies")} of {isolated(pull.piece.title)}."
+    </p>
+    :no_room => <p class="alert">"There was no room for yours, which earned you an extra slip."</p>
+    :no_clean_cut => <p class="alert">
+      "There was a gap for yours, but the guillotine couldn't have cut it out. That earned you an extra slip."
     </p>
   }
 }

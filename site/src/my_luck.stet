@@ -1,6 +1,7 @@
 // A member's own slips and results.
 import ../../share/reading_order { isolated }
 import ../../src/slips { PastEntry }
+import ./fate_badge { FateBadge }
 
 pub view MySlips(count: Int) {
   <p class="row my-slips">
@@ -30,11 +31,10 @@ pub view PastEntries(past: [PastEntry]) {
             {isolated(entry.piece_title)}
             <small><a href="/jobs/{entry.job_id}">{isolated(entry.job_title)}</a></small>
           </div>
-          match entry.fate {
-            :won => <span class="badge success">"Won"</span>
-            :no_room => <span class="badge">"No room"</span>
-            :no_clean_cut => <span class="badge">"No clean cut"</span>
-            :called_off => <span class="badge warning">"Called off"</span>
+          if entry.fate is some(fate) {
+            <FateBadge fate={fate}/>
+          } else {
+            <span class="badge warning">"Called off"</span>
           }
         </li>
       }

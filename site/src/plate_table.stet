@@ -56,7 +56,7 @@ pub view PlateTable(pulls: [ShownPull], layout: Layout) {
 fn positions(pulls: [ShownPull], layout: Layout) -> List<Position> {
   var rows = List<Position>()
   for turn, pull in pulls {
-    spot = pull.spot else continue
+    :won(spot) = pull.fate else continue
     trimmed = spot.trimmed(layout.bleed)
     rows.push(Position {
       number: turn + 1,

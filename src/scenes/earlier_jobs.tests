@@ -25,7 +25,8 @@ test "earlier jobs have no limit, and their entries, draws and slips are as they
     winners = [1, 2, 3].map(
       id => draw_seen_by(operator, id).pulls
         .filter_map(
-          pull => pull.spot.map(spot => "{pull.member.cut(' ').0} {spot.box.left},{spot.box.top}")
+          pull => pull.fate.spot()
+            .map(spot => "{pull.member.cut(' ').0} {spot.box.left},{spot.box.top}")
         )
         .join("; ")
     )

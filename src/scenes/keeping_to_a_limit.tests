@@ -122,7 +122,7 @@ test "a limit that's set while forms are open stops only the piece that's over i
 
     operator.send(drawing(seen: limited))
     expect draw_seen_by(bo).pulls
-        .filter(pull => pull.spot is not none)
+        .filter(pull => pull.fate is :won(_))
         .map(pull => pull.member)
         .sorted()
       == ["ann", "cy"]

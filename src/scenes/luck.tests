@@ -4,7 +4,7 @@ import server/scenarios { TestClient, kill, start }
 import ../account { joined, signed_in }
 import ../fixtures { calling_off, card, drawing, entering, posting_job }
 import ../main { play }
-import ../slips { Fate }
+import ../slips
 
 with scenarios, test_tabs
 
@@ -88,7 +88,9 @@ test "in whatever order jobs end, the list has my five latest draws, and then th
 
     ended = his.filter(id => all[id - 1].ending is not :still_open)
     called_off = ended.reversed()[..5].filter(id => all[id - 1].ending is :called_off)
-    expect bo.send(Server.slips.my_past_entries()).map(entry => (entry.job_id, entry.fate))
-      == latest_first[..5].map(id => (id, Fate.won)) + called_off.map(id => (id, Fate.called_off))
+    listed = bo.send(Server.slips.my_past_entries())
+    expect listed.map(entry => entry.job_id) == latest_first[..5] + called_off
+    expect listed[..5].all(entry => entry.fate is some(:won(_)))
+    expect listed[5..].all(entry => entry.fate is none)
   })
 }
