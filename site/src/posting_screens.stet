@@ -6,6 +6,7 @@ import ../../share/posting { Posting }
 import ../../src/press
 import ./layout { Shell }
 import ./posting_fields { PostingFields }
+import ./undone_changes { draft_name, undone_changes }
 
 view PostJob() at "/post" in Shell {
   live usual_layout = await Server.press.usual_layout()
@@ -43,29 +44,11 @@ view PostJob() at "/post" in Shell {
 view CorrectJob(id: Int) at "/jobs/{id}/correct" in Shell {
   live saved = await Server.press.to_correct(id)
   var draft = Draft.of(@saved.posting)
-
-  live changes_sheet = @draft.sheet.value() != @saved.posting.sheet
-  var was_undone = comes_back_undone(id, @saved.is_sheet_fixed)
-
-  // Someone may enter while the form is open. Whatever was typed about the sheet then has to go.
-  task restore_sheet {
-    run while @saved.is_sheet_fixed and @changes_sheet
-
-    // Another operator's change reaches the draft a moment late, and mustn't be taken for hers.
-    await sleep(0ms)
-    @draft.sheet.set(@saved.posting.sheet)
-    @was_undone = true
-  }
-
-  task follow_draft {
-    restart on @draft
-
-    if @draft.value() == @saved.posting { return }
-    keep_changes(id, if @was_undone { :undone } else if @changes_sheet { :typed } else { none })
-  }
+  live sheet_changes =
+    undone_changes(id, @draft, @saved, on.undo: @draft.sheet.set(@saved.posting.sheet))
 
   fn close() {
-    keep_changes(id, none)
+    @sheet_changes.forget()
     router.push("/jobs/{id}")
   }
 
@@ -84,7 +67,7 @@ view CorrectJob(id: Int) at "/jobs/{id}/correct" in Shell {
       close()
     }
   >
-    <drafts.Autosave name="job"/>
+    <drafts.Autosave name={draft_name}/>
     <PostingFields posting={edit @draft} is_sheet_fixed={@saved.is_sheet_fixed}>
       <button class="primary">"Save"</button>
       <button
@@ -96,24 +79,11 @@ view CorrectJob(id: Int) at "/jobs/{id}/correct" in Shell {
       >
         "Cancel"
       </button>
-      if @was_undone {
+      if @sheet_changes.were_undone {
         <p class="alert warning" role="alert">
           "Someone entered, so your changes to the paper, inks and measurements were undone."
         </p>
       }
     </PostingFields>
   </form>
-}
-
-// What became of a half-filled correction's changes to the sheet, if it made any. This is kept on
-// the device beside its draft, which doesn't say what it has lost, or why it can't be put back.
-type SheetChanges = typed | undone
-
-fn keep_changes(job_id: Int, changes: SheetChanges?) {
-  _ = Storage.set(:unsent, "sheet changes {job_id}", changes?.name)
-}
-
-fn comes_back_undone(job_id: Int, is_sheet_fixed: Bool) -> Bool {
-  kept = Storage.get(:unsent, "sheet changes {job_id}") else return false
-  drafts.exists("job") and (is_sheet_fixed or kept == SheetChanges.undone.name)
 }

@@ -211,6 +211,18 @@ test "the message outlasts the list of what couldn't be put back" {
   })
 }
 
+test "a look at the form in a second tab doesn't cost the first tab its message" {
+  play(() => {
+    (operator, ann) = (with_one_job(posted), joined("ann"))
+    first = operator.open_tab("/jobs/1/correct")
+    first.type("Spare width", "150")
+    operator.open_tab("/jobs/1/correct").close()
+    first.close()
+    send_and_wait(ann, entering(card(), seen: posted))
+    expect is_told(operator.open_tab("/jobs/1/correct"))
+  })
+}
+
 // The browser enters the ink as its field is locked, which is after the entry has been heard of.
 test "an ink that's still being typed is undone too, and the message is next to Save" {
   set_time_limit(3m)
