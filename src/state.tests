@@ -286,12 +286,12 @@ test "a run isn't shortened while anyone is entered" {
   expect broken_rule(with_anns_entry(), "olga", db => db.jobs.put(1, longer)) == ""
   expect broken_rule(with_anns_entry(), "olga", db => db.jobs.put(1, shorter)).contains("shortened")
 
-  cut_by_the_draw = broken_rule(with_anns_entry(), "olga", db => {
+  shortened_by_the_draw = broken_rule(with_anns_entry(), "olga", db => {
     put_draw(edit db, [landed("ann", 500)])
     _ = db.jobs.update(1, job => { job.posting.run_length = 1 })
   })
 
-  expect cut_by_the_draw.contains("shortened")
+  expect shortened_by_the_draw.contains("shortened")
 }
 
 fn put_job_with_entry(edit db: State, member_id: Str) {

@@ -9,6 +9,7 @@ import ../../share/piece { Piece }
 import ../../share/reading_order { isolated }
 import ../../src/entries
 import ../../src/jobs { ShownJob }
+import ./expected_run { expected_run }
 import ./inks { InkList }
 import ./my_luck { MySlips }
 import ./piece_fields { PieceFields, PiecePreview }
@@ -24,21 +25,7 @@ pub view MyEntry(job: ShownJob, slips: Int) {
 view NewEntry(job: ShownJob) {
   live decision = calls.deciding_on(job.posting.sheet)
   var draft = Draft<Piece>.blank()
-
-  // A refusal brings the new run to a query at once, but to `job` only when the view is redrawn.
-  live latest = Server.jobs.one(job.id)
-  live run = job.posting.run_length
-
-  // The member may not notice a cut, so until a press is stopped, they're taken to expect the
-  // longest run that was shown. `deciding_on` would stop them for a longer run too.
-  var expected_run = job.posting.run_length
-  var was_cut = false
-
-  task follow_longer_run {
-    restart on @run
-
-    @expected_run = max(@expected_run, @run)
-  }
+  live expected = expected_run(job)
 
   <div class="bench">
     <DraftPreview job={job} draft={@draft}/>
@@ -48,13 +35,9 @@ view NewEntry(job: ShownJob) {
       key={job.id}
       on.submit={
         // allow(unchecked-edit): a refresh never lowers the run that's expected.
-        seen_run = Seen.of(@expected_run)
+        seen_run = Seen.of(@expected.length)
         await Server.entries.enter(job.id, @decision.seen, seen_run, form) catch error {
-          if error.code == "changed_elsewhere" {
-            @expected_run = (@latest else job).posting.run_length
-            @was_cut = @expected_run < seen_run.value
-          }
-
+          if error.code == "changed_elsewhere" { @expected.catch_up(sent: seen_run.value) }
           fail error
         }
 
@@ -68,9 +51,9 @@ view NewEntry(job: ShownJob) {
         sheet={job.posting.sheet}
         size_limit={job.posting.size_limit}
       />
-      if @was_cut {
+      if @expected.was_shortened {
         <p class="alert warning" role="status">
-          "The run is now {@run.with_noun("sheet", "sheets")}."
+          "The run is now {job.posting.run_length.with_noun("sheet", "sheets")}."
         </p>
       }
       <button class="primary">"Put it in the hat"</button>

@@ -132,7 +132,7 @@ test "the form for a correction says that the run can't be shortened, once someo
   })
 }
 
-test "a screen that first hears of a cut from the refusal is stopped only once" {
+test "a screen that first hears of a shorter run from the refusal is stopped only once" {
   play(() => {
     (operator, ann) = (with_one_job(long_job), joined("ann"))
     tab = ann.open_tab("/jobs/1")
@@ -146,16 +146,16 @@ test "a screen that first hears of a cut from the refusal is stopped only once" 
   })
 }
 
-test "a cut that comes with a new paper stops one press, and a later cut stops another" {
+test "a shorter run that comes with a new paper stops one press, and a still shorter one another" {
   play(() => {
     (operator, ann) = (with_one_job(), joined("ann"))
     tab = ann.open_tab("/jobs/1")
     fill_in_card(tab)
     var posted = cover_job()
     for run in [500, 100] {
-      var cut = cover_job(run_length: run)
-      cut.sheet.paper = "Kraft"
-      posted = operator.send(correcting(posted, cut))
+      var shortened = cover_job(run_length: run)
+      shortened.sheet.paper = "Kraft"
+      posted = operator.send(correcting(posted, shortened))
       expect becomes_true(10s, () => tab.is_visible("{run} sheets"))
       tab.click("Put it in the hat")
       expect says(tab, "has changed since")
