@@ -1,5 +1,8 @@
 // A name, title, paper or ink may be written from right to left, or have characters that turn a
 // line round. A browser would then reorder what's beside it, and show 85 × 55 as 55 × 85.
+//
+// The server sends such texts as they're saved, and the page isolates them. A table does that as it
+// builds its rows, so that its cells just draw what the rows hold.
 
 const start_isolate = "\u{2068}"  // What follows takes the direction of its first letter.
 const end_isolate = "\u{2069}"

@@ -1,16 +1,13 @@
 // The sample book, which has a page for every draw.
 import calls
-import fields
 import server/backend { User }
 import ../share/posting { Posting }
-import ../share/reading_order { listed }
+import ../share/sheet { Inks }
 import ./jobs { ShownDraw }
 import ./state { State }
 
-pub data Listing { key page: Int, title: Text, paper: Text, inks: Text, winners: Int }
+pub data Listing { key page: Int, title: Text, paper: Text, inks: Inks, winners: Int }
 pub data Page { job_id: Int, posting: Posting, held: ShownDraw }
-
-pub Listing is fields.Fields
 
 export query contents(_: User, db: State) -> List<Listing> {
   db.jobs.all_by(it => it.drawn).values().filter_map(job => {
@@ -19,7 +16,7 @@ export query contents(_: User, db: State) -> List<Listing> {
       page: held.number,
       title: job.posting.title,
       paper: job.posting.sheet.paper,
-      inks: listed(job.posting.sheet.inks),
+      inks: job.posting.sheet.inks,
       winners: held.pulls.count(pull => pull.fate() is :won(_)),
     })
   })

@@ -1,4 +1,5 @@
 // The sample book. Each past sheet is mounted on a page, facing the list of what was printed on it.
+import fields
 import icons { Icon }
 import locale
 import extra/data_table { DataTable }
@@ -88,7 +89,21 @@ view Colophon(page: Page) {
   </div>
 }
 
-view Contents(contents: List<Listing>) {
+data ContentsRow { title: Text, paper: Text, inks: Text, winners: Int, page: Int }
+
+ContentsRow is fields.Fields
+
+fn contents_row(listing: Listing) -> ContentsRow {
+  ContentsRow {
+    title: isolated(listing.title),
+    paper: isolated(listing.paper),
+    inks: listed(listing.inks),
+    winners: listing.winners,
+    page: listing.page,
+  }
+}
+
+view Contents(contents: [Listing]) {
   live columns = [
     data_table.column("title", "Cover", cell_class: "wrap"),
     data_table.column("paper", "Paper", cell_class: "wrap"),
@@ -96,16 +111,15 @@ view Contents(contents: List<Listing>) {
     data_table.column("winners", "Winners", numeric: true),
     data_table.column("page", "Page", numeric: true),
   ]
-  live table = data_table.table(contents, line => "{line.page}", @columns)
+  live table = data_table.table(contents.map(contents_row), row => "{row.page}", @columns)
 
   <section>
     <h2>"Contents"</h2>
     <DataTable table={@table} label="Contents">
-      view cell(line, field) {
+      view cell(row, field) {
         match field {
-          "title" => <a class="row-link" href="/book/{line.page}">{isolated(line.title)}</a>
-          "paper" => "{isolated(line.paper)}"
-          else => "{@table.cell_text(line, field)}"
+          "title" => <a class="row-link" href="/book/{row.page}">{row.title}</a>
+          else => "{@table.cell_text(row, field)}"
         }
       }
     </DataTable>

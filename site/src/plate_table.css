@@ -12,7 +12,7 @@
   .positions :global(:is(th, td)) { width: auto; min-width: 0; padding-inline: 0.25rem; font-size: 0.75rem }
   .positions :global(th), .positions :global(th *) { white-space: normal }
   .positions :global(th svg) { display: none }
-  .positions :global(th:nth-child(4)) { width: 4.6rem }
-  .positions :global(th:nth-child(n + 5)) { width: 2.6rem }
-  .positions :global(th:nth-child(n + 8)) { width: 3.2rem }
+  .positions :global(th:has([data-field=lies])) { width: 4.6rem }
+  .positions :global(th:has([data-field=number], [data-field=left], [data-field=top])) { width: 2.6rem }
+  .positions :global(th:has([data-field=across], [data-field=down])) { width: 3.2rem }
 }

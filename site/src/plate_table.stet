@@ -1,5 +1,6 @@
 // The figures that the operator needs to put the winners on the plate.
 import fields
+import markup
 import extra/data_table
 import ../../share/piece { lies_upright }
 import ../../share/reading_order { isolated, listed }
@@ -44,6 +45,15 @@ pub view PlateTable(pulls: [ShownPull], layout: Layout) {
       </p>
     </hgroup>
     <data_table.Table table={@table} label="Positions on the plate" class="positions in-pane">
+      // plate_table.css sizes the printed columns by their fields' names.
+      view header(index, column) {
+        <data_table.Header
+          table={@table}
+          index={index}
+          column={column}
+          data-field={markup.attribute_text(column.field)}
+        />
+      }
       view body() {
         <AllRows table={@table}>
           view cell(row, field) { "{@table.cell_text(row, field)}" }

@@ -1,7 +1,7 @@
 // Everyone's slips, and how the draw works.
 import extra/data_table { DataTable }
 import ../../share/reading_order { isolated }
-import ../../src/slips
+import ../../src/slips { Standing }
 import ./layout { Shell }
 
 view SlipsScreen() at "/slips" in Shell {
@@ -12,7 +12,8 @@ view SlipsScreen() at "/slips" in Shell {
     data_table.column("lost", "Lost", numeric: true),
     data_table.column("slips", "Slips now", numeric: true),
   ]
-  live table = data_table.table(@standings, standing => "{standing.place}", @columns)
+  live rows = @standings.map(it => Standing { ..it, member: isolated(it.member) })
+  live table = data_table.table(@rows, row => "{row.place}", @columns)
 
   <title>"Slips"</title>
   <hgroup>
@@ -21,9 +22,7 @@ view SlipsScreen() at "/slips" in Shell {
   </hgroup>
   <div class="bench">
     <div class="stack">
-      <DataTable table={@table} label="Everyone's slips">
-        view cell(standing, field) { {isolated(@table.cell_text(standing, field))} }
-      </DataTable>
+      <DataTable table={@table} label="Everyone's slips"/>
     </div>
     <aside class="card stack">
       <h2>"How a draw works"</h2>

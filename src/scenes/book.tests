@@ -1,11 +1,12 @@
 import test_tabs { css }
-import server/scenarios
-import ../account { joined }
+import server/scenarios { becomes_true }
+import ../../share/reading_order { isolated }
+import ../account { joined, signed_in }
 import ../fixtures {
-  card, cover_job, draw_seen_by, drawing, entering, poster, posting_job, with_one_job,
+  black_job, card, cover_job, draw_seen_by, drawing, entering, poster, posting_job, with_one_job,
 }
 import ../main { play }
-import ./helpers { says, shown_rect }
+import ./helpers { says, shown_rect, table_rows }
 
 with scenarios, test_tabs
 
@@ -38,6 +39,29 @@ test "the book has a page for each draw, in the order that they were held" {
     expect tab.texts(css(".book h2")) == ["Early Bird"] and not says(tab, "extra slip")
     tab.click("Watch this draw")
     expect tab.address() == "/jobs/2?replay=true" and says(tab, "The hat is being shaken")
+  })
+}
+
+test "Contents can be sorted and searched by inks, whichever way they read" {
+  set_time_limit(3m)
+  play(() => {
+    operator = signed_in("admin")
+    for job in [cover_job(inks: ["אדום", "Black"]), cover_job(inks: ["Teal", "Black"]), black_job] {
+      id = operator.send(posting_job(job))
+      operator.send(entering(card(), job_id: id, seen: job))
+      operator.send(drawing(id, seen: job))
+    }
+
+    (black, teal, red) = (
+      "Salt Roads | Munken 300 gsm | Black | 1 | 3",
+      "Salt Roads | Munken 300 gsm | Teal, Black | 1 | 2",
+      "Salt Roads | Munken 300 gsm | {isolated("אדום")}, Black | 1 | 1",
+    )
+    tab = operator.open_tab("/book")
+    tab.click(css("th button", text: "Inks"))
+    expect table_rows(tab) == [black, teal, red]
+    tab.type(css("input[type=search]"), "אדום")
+    expect becomes_true(5s, () => table_rows(tab) == [red])
   })
 }
 
