@@ -149,8 +149,9 @@ async function checkScreens(admin, text, email, triesEveryScreen) {
   }
 
   await look(`/jobs/${won.id}`, ".cuts td", async tab => {
-    const { x, y } = await tab.run(() => document.querySelector(".piece").getBoundingClientRect().toJSON())
     await tab.repeatUntil("[role=tooltip]", async () => {
+      // A piece moves as it lands, so it's found again for each try.
+      const { x, y } = await tab.run(() => document.querySelector(".piece").getBoundingClientRect().toJSON())
       for (const at of [{ x: 0, y: 0 }, { x: x + 20, y: y + 20 }]) {
         await tab.send("Input.dispatchMouseEvent", { type: "mouseMoved", ...at })
       }
